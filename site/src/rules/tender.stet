@@ -1,0 +1,68 @@
+// The facts of a tender: its lots, who bid what, the discounts on offer and the caps.
+import json { Json }
+import ./money { Currency, Percent, Price }
+
+pub type LotId = distinct Int
+pub type FirmId = distinct Int
+pub type BundleId = distinct Int
+
+pub type Count = Int where 1 <= it <= 1_000_000_000
+
+// `units` is the lot's size, such as a number of desks. Capacity and shares are counted in it.
+pub data Lot is Json { name: Text, units: Count }
+
+// A bid that has been disqualified holds the reason.
+pub data Bid is Json { price: Price, disqualified: Text? = none }
+
+// `capacity` is the most units that the firm can supply. Disqualifying a firm covers all its bids.
+pub data Firm is Json {
+  name: Text,
+  capacity: Count? = none,
+  disqualified: Text? = none,
+  bids: Map<LotId, Bid> = Map(),
+}
+
+pub type Offer = percent(Percent) | amount(Price)
+pub Offer is Json
+
+// What a firm will take off if it wins all of these lots.
+pub data Bundle is Json { firm: FirmId, lots: List<LotId>, offer: Offer } where lots.size >= 2
+
+// The most that any one firm may take. `share` is of all units, and `value` is after discounts.
+pub data Caps is Json { lots: Count? = none, share: Percent? = none, value: Price? = none }
+
+pub data Tender is Json {
+  title: Text = "Untitled tender",
+  currency: Currency = :dollar,
+  lots: Map<LotId, Lot> = Map(),
+  firms: Map<FirmId, Firm> = Map(),
+  bundles: Map<BundleId, Bundle> = Map(),
+  caps: Caps = Caps {},
+}
+
+// Who holds each lot. A lot has one holder at most, and one that's missing here is still open.
+pub type Award = Map<LotId, FirmId>
+
+pub fn Tender.bid(self, lot: LotId, firm: FirmId) -> read Bid? {
+  (try @firms.get(firm)).bids.get(lot)
+}
+
+// Why a bid is out of the running, if it is.
+pub fn Tender.disqualification(self, lot: LotId, firm: FirmId) -> Text? {
+  bidder = try @firms.get(firm)
+  bid = try bidder.bids.get(lot)
+  if bidder.disqualified is some(reason) { reason } else { bid.disqualified }
+}
+
+pub fn Tender.is_eligible(self, lot: LotId, firm: FirmId) -> Bool {
+  claim result
+    == (@lots.has(lot)
+      and @firms.get(firm) is some(bidder)
+      and bidder.disqualified is none
+      and bidder.bids.get(lot) is some(bid)
+      and bid.disqualified is none)
+
+  @lots.has(lot) and @bid(lot, firm) is not none and @disqualification(lot, firm) is none
+}
+
+pub fn Tender.units(self) -> Int { @lots.values().sum(lot => Int(lot.units)) }
