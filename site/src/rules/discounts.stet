@@ -34,3 +34,19 @@ pub fn best_combination(earned: [Discount]) -> List<Discount> {
   without_first = best_combination(earned[1..])
   if with_first.sum(amount) >= without_first.sum(amount) { with_first } else { without_first }
 }
+
+// No other way of combining the same discounts saves more.
+pub proof fn none_saves_more(earned: [Discount], other: [Discount]) {
+  require every discount in other { earned.has(discount) }
+  require share_no_lot(other)
+  claim if best_combination(earned) returns best { other.sum(amount) <= best.sum(amount) }
+  decreases earned.size
+
+  first = earned.first() else return
+  if other.find(first) is some(at) {
+    sum_without(other, at, amount)
+    none_saves_more(earned[1..].filter(it => are_apart(first, it)), other.without(at))
+  } else {
+    none_saves_more(earned[1..], other)
+  }
+}

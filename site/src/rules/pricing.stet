@@ -3,6 +3,8 @@ import ./discounts { Discount, amount, best_combination, share_no_lot }
 import ./money { Cents, percent_of }
 import ./tender { Award, Bundle, FirmId, LotId, Tender }
 
+part pricing_proofs
+
 // All that one firm has won. `gross` is the sum of its bids.
 pub data Contract { lots: List<LotId>, units: Int, gross: Int, discounts: List<Discount> }
 
@@ -12,14 +14,20 @@ pub fn Contract.net(self) -> Int { @gross - @saving() }
 pub fn contract(tender: Tender, award: Award, firm: FirmId) -> Contract {
   claim every discount in result.discounts { is_earned(tender, award, firm, discount) }
   claim share_no_lot(result.discounts)
+  claim result.gross == result.lots.sum(lot => cents_bid(tender, firm, lot))
+
+  // However the offers pile up, a firm never ends up owing the buyer money.
+  claim 0 <= result.discounts.sum(amount) <= result.gross
+  claim every lot: LotId {
+    result.lots.has(lot) == (tender.lots.has(lot) and award.get(lot) == firm)
+  }
 
   lots = tender.lots.keys().filter(lot => award.get(lot) == firm)
-  Contract {
-    lots,
-    units: lots.sum(lot => Int(tender.lots[lot].units)),
-    gross: sum_of_bids(tender, firm, lots),
-    discounts: best_combination(earned(tender, award, firm)),
-  }
+  units = lots.sum(lot => Int(tender.lots[lot].units))
+  gross = lots.sum(lot => cents_bid(tender, firm, lot))
+  discounts = best_combination(earned(tender, award, firm))
+  proof within_the_bids(tender, award, firm, discounts)
+  Contract { lots, units, gross, discounts }
 }
 
 pub fn total(tender: Tender, award: Award) -> Int {
@@ -28,7 +36,19 @@ pub fn total(tender: Tender, award: Award) -> Int {
 
 // The discounts that are in the total.
 pub fn applied(tender: Tender, award: Award) -> List<Discount> {
-  tender.firms.keys().flat_map(firm => contract(tender, award, firm).discounts)
+  claim share_no_lot(result)
+
+  var found = List<Discount>()
+  for firm, _ in tender.firms {
+    invariant share_no_lot(found)
+    invariant every discount in found {
+      every lot in discount.lots { award.get(lot) is some(holder) and not _rest.has(holder) }
+    }
+
+    found.append(contract(tender, award, firm).discounts)
+  }
+
+  found
 }
 
 // The discount is one that this firm offered, and the firm holds every lot in it.
@@ -37,6 +57,7 @@ pub spec fn is_earned(tender: Tender, award: Award, firm: FirmId, discount: Disc
     and bundle.firm == firm
     and discount.lots == bundle.lots
     and discount.amount == worth(tender, bundle)
+    and discount.amount <= bids_among(tender, firm, tender.lots.keys(), discount.lots)
     and every lot in bundle.lots { award.get(lot) == firm }
 }
 
@@ -64,10 +85,14 @@ pub fn worth(tender: Tender, bundle: Bundle) -> Cents {
   }
 }
 
+// What a bundle's lots cost before its discount.
 pub fn list_price(tender: Tender, bundle: Bundle) -> Cents {
-  sum_of_bids(tender, bundle.firm, bundle.lots)
+  claim result == bids_among(tender, bundle.firm, tender.lots.keys(), bundle.lots)
+
+  lots = tender.lots.keys().filter(lot => bundle.lots.has(lot))
+  lots.sum(lot => cents_bid(tender, bundle.firm, lot))
 }
 
-fn sum_of_bids(tender: Tender, firm: FirmId, lots: [LotId]) -> Cents {
-  lots.sum(lot => if tender.bid(lot, firm) is some(bid) { Int(bid.price) } else { 0 })
+fn cents_bid(tender: Tender, firm: FirmId, lot: LotId) -> Int {
+  if tender.bid(lot, firm) is some(bid) { bid.price } else { 0 }
 }

@@ -1,0 +1,52 @@
+part of pricing
+
+// Why a firm's discounts never exceed its bids: each is at most the bids for its own lots, and no
+// lot is in two of them.
+
+spec fn bids_among(tender: Tender, firm: FirmId, lots: [LotId], wanted: [LotId]) -> Int {
+  lots.filter(lot => wanted.has(lot)).sum(lot => cents_bid(tender, firm, lot))
+}
+
+proof fn within_the_bids(tender: Tender, award: Award, firm: FirmId, discounts: [Discount]) {
+  require every discount in discounts { is_earned(tender, award, firm, discount) }
+  require share_no_lot(discounts)
+  claim discounts.sum(amount) <= tender.lots.keys()
+    .filter(lot => award.get(lot) == firm)
+    .sum(lot => cents_bid(tender, firm, lot))
+
+  sum_le(discounts, amount, it => bids_among(tender, firm, tender.lots.keys(), it.lots))
+  each_bid_counts_once(tender, award, firm, discounts, tender.lots.keys())
+}
+
+proof fn each_bid_counts_once(
+  tender: Tender,
+  award: Award,
+  firm: FirmId,
+  discounts: [Discount],
+  lots: [LotId],
+) {
+  require every discount in discounts {
+    every lot in discount.lots { award.get(lot) == firm }
+  }
+
+  require share_no_lot(discounts)
+  claim discounts.sum(it => bids_among(tender, firm, lots, it.lots))
+    <= lots.filter(lot => award.get(lot) == firm).sum(lot => cents_bid(tender, firm, lot))
+
+  if lots.is_empty() { return }
+  each_bid_counts_once(tender, award, firm, discounts, lots[1..])
+  first_bid_counts_once(tender, firm, discounts, lots)
+}
+
+proof fn first_bid_counts_once(tender: Tender, firm: FirmId, discounts: [Discount], lots: [LotId]) {
+  require share_no_lot(discounts) and lots.size > 0
+  claim discounts.sum(it => bids_among(tender, firm, lots, it.lots))
+    == discounts.sum(it => bids_among(tender, firm, lots[1..], it.lots))
+      + if any it in discounts { it.lots.has(lots[0]) } {
+        cents_bid(tender, firm, lots[0])
+      } else {
+        0
+      }
+
+  if not discounts.is_empty() { first_bid_counts_once(tender, firm, discounts[1..], lots) }
+}
