@@ -1,0 +1,53 @@
+// What would happen if a lot changed hands.
+import ./discounts { Discount }
+import ./limits { Load, breaches_by, is_breach, keeps_limits }
+import ./pricing { applied, contract, total }
+import ./tender { Award, FirmId, LotId, Tender }
+
+// How one award differs from another. `change` is what the total rises by.
+pub data Effect { change: Int, gained: List<Discount>, lost: List<Discount> }
+
+pub fn moved(take award: Award, lot: LotId, firm: FirmId) -> Award {
+  award[lot] = firm
+  award
+}
+
+pub fn effect(tender: Tender, before: Award, after: Award) -> Effect {
+  claim is_effect(tender, before, after, result)
+
+  (had, has) = (applied(tender, before), applied(tender, after))
+  Effect {
+    change: total(tender, after) - total(tender, before),
+    gained: has.filter(discount => not had.has(discount)),
+    lost: had.filter(discount => not has.has(discount)),
+  }
+}
+
+pub spec fn is_effect(tender: Tender, before: Award, after: Award, found: Effect) -> Bool {
+  (had, has) = (applied(tender, before), applied(tender, after))
+  total(tender, before) + found.change == total(tender, after) and every discount: Discount {
+    found.gained.has(discount) == (has.has(discount) and not had.has(discount))
+      and found.lost.has(discount) == (had.has(discount) and not has.has(discount))
+  }
+}
+
+// The limits that would be broken if this firm got the lot, and no other lot moved.
+pub fn limits_in_the_way(tender: Tender, award: Award, lot: LotId, firm: FirmId) -> List<Load> {
+  claim every load in result { is_breach(tender, moved(award, lot, firm), load) }
+  claim every load in result { load.firm == firm or award.get(lot) == load.firm }
+  claim if result.is_empty() {
+    keeps_limits(tender, firm, contract(tender, moved(award, lot, firm), firm))
+  }
+
+  after = moved(award, lot, firm)
+  var found = breaches_by(tender, after, firm)
+
+  // Losing a lot can cost its holder so large a discount that the rest goes over the value cap.
+  if award.get(lot) is some(holder) and holder != firm {
+    if breaches_by(tender, award, holder).is_empty() {
+      found.append(breaches_by(tender, after, holder))
+    }
+  }
+
+  found
+}

@@ -1,0 +1,91 @@
+// Why a bid that looks as good as the winner's, or better, didn't win. A note is worded from these.
+import ./limits { Load, is_breach, keeps_limits }
+import ./money { Price }
+import ./moves { Effect, effect, is_effect, limits_in_the_way, moved }
+import ./pricing { contract, total }
+import ./tender { Award, FirmId, LotId, Tender }
+
+pub type Reason =
+  | disqualified(Text)
+  | over_limit(List<Load>)
+  | raises_total(Effect)
+  // No rule or price favors the winner, so the buyer has to give a reason of her own.
+  | unexplained(Effect)
+
+pub data PassedOver { firm: FirmId, price: Price, reason: Reason }
+
+// The bids that a lot's note has to account for, lowest first. An open lot has none.
+pub fn passed_over(tender: Tender, award: Award, lot: LotId) -> List<PassedOver> {
+  claim every one in result { is_true(tender, award, lot, one) }
+  claim every firm, _ in tender.firms {
+    if is_rival(tender, award, lot, firm) {
+      any one in result { one.firm == firm }
+    }
+  }
+
+  var found = List<PassedOver>()
+  for firm, _ in tender.firms {
+    bid = tender.bid(lot, firm) else continue
+    if is_rival(tender, award, lot, firm) {
+      found.push(PassedOver {
+        firm,
+        price: bid.price,
+        reason: reason_against(tender, award, lot, firm),
+      })
+    }
+  }
+
+  found.sorted_by(one => one.price)
+}
+
+// A higher bid is a rival too, if a discount means that it would lower the total.
+pub fn is_rival(tender: Tender, award: Award, lot: LotId, firm: FirmId) -> Bool {
+  // No cheaper bid goes unmentioned, even one that's disqualified.
+  claim if award.get(lot) is some(holder)
+      and tender.bid(lot, holder) is some(won)
+      and tender.bid(lot, firm) is some(lost)
+      and lost.price < won.price {
+    result
+  }
+
+  winner = award.get(lot) else return false
+  winning = tender.bid(lot, winner) else return false
+  bid = tender.bid(lot, firm) else return false
+  if firm == winner { return false }
+  if bid.price <= winning.price { return true }
+  tender.is_eligible(lot, firm) and total(tender, moved(award, lot, firm)) < total(tender, award)
+}
+
+fn reason_against(tender: Tender, award: Award, lot: LotId, firm: FirmId) -> Reason {
+  claim really_applies(tender, award, lot, firm, result)
+
+  if tender.disqualification(lot, firm) is some(why) { return :disqualified(why) }
+  in_the_way = limits_in_the_way(tender, award, lot, firm)
+  if not in_the_way.is_empty() { return :over_limit(in_the_way) }
+  switching = effect(tender, award, moved(award, lot, firm))
+  if switching.change > 0 { :raises_total(switching) } else { :unexplained(switching) }
+}
+
+pub spec fn is_true(tender: Tender, award: Award, lot: LotId, one: PassedOver) -> Bool {
+  tender.bid(lot, one.firm)?.price == one.price
+    and really_applies(tender, award, lot, one.firm, one.reason)
+}
+
+pub spec fn really_applies(
+  tender: Tender,
+  award: Award,
+  lot: LotId,
+  firm: FirmId,
+  reason: Reason,
+) -> Bool {
+  after = moved(award, lot, firm)
+  match reason {
+    :disqualified(why) => tender.disqualification(lot, firm) == why
+    :over_limit(loads) => loads.size > 0 and every load in loads { is_breach(tender, after, load) }
+    :raises_total(switching) => is_effect(tender, award, after, switching) and switching.change > 0
+    :unexplained(switching) => is_effect(tender, award, after, switching)
+      and switching.change <= 0
+      and tender.disqualification(lot, firm) is none
+      and keeps_limits(tender, firm, contract(tender, after, firm))
+  }
+}
