@@ -66,3 +66,18 @@ pub fn Tender.is_eligible(self, lot: LotId, firm: FirmId) -> Bool {
 }
 
 pub fn Tender.units(self) -> Int { @lots.values().sum(lot => Int(lot.units)) }
+
+pub fn Tender.has_parts_of(self, bundle: Bundle) -> Bool {
+  @firms.has(bundle.firm) and bundle.lots.all(lot => @lots.has(lot))
+}
+
+// Drops what refers to a lot or a firm that has been removed. A bundle goes whole, since its firm
+// never offered that discount for fewer lots.
+pub fn Tender.drop_orphans(edit self) {
+  claim every _, bundle in @bundles { @has_parts_of(bundle) }
+
+  for _, edit firm in @firms { firm.bids.retain((lot, _) => @lots.has(lot)) }
+  var kept = @bundles
+  kept.retain((_, bundle) => @has_parts_of(bundle))
+  @bundles = kept
+}

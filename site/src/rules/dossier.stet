@@ -1,0 +1,47 @@
+// The buyer's whole file: the tender, and the award that she has made so far. It's what is saved.
+import json { Json }
+import ./tender { Award, FirmId, LotId, Tender }
+
+// Other files can't write these fields, and a saved file that breaks a claim isn't read.
+pub type Dossier { pub readonly tender: Tender, pub readonly award: Award }
+  // No lot is ever held by a bid that's disqualified or missing.
+  claim every lot, firm in @award { @tender.is_eligible(lot, firm) }
+  claim every _, bundle in @tender.bundles { @tender.has_parts_of(bundle) }
+
+pub Dossier is Json
+
+pub fn Dossier.new(take tender: Tender) -> Dossier {
+  tender.drop_orphans()
+  Dossier { tender, award: Award() }
+}
+
+// Returns false, and changes nothing, if the firm has no valid bid for the lot.
+pub fn Dossier.give(edit self, lot: LotId, firm: FirmId) -> ignorable Bool {
+  claim result == @tender.is_eligible(lot, firm)
+  claim if result { @award.get(lot) == firm } else { identical(self, old self) }
+  claim every other: LotId { other == lot or @award.get(other) == (old @award).get(other) }
+
+  if not @tender.is_eligible(lot, firm) { return false }
+  @award[lot] = firm
+  true
+}
+
+pub fn Dossier.reopen(edit self, lot: LotId) { @award.retain((held, _) => held != lot) }
+
+pub fn Dossier.replace_award(edit self, award: Award) { @award = valid_part(@tender, award) }
+
+// Takes an edited tender. A lot is open again just if its winning bid has gone or is disqualified.
+pub fn Dossier.revise(edit self, take tender: Tender) {
+  claim every lot, firm in old @award {
+    (@award.get(lot) == firm) == @tender.is_eligible(lot, firm)
+  }
+
+  tender.drop_orphans()
+  @award = valid_part(tender, @award)
+  @tender = tender
+}
+
+fn valid_part(tender: Tender, take award: Award) -> Award {
+  award.retain((lot, firm) => tender.is_eligible(lot, firm))
+  award
+}
