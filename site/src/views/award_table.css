@@ -1,0 +1,33 @@
+.bid {
+  display: grid;
+  grid-template: "price price" "tags outlook" / 1fr auto;
+  align-items: center;
+  gap: 0 0.3rem;
+  width: 100%;
+  min-width: 8rem;
+  padding: 0.35rem 0.5rem;
+  border-radius: 6px;
+  text-align: end;
+  white-space: nowrap;
+  transition: background-color 150ms, color 150ms;
+}
+
+.bid:hover { background: color-mix(in srgb, var(--firm) 12%, transparent) }
+.bid[aria-pressed=true] { background: var(--firm); color: var(--sheet) }
+.bid[aria-pressed=true] .price { font-weight: 650 }
+.bid[aria-pressed=true] .outlook { color: inherit }
+
+.bid[aria-disabled=true] {
+  background: repeating-linear-gradient(-45deg, transparent 0 5px, color-mix(in srgb, var(--bad) 9%, transparent) 5px 7px);
+  color: var(--muted-foreground);
+  cursor: not-allowed;
+  opacity: 1;
+}
+
+.bid[aria-disabled=true] .price { text-decoration: line-through }
+.bid[aria-disabled=true] .outlook { color: var(--bad) }
+
+.price { grid-area: price }
+.outlook { grid-area: outlook; display: flex; align-items: center; gap: 0.2rem; color: var(--muted-foreground); font-size: 0.75rem }
+.blocked { color: var(--caution) }
+.no-bid { display: block; padding-inline: 0.5rem; color: var(--muted-foreground); font-size: 0.75rem; text-align: end }

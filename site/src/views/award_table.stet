@@ -1,0 +1,61 @@
+// The award table, where a click on a bid awards its lot.
+import icons { Icon }
+import ../desk
+import ../rules/limits { Load }
+import ../rules/moves { limits_in_the_way, moved }
+import ../rules/pricing
+import ../rules/tender { FirmId, LotId }
+import ./marks { FirmName, LotName, firm_color }
+import ./matrix { Matrix }
+
+pub view AwardTable() {
+  <Matrix label="Award table">
+    view lot_cell(lot) { <LotName lot={lot}/> }
+    view firm_header(firm) { <FirmName firm={firm}/> }
+    view bid_cell(lot, firm) { <BidButton lot={lot} firm={firm}/> }
+  </Matrix>
+}
+
+view BidButton(lot: LotId, firm: FirmId) {
+  live is_won = desk.award.get(lot) == firm
+  live disqualification = desk.tender.disqualification(lot, firm)
+  live id: HtmlName = "bid-{Int(lot)}-{Int(firm)}"
+
+  if desk.tender.bid(lot, firm) is some(bid) {
+    <button
+      class="plain bid firm-{firm_color(firm)}"
+      aria-label="Award {desk.tender.lots[lot].name} to {desk.tender.firms[firm].name}"
+      aria-describedby="{@id}-price {@id}-outlook"
+      aria-pressed={@is_won}
+      aria-disabled={@disqualification is not none}
+      data-tip={@disqualification}
+      on.click={desk.toggle(lot, firm)}
+    >
+      <span class="price" id="{@id}-price">{desk.currency.show(bid.price)}</span>
+      <span class="outlook" id="{@id}-outlook">
+        if @is_won {
+          <Icon name={icons.check}/>
+          "Awarded"
+        } else if @disqualification is not none {
+          "Disqualified"
+        } else {
+          <Outlook lot={lot} firm={firm}/>
+        }
+      </span>
+    </button>
+  } else {
+    <span class="no-bid">"No bid"</span>
+  }
+}
+
+// What a click would do: break a limit, or else change the total, counting every discount.
+view Outlook(lot: LotId, firm: FirmId) {
+  live in_the_way = limits_in_the_way(desk.tender, desk.award, lot, firm)
+  live change = pricing.total(desk.tender, moved(desk.award, lot, firm)) - desk.total
+
+  if @in_the_way.first() is some(load) {
+    <span class="blocked">"Over {load.limit.label}"</span>
+  } else {
+    <span class.saves={@change < 0}>{desk.currency.show_change(@change)}</span>
+  }
+}
