@@ -46,3 +46,4 @@ html, body { background: var(--paper); font-variant-numeric: lining-nums tabular
 .matrix :is(td, th):first-child { text-align: start; padding-inline: 0.85rem }
 
 .saves { color: var(--good); font-weight: 600 }
+.hint { color: var(--muted-foreground); font-size: 0.82rem }

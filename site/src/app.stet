@@ -1,17 +1,29 @@
+import widgets/shortcuts { Command }
 import widgets/tooltips
 import ./desk
-import ./views/award_table { AwardTable }
-import ./views/total { Total }
+import ./views/award_screen { AwardScreen }
+import ./views/masthead { Masthead }
+
+type Shortcut = undo | redo
+
+const commands: List<Command<Shortcut>> = [
+  Command { id: :undo, label: "Undo", keys: "mod+z" },
+  Command { id: :redo, label: "Redo", keys: "mod+shift+z" },
+]
 
 view Page() {
-  <div class="page">
-    <header class="masthead">
-      <hgroup><p>"Contract Lot Awards"</p><h1>{desk.tender.title}</h1></hgroup>
-    </header>
-    <main class="stack">
-      <div class="scoreboard"><Total/></div>
-      <AwardTable/>
-    </main>
+  var listener = shortcuts.Listener()
+
+  fn press(key: KeyEvent) {
+    match @listener.press(key, commands) else return {
+      :undo => desk.undo()
+      :redo => desk.redo()
+    }
+  }
+
+  <div class="page" on.keydown={press(event)}>
+    <Masthead/>
+    <main><AwardScreen/></main>
     <tooltips.Tooltips/>
   </div>
 }

@@ -32,3 +32,35 @@ test "a disqualified bid can't be awarded" {
   tab.press_in("Award Capital to Elmstead", "enter")
   expect tab.texts(css("#total")) == ["$1,051,308.10"]
 }
+
+test "moving one lot shows the discount that's lost, and the smaller one that takes its place" {
+  tab = open_tab("/")
+  tab.click("Award North Coast to Elmstead")
+  expect tab.texts(css(".headline > *")) == ["North Coast went to Elmstead", "+$11,992.30"]
+  expect tab.texts(css(".news :is(b, span)")) == [
+    "Lost $14,352.30",
+    "Alder Works: 4.5% off North Coast, Highlands and Lakes",
+    "Gained $5,000.00",
+    "Alder Works: $5,000.00 off Highlands and Lakes",
+  ]
+  tab.click("Award Plains to Cedarline")
+  expect tab.is_visible("No discount was gained or lost.")
+}
+
+test "undo and redo go through the moves, and report each one" {
+  tab = open_tab("/")
+  expect tab.is_disabled("Undo")
+  tab.click("Award South Bay to Cedarline")
+  tab.press("control+z")
+  expect tab.texts(css("#total, .news b")) == ["$1,051,308.10", "Lost $8,141.71"]
+  tab.click("Redo")
+  expect tab.texts(css("#total, .news b")) == ["$1,046,616.39", "Gained $8,141.71"]
+}
+
+test "two tabs share one award, and neither can undo the other's move" {
+  (first, second) = (open_tab("/"), open_tab("/"))
+  first.click("Award South Bay to Cedarline")
+  second.click("Award Plains to Birch & Co")
+  expect first.texts(css("#total")) == ["$1,044,276.39"]
+  expect first.is_disabled("Undo") and not second.is_disabled("Undo")
+}

@@ -1,11 +1,16 @@
 // What's on the buyer's desk: the dossier, which is saved in the browser at every change.
 import storage
+import extra/undo { History }
 import ./example { example }
 import ./rules/dossier { Dossier }
 import ./rules/pricing
-import ./rules/tender { FirmId, LotId }
+import ./rules/tender { Award, FirmId, LotId }
 
-live store = storage.slot("dossier", example())
+live store = storage.slot("dossier", example(), on.outside_change: forget_history())
+var history = History<Dossier>.new(max_steps: 200)
+
+// The award as it was before the last step, if that step only moved lots.
+pub var previous_award: Award? = none
 
 pub live dossier = @store.value
 pub live tender = @dossier.tender
@@ -13,14 +18,31 @@ pub live award = @dossier.award
 pub live currency = @tender.currency
 pub live total = pricing.total(@tender, @award)
 pub live discounts = pricing.applied(@tender, @award)
+pub live can_undo = @history.can_undo()
+pub live can_redo = @history.can_redo()
 
 // Awards a lot to a firm, or opens it again if that firm already holds it.
 pub fn toggle(lot: LotId, firm: FirmId) {
   change(it => if it.award.get(lot) == firm { it.reopen(lot) } else { it.give(lot, firm) })
 }
 
-fn change(make_change: fn(edit Dossier)) {
-  var next = copy @store.value
-  make_change(edit next)
-  @store.set(next)
+pub fn undo() { step(it => @history.undo(edit it)) }
+pub fn redo() { step(it => @history.redo(edit it)) }
+
+fn change(make_change: fn(edit Dossier)) { step(it => @history.change(edit it, make_change)) }
+
+fn step(take_step: fn(edit Dossier)) {
+  before = copy @store.value
+  var after = copy before
+  take_step(edit after)
+  if after == before { return }
+  has_moved = after.tender == before.tender and after.award != before.award
+  @previous_award = if has_moved { before.award } else { none }
+  @store.set(after)
+}
+
+// Undoing past another tab's change would erase it.
+fn forget_history() {
+  @history.clear()
+  @previous_award = none
 }

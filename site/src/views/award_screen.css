@@ -1,0 +1,14 @@
+.award-screen { display: grid; grid-template-columns: minmax(0, 1fr); align-items: start; gap: 1rem }
+.table { display: grid; grid-template-columns: minmax(0, 1fr); gap: 0.5rem }
+
+/* Whatever changes height comes after the table, so that no bid moves from under a finger. */
+@media (width < 66rem) {
+  .scoreboard { display: contents }
+  .scoreboard :global(.total) { order: -2 }
+  .table { order: -1 }
+}
+
+@media (width >= 66rem) {
+  .award-screen { grid-template: auto 1fr / minmax(0, 1fr) 20.5rem }
+  .scoreboard { position: sticky; top: 1rem; grid-area: 1 / 2 / 3; display: grid; gap: 0.75rem }
+}
