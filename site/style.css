@@ -39,6 +39,7 @@ html, body { background: var(--paper); font-variant-numeric: lining-nums tabular
 
 .panel, .matrix { border: 1px solid var(--border); border-radius: var(--radius); background: var(--sheet) }
 .panel { display: grid; align-content: start; gap: 0.6rem; padding: 0.9rem 1.1rem; overflow-wrap: anywhere }
+.panel p { margin: 0 }
 
 .matrix { max-height: 85vh; margin: 0; padding: 0; --row-background: var(--sheet) }
 .matrix td { padding: 3px }

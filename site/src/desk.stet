@@ -3,6 +3,7 @@ import storage
 import extra/undo { History }
 import ./example { example }
 import ./rules/dossier { Dossier }
+import ./rules/limits
 import ./rules/pricing
 import ./rules/tender { Award, FirmId, LotId }
 
@@ -18,6 +19,7 @@ pub live award = @dossier.award
 pub live currency = @tender.currency
 pub live total = pricing.total(@tender, @award)
 pub live discounts = pricing.applied(@tender, @award)
+pub live breaches = limits.breaches(@tender, @award)
 pub live can_undo = @history.can_undo()
 pub live can_redo = @history.can_redo()
 

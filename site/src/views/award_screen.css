@@ -12,3 +12,6 @@
   .award-screen { grid-template: auto 1fr / minmax(0, 1fr) 20.5rem }
   .scoreboard { position: sticky; top: 1rem; grid-area: 1 / 2 / 3; display: grid; gap: 0.75rem }
 }
+
+.breaches { border-color: var(--bad); background: color-mix(in srgb, var(--bad) 7%, var(--sheet)) }
+.breaches h2 { color: var(--bad) }

@@ -1,3 +1,6 @@
+import ../desk
+import ../rules/phrases { breach_sentence }
+import ./firm_cards { FirmCards }
 import ./award_table { AwardTable }
 import ./last_change { LastChange }
 import ./total { Total }
@@ -6,6 +9,7 @@ pub view AwardScreen() {
   <div class="award-screen">
     <aside class="scoreboard">
       <Total/>
+      <Breaches/>
       <LastChange/>
     </aside>
     <div class="table">
@@ -14,5 +18,17 @@ pub view AwardScreen() {
         "Click a bid to award its lot, and again to take it back. Under each price is what that click would do to the total, counting every discount."
       </p>
     </div>
+    <FirmCards/>
   </div>
+}
+
+view Breaches() {
+  if not desk.breaches.is_empty() {
+    <section class="panel breaches" role="alert">
+      <h2>"This award breaks the rules"</h2>
+      for load in desk.breaches key (load.firm, load.limit) {
+        <p>{breach_sentence(desk.tender, load)}</p>
+      }
+    </section>
+  }
 }

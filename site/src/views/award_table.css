@@ -1,6 +1,6 @@
 .bid {
   display: grid;
-  grid-template: "price price" "tags outlook" / 1fr auto;
+  grid-template: "tags price" "outlook outlook" / 1fr auto;
   align-items: center;
   gap: 0 0.3rem;
   width: 100%;
@@ -13,7 +13,7 @@
 }
 
 .bid:hover { background: color-mix(in srgb, var(--firm) 12%, transparent) }
-.bid[aria-pressed=true] { background: var(--firm); color: var(--sheet) }
+.bid[aria-pressed=true] { background: var(--firm); color: var(--sheet); --tag-ink: var(--sheet); --tag-paper: var(--firm) }
 .bid[aria-pressed=true] .price { font-weight: 650 }
 .bid[aria-pressed=true] .outlook { color: inherit }
 
@@ -28,6 +28,8 @@
 .bid[aria-disabled=true] .outlook { color: var(--bad) }
 
 .price { grid-area: price }
-.outlook { grid-area: outlook; display: flex; align-items: center; gap: 0.2rem; color: var(--muted-foreground); font-size: 0.75rem }
+.outlook { grid-area: outlook; display: flex; justify-content: end; align-items: center; gap: 0.2rem; color: var(--muted-foreground); font-size: 0.75rem }
 .blocked { color: var(--caution) }
 .no-bid { display: block; padding-inline: 0.5rem; color: var(--muted-foreground); font-size: 0.75rem; text-align: end }
+.tags { grid-area: tags; display: flex; flex-wrap: wrap; gap: 2px }
+.over { margin-inline-end: 0.3rem; color: var(--bad) }

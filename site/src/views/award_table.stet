@@ -5,13 +5,20 @@ import ../rules/limits { Load }
 import ../rules/moves { limits_in_the_way, moved }
 import ../rules/pricing
 import ../rules/tender { FirmId, LotId }
-import ./marks { FirmName, LotName, firm_color }
+import ./marks { BundleTag, FirmName, LotName, firm_color }
 import ./matrix { Matrix }
 
 pub view AwardTable() {
   <Matrix label="Award table">
     view lot_cell(lot) { <LotName lot={lot}/> }
-    view firm_header(firm) { <FirmName firm={firm}/> }
+    view firm_header(firm) {
+      if desk.breaches.any(load => load.firm == firm) {
+        <span class="over" role="img" aria-label="Over a limit">
+          <Icon name={icons.triangle_alert}/>
+        </span>
+      }
+      <FirmName firm={firm}/>
+    }
     view bid_cell(lot, firm) { <BidButton lot={lot} firm={firm}/> }
   </Matrix>
 }
@@ -32,6 +39,11 @@ view BidButton(lot: LotId, firm: FirmId) {
       on.click={desk.toggle(lot, firm)}
     >
       <span class="price" id="{@id}-price">{desk.currency.show(bid.price)}</span>
+      <span class="tags">
+        for bundle_id, bundle in desk.tender.bundles {
+          if bundle.firm == firm and bundle.lots.has(lot) { <BundleTag id={bundle_id}/> }
+        }
+      </span>
       <span class="outlook" id="{@id}-outlook">
         if @is_won {
           <Icon name={icons.check}/>

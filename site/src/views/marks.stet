@@ -1,6 +1,7 @@
-// How a firm and a lot are known at a glance, wherever they appear.
+// How a firm, a lot and a bundle are known at a glance, wherever they appear.
 import ../desk
-import ../rules/tender { FirmId, LotId }
+import ../rules/phrases { letter, offer_phrase }
+import ../rules/tender { BundleId, FirmId, LotId }
 
 // style.css has this many classes, from firm-0 up.
 const color_count = 8
@@ -20,5 +21,18 @@ pub view LotName(lot: LotId) {
 
   <span class="lot-name">
     <b>{found.name}</b><small>{found.units.with_noun("unit", "units")}</small>
+  </span>
+}
+
+// A bundle's letter, which is filled in while its discount is applied.
+pub view BundleTag(id: BundleId) {
+  position = desk.tender.bundles.keys().find(id) else return
+
+  <span
+    class="tag"
+    class.applied={desk.discounts.any(it => it.bundle == id)}
+    data-tip={offer_phrase(desk.tender, desk.tender.bundles[id])}
+  >
+    {letter(position)}
   </span>
 }
