@@ -4,6 +4,7 @@
 //   North    100   110    95     10 units
 //   South    200   190     –     20 units
 //   East     300   280   310     30 units
+import random
 import ./tender { Award, Bid, Bundle, BundleId, Firm, FirmId, Lot, LotId, Offer, Tender }
 
 pub const north = LotId(1)
@@ -40,4 +41,73 @@ pub fn award_to(firms: [FirmId?]) -> Award {
   }
 
   award
+}
+
+// A tiny tender that's full of ties, gaps, overlapping offers and tight limits.
+pub fn random_tender(seed: u32) -> Tender {
+  var dice = random.new(seed), tender = Tender {}
+  scale = [1, 137, 40_000_000_000][dice.below(3)]
+  for n in 1..=2 + dice.below(4) {
+    tender.lots[LotId(n)] = Lot { name: "Lot {n}", units: 1 + dice.below(4) }
+  }
+
+  lots = tender.lots.keys()
+  for n in 1..=3 {
+    var firm = Firm { name: "Firm {n}" }
+    if dice.below(3) == 0 { firm.capacity = 1 + dice.below(8) }
+    if dice.below(12) == 0 { firm.disqualified = "Debarred" }
+    for lot in lots.filter(_ => dice.below(6) > 0) {
+      firm.bids[lot] = Bid { price: (5 + dice.below(4)) * scale / 2 }
+      if dice.below(8) == 0 { firm.bids[lot].disqualified = "Late" }
+    }
+
+    tender.firms[FirmId(n)] = firm
+  }
+
+  for _ in 0..dice.below(9) {
+    together = lots.filter(_ => dice.below(2) == 0)
+    terms: Offer = if dice.below(2) == 0 {
+      :percent(1 + dice.below(50_00))
+    } else {
+      :amount(1 + dice.below(8 * scale))
+    }
+
+    if together.size >= 2 {
+      offer(edit tender, FirmId(1 + dice.below(3)), together, terms)
+    }
+  }
+
+  if dice.below(2) == 0 { tender.caps.lots = 1 + dice.below(4) }
+  if dice.below(3) == 0 { tender.caps.share = 1 + dice.below(100_00) }
+  if dice.below(3) == 0 { tender.caps.value = 1 + dice.below(12 * scale) }
+  tender
+}
+
+// A tender of any size, with close prices, three bundles from each firm, and caps that bind.
+pub fn realistic_tender(seed: u32, lot_count: Int, firm_count: Int) -> Tender {
+  var dice = random.new(seed), tender = Tender {}
+  for n in 1..=lot_count {
+    tender.lots[LotId(n)] = Lot { name: "Lot {n}", units: 50 + dice.below(400) }
+  }
+
+  fair_share = tender.units() / firm_count
+  for n in 1..=firm_count {
+    unit_price = 580_00 + dice.below(60_00)
+    var firm = Firm { name: "Firm {n}", capacity: fair_share + dice.below(2 * fair_share) }
+    for id, lot in tender.lots {
+      if dice.below(8) > 0 {
+        firm.bids[id] = Bid { price: lot.units * (unit_price + dice.below(60_00)) }
+      }
+    }
+
+    tender.firms[FirmId(n)] = firm
+    for size in 2..=4 {
+      first = dice.below(lot_count - size)
+      offer(edit tender, FirmId(n), tender.lots.keys()[first..first + size], :percent(size * 1_25))
+    }
+  }
+
+  tender.caps.lots = lot_count / firm_count + 2
+  tender.caps.value = fair_share * 1_200_00
+  tender
 }
