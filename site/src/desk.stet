@@ -28,6 +28,8 @@ pub fn toggle(lot: LotId, firm: FirmId) {
   change(it => if it.award.get(lot) == firm { it.reopen(lot) } else { it.give(lot, firm) })
 }
 
+pub fn replace_award(next: Award) { change(it => it.replace_award(next)) }
+
 pub fn undo() { step(it => @history.undo(edit it)) }
 pub fn redo() { step(it => @history.redo(edit it)) }
 

@@ -1,5 +1,7 @@
 .award-screen { display: grid; grid-template-columns: minmax(0, 1fr); align-items: start; gap: 1rem }
 .table { display: grid; grid-template-columns: minmax(0, 1fr); gap: 0.5rem }
+footer { display: flex; align-items: start; justify-content: space-between; gap: 1rem }
+footer button { flex: none }
 
 /* Whatever changes height comes after the table, so that no bid moves from under a finger. */
 @media (width < 66rem) {

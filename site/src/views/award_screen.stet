@@ -3,6 +3,8 @@ import ../rules/phrases { breach_sentence }
 import ./firm_cards { FirmCards }
 import ./award_table { AwardTable }
 import ./last_change { LastChange }
+import ../rules/tender { Award }
+import ./suggested { Suggested }
 import ./total { Total }
 
 pub view AwardScreen() {
@@ -11,12 +13,22 @@ pub view AwardScreen() {
       <Total/>
       <Breaches/>
       <LastChange/>
+      <Suggested/>
     </aside>
     <div class="table">
       <AwardTable/>
-      <p class="hint">
-        "Click a bid to award its lot, and again to take it back. Under each price is what that click would do to the total, counting every discount."
-      </p>
+      <footer>
+        <p class="hint">
+          "Click a bid to award its lot, and again to take it back. Under each price is what that click would do to the total, counting every discount."
+        </p>
+        <button
+          class="small"
+          disabled={desk.award.is_empty()}
+          on.click={desk.replace_award(Award())}
+        >
+          "Clear the award"
+        </button>
+      </footer>
     </div>
     <FirmCards/>
   </div>

@@ -1,0 +1,16 @@
+import json
+import test_tabs { BrowserTab, open_blank_tab, wait }
+import ../rules/dossier { Dossier }
+import ../rules/fixtures { award_to }
+import ../rules/tender { FirmId, Tender }
+
+// Opens the page on a saved tender, and waits for its suggestion.
+pub fn open_with(tender: Tender, holders: [FirmId?] = []) -> BrowserTab {
+  var dossier = Dossier(tender)
+  dossier.replace_award(award_to(holders))
+  tab = open_blank_tab()
+  tab.store(:local, "dossier", json.encode(dossier))
+  tab.visit("/")
+  wait(1s)
+  tab
+}

@@ -1,0 +1,36 @@
+import test_tabs { css }
+import ../rules/fixtures { ash, elm, north, oak, offer, small_tender, south }
+import ./opening { open_with }
+
+with test_tabs
+
+test "the suggestion says what it saves and what would move, and can be used" {
+  var tender = small_tender()
+  offer(edit tender, oak, [north, south], :percent(10_00))
+  tab = open_with(tender, [ash, elm, elm])
+  expect tab.texts(css(".suggested :is(p, li)")) == [
+    "You could pay $15.00 less and keep every rule, for a total of $550.00.",
+    "North → Oak",
+    "South → Oak",
+  ]
+  tab.click("Use this award")
+  expect tab.texts(css("#total, .news b")) == ["$550.00", "Gained $30.00"]
+  expect tab.is_visible("Yours is the cheapest award that the rules allow.")
+  tab.click("Clear the award")
+  expect tab.is_visible("3 lots can be awarded within the rules, for $550.00.")
+}
+
+test "an award that's cheap by breaking a cap isn't praised" {
+  var tender = small_tender()
+  tender.caps.lots = 1
+  tab = open_with(tender, [ash, elm, elm])
+  expect tab.texts(css(".suggested :is(p, li)"))
+    == ["3 lots can be awarded within the rules, for $575.00.", "South → Oak"]
+}
+
+test "it says when the limits leave a lot with no taker" {
+  var tender = small_tender()
+  tender.caps.value = 250_00
+  expect open_with(tender)
+    .is_visible("With these bids and limits, at least 1 lot has to stay open.")
+}
