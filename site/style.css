@@ -48,3 +48,8 @@ html, body { background: var(--paper); font-variant-numeric: lining-nums tabular
 
 .saves { color: var(--good); font-weight: 600 }
 .hint { color: var(--muted-foreground); font-size: 0.82rem }
+
+@media print {
+  html, body { background: none }
+  .no-print { display: none !important }
+}

@@ -1,8 +1,12 @@
 import widgets/shortcuts { Command }
+import widgets/tabs
+import widgets/toasts
 import widgets/tooltips
 import ./desk
 import ./views/award_screen { AwardScreen }
 import ./views/masthead { Masthead }
+import ./views/notes_screen { NotesScreen }
+import ./views/screens { Screen }
 
 type Shortcut = undo | redo
 
@@ -23,7 +27,25 @@ view Page() {
 
   <div class="page" on.keydown={press(event)}>
     <Masthead/>
-    <main><AwardScreen/></main>
+    <main>
+      <tabs.Tabs
+        id="screens"
+        class="no-print"
+        aria-label="Screens"
+        items={Screen.all}
+        selected={screens.current}
+        on.select={screens.show(value)}
+      >
+        view label(screen) { {screen.label} }
+      </tabs.Tabs>
+      <tabs.Panel id="screens">
+        match screens.current {
+          :award => <AwardScreen/>
+          :notes => <NotesScreen/>
+        }
+      </tabs.Panel>
+    </main>
+    <toasts.ToastList/>
     <tooltips.Tooltips/>
   </div>
 }

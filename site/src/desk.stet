@@ -13,6 +13,9 @@ var history = History<Dossier>.new(max_steps: 200)
 // The award as it was before the last step, if that step only moved lots.
 pub var previous_award: Award? = none
 
+// The lot whose remark the last step changed. More typing there joins that step.
+var remarking: LotId? = none
+
 pub live dossier = @store.value
 pub live tender = @dossier.tender
 pub live award = @dossier.award
@@ -30,6 +33,16 @@ pub fn toggle(lot: LotId, firm: FirmId) {
 
 pub fn replace_award(next: Award) { change(it => it.replace_award(next)) }
 
+pub fn set_remark(lot: LotId, text: Str) {
+  if @remarking == lot {
+    step(it => it.set_remark(lot, text))
+  } else {
+    change(it => it.set_remark(lot, text))
+  }
+
+  @remarking = lot
+}
+
 pub fn undo() { step(it => @history.undo(edit it)) }
 pub fn redo() { step(it => @history.redo(edit it)) }
 
@@ -42,6 +55,7 @@ fn step(take_step: fn(edit Dossier)) {
   if after == before { return }
   has_moved = after.tender == before.tender and after.award != before.award
   @previous_award = if has_moved { before.award } else { none }
+  @remarking = none
   @store.set(after)
 }
 
@@ -49,4 +63,5 @@ fn step(take_step: fn(edit Dossier)) {
 fn forget_history() {
   @history.clear()
   @previous_award = none
+  @remarking = none
 }

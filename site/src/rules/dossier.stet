@@ -3,7 +3,12 @@ import json { Json }
 import ./tender { Award, FirmId, LotId, Tender }
 
 // Other files can't write these fields, and a saved file that breaks a claim isn't read.
-pub type Dossier { pub readonly tender: Tender, pub readonly award: Award }
+pub type Dossier {
+  pub readonly tender: Tender,
+  pub readonly award: Award,
+  // The buyer's own words stay with the bid that they defend, so they never pass to another winner.
+  remarks: Map<(LotId, FirmId), Text> = Map(),
+}
   // No lot is ever held by a bid that's disqualified or missing.
   claim every lot, firm in @award { @tender.is_eligible(lot, firm) }
   claim every _, bundle in @tender.bundles { @tender.has_parts_of(bundle) }
@@ -38,7 +43,19 @@ pub fn Dossier.revise(edit self, take tender: Tender) {
 
   tender.drop_orphans()
   @award = valid_part(tender, @award)
+  @remarks.retain(((lot, firm), _) => tender.bid(lot, firm) is not none)
   @tender = tender
+}
+
+// What the buyer has written about choosing this lot's present holder.
+pub fn Dossier.remark(self, lot: LotId) -> Text {
+  firm = @award.get(lot) else return ""
+  @remarks.get((lot, firm)) else ""
+}
+
+pub fn Dossier.set_remark(edit self, lot: LotId, text: Str) {
+  firm = @award.get(lot) else return
+  @remarks[(lot, firm)] = text
 }
 
 fn valid_part(tender: Tender, take award: Award) -> Award {

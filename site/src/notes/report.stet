@@ -1,0 +1,90 @@
+// The award report: a summary, and then every lot's note.
+import ../rules/discounts { amount }
+import ../rules/dossier { Dossier }
+import ../rules/limits { breaches }
+import ../rules/phrases { breach_sentence, lot_names }
+import ../rules/pricing { applied, contract, total }
+import ../rules/tender { Award, LotId, Tender }
+import ../search/suggestion { Suggestion }
+import ../search/verdict { compare }
+import ./note { Note, draft }
+
+pub table Status | label: Str {
+  explained      | "Explained"
+  needs_reason   | "Needs a reason"
+  over_limit     | "Breaks a limit"
+  open           | "Open"
+}
+
+pub data Entry { key lot: LotId, heading: Text, note: Note, remark: Text, status: Status }
+
+pub fn entries(dossier: Dossier) -> List<Entry> {
+  dossier.tender.lots.map((id, lot) => {
+    (note, remark) = (draft(dossier.tender, dossier.award, id), dossier.remark(id))
+    status =
+      status_of(dossier.award.has(id), note.is_over_limit, note.needs_reason and remark.is_blank())
+    Entry {
+      lot: id,
+      heading: "{lot.name}, {lot.units.with_noun("unit", "units")}",
+      note,
+      remark,
+      status,
+    }
+  })
+}
+
+table status_of(is_awarded: Bool, is_over_limit: Bool, lacks_reason: Bool) -> Status {
+  false | _    | _    => :open
+  _     | true | _    => :over_limit
+  _     | _    | true => :needs_reason
+  _     | _    | _    => :explained
+}
+
+pub fn summary(tender: Tender, award: Award, suggestion: Suggestion?) -> Text {
+  (cost, saving) = (total(tender, award), applied(tender, award).sum(amount))
+  var sentences: List<Text> = [
+    "This award covers {award.size} of {tender.lots.size.with_noun("lot", "lots")}.",
+    "It costs {tender.currency.show(cost)}, after {tender.currency.show(saving)} in discounts.",
+  ]
+
+  sentences.append(breaches(tender, award).map(load => breach_sentence(tender, load)))
+  if suggestion is some(found) and comparison(tender, award, found) is some(text) {
+    sentences.push(text)
+  }
+
+  sentences.join(" ")
+}
+
+fn comparison(tender: Tender, award: Award, found: Suggestion) -> Text? {
+  match compare(tender, award, found.award) {
+    :as_good if found.is_cheapest => "No award of as many lots keeps the rules and costs less."
+    :costs_more(extra) =>
+      "Another award would keep the rules and cost {tender.currency.show(extra)} less."
+    :leaves_lots_open =>
+      "{found.award.size.with_noun("lot", "lots")} could be awarded within the rules."
+    :as_good | :breaks_rules => none
+  }
+}
+
+// A line for each firm that has won something.
+pub fn contracts(tender: Tender, award: Award) -> List<Text> {
+  tender.firms.keys().filter_map(firm => {
+    won = contract(tender, award, firm)
+    if won.lots.is_empty() { return none }
+    "{tender.firms[firm].name}: {tender.currency.show(won.net())} for {lot_names(tender, won.lots)}"
+  })
+}
+
+pub fn plain_text(dossier: Dossier, suggestion: Suggestion?) -> Text {
+  (tender, award) = (dossier.tender, dossier.award)
+  var text = "Draft award notes: {tender.title}\n\n{summary(tender, award, suggestion)}\n"
+  for line in contracts(tender, award) { text.add("- {line}\n") }
+  for entry in entries(dossier) {
+    flag = if entry.status == :explained { "" } else { " [{entry.status.label}]" }
+    text.add("\n{entry.heading}{flag}\n{entry.note.decision}\n")
+    for point in entry.note.points { text.add("- {point}\n") }
+    if not entry.remark.is_blank() { text.add("Buyer's reason: {entry.remark.trim()}\n") }
+  }
+
+  text
+}

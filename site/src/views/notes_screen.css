@@ -1,0 +1,19 @@
+.notes-screen { display: grid; gap: 0.75rem; max-width: 52rem; margin-inline: auto }
+.progress { margin-inline-end: auto; font-weight: 600 }
+.report { padding: clamp(1rem, 5vw, 3rem) }
+h2 { font-size: 1.6rem }
+h3 { font-size: 1.15rem }
+.report :is(p, li) { font: 1.05rem/1.5 var(--font-heading); font-variant-numeric: lining-nums }
+ul { display: grid; gap: 0.25rem; margin: 0; padding-inline-start: 1.2rem }
+.note { display: grid; gap: 0.4rem; margin-top: 0.6rem; padding-top: 1rem; border-top: 1px solid var(--border); break-inside: avoid }
+header { display: flex; align-items: center; justify-content: space-between; gap: 1rem }
+.badge { flex: none }
+.link { justify-self: start; font-size: 0.8rem }
+textarea { width: 100%; max-width: none }
+.printed-reason { display: none; white-space: pre-wrap }
+
+@media print {
+  .notes-screen { max-width: none }
+  .report { padding: 0; border: 0 }
+  .printed-reason { display: block }
+}

@@ -1,0 +1,78 @@
+import test_tabs { css }
+import ../rules/fixtures { ash, east, elm, oak, offer, small_tender, south }
+import ./opening { open_with }
+
+with test_tabs
+
+const north_reason = "Your reason for North, 10 units"
+
+test "what's shown, copied and downloaded is the same report" {
+  var tender = small_tender()
+  offer(edit tender, elm, [south, east], :amount(20_00))
+  tab = open_with(tender, [oak, elm, elm])
+  tab.click("Notes")
+  tab.click("Copy")
+  tab.click("Download")
+  discount = "Its offer of $20.00 off South and East applies, and saves $20.00 across those lots."
+  expected = """
+    Draft award notes: Desks
+
+    This award covers 3 of 3 lots. It costs $550.00, after $20.00 in discounts. Another award would keep the rules and cost $5.00 less.
+    - Oak: $100.00 for North
+    - Elm: $450.00 for South and East
+
+    North, 10 units [Needs a reason]
+    Awarded to Oak, which bid $100.00.
+    - Ash bid $95.00, which is $5.00 less. Giving it this lot would lower the total by $5.00. No limit stands in its way.
+
+    South, 20 units
+    Awarded to Elm, which bid $190.00. {discount}
+    - This was the lowest bid.
+
+    East, 30 units
+    Awarded to Elm, which bid $280.00. {discount}
+    - This was the lowest bid.
+
+    """
+  expect tab.copied() == expected
+  expect tab.downloads().map(file => file.text()) == [expected]
+  shown = tab.texts(css(".report :is(p, li, h3)"))
+  expect shown.size == 12 and shown.all(text => expected.contains(text))
+}
+
+test "the buyer's reason stays with the winner that it was written for" {
+  tab = open_with(small_tender(), [oak, elm])
+  tab.click("Notes")
+  expect tab.texts(css(".badge")) == ["Needs a reason", "Explained", "Open"]
+  tab.type(north_reason, "Quicker delivery.")
+  expect tab.is_visible("Lots explained: 2 of 3")
+
+  tab.reload()
+  tab.click("Award North to Elm")
+  tab.click("Notes")
+  expect tab.value(north_reason) == ""
+  tab.click("Undo")
+  tab.click("Copy")
+  expect (tab.copied() else "").contains("\nBuyer's reason: Quicker delivery.\n")
+}
+
+test "a burst of typing is undone as one step" {
+  tab = open_with(small_tender(), [ash])
+  tab.click("Notes")
+  tab.click("Add your own reason for North, 10 units")
+  expect tab.is_focused(north_reason)
+  tab.type(north_reason, "Good")
+  tab.type(north_reason, "Good desks")
+  tab.click("Undo")
+  expect tab.value(north_reason) == "" and tab.is_disabled("Undo")
+}
+
+test "no reason excuses a broken limit" {
+  var tender = small_tender()
+  tender.caps.lots = 1
+  tab = open_with(tender, [oak, oak, elm])
+  tab.click("Notes")
+  tab.type(north_reason, "We like them.")
+  expect tab.texts(css(".badge")) == ["Breaks a limit", "Breaks a limit", "Explained"]
+  expect tab.has_text(css(".summary"), "Oak holds 2 lots, above the cap of 1 for one firm.")
+}

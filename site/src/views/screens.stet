@@ -1,0 +1,10 @@
+// Which of the page's tabs is showing.
+
+pub table Screen | label: Str {
+  award          | "Award"
+  notes          | "Notes"
+}
+
+pub var current = Screen.award
+
+pub fn show(screen: Screen) { @current = screen }
