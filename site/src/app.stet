@@ -4,6 +4,7 @@ import widgets/toasts
 import widgets/tooltips
 import ./desk
 import ./views/award_screen { AwardScreen }
+import ./views/bids_screen { BidsScreen }
 import ./views/masthead { Masthead }
 import ./views/notes_screen { NotesScreen }
 import ./views/screens { Screen }
@@ -41,6 +42,7 @@ view Page() {
       <tabs.Panel id="screens">
         match screens.current {
           :award => <AwardScreen/>
+          :bids => <BidsScreen/>
           :notes => <NotesScreen/>
         }
       </tabs.Panel>

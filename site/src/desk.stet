@@ -5,7 +5,7 @@ import ./example { example }
 import ./rules/dossier { Dossier }
 import ./rules/limits
 import ./rules/pricing
-import ./rules/tender { Award, FirmId, LotId }
+import ./rules/tender { Award, FirmId, LotId, Tender }
 
 live store = storage.slot("dossier", example(), on.outside_change: forget_history())
 var history = History<Dossier>.new(max_steps: 200)
@@ -41,6 +41,13 @@ pub fn set_remark(lot: LotId, text: Str) {
   }
 
   @remarking = lot
+}
+
+// If the edit fails partway, none of it is kept.
+pub fn revise<E>(make_edit: fn(edit Tender) fails E) fails E {
+  var edited = copy @tender
+  make_edit(edit edited)
+  change(it => it.revise(edited))
 }
 
 pub fn undo() { step(it => @history.undo(edit it)) }

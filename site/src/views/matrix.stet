@@ -20,7 +20,13 @@ pub view Matrix(
   )
   live table = data_table.table(@rows, row => "{row.id}", @columns, is_paged: false)
 
-  <data_table.Table table={@table} label={label} cards={false} class="matrix pin-first">
+  <data_table.Table
+    table={@table}
+    label={label}
+    empty="There are no lots yet."
+    cards={false}
+    class="matrix pin-first"
+  >
     view header(index, column) {
       if firm_in(column.field) is some(firm) {
         <th scope="col" class="firm-{firm_color(firm)}">firm_header(firm)</th>

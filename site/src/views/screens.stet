@@ -1,6 +1,7 @@
 // Which of the page's tabs is showing.
 
 pub table Screen | label: Str {
+  bids           | "Bids"
   award          | "Award"
   notes          | "Notes"
 }

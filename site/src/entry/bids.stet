@@ -1,0 +1,69 @@
+// Entering lots, bidders and bids. An id that's none adds a new one.
+import unicode
+import ../rules/tender { Bid, Firm, FirmId, Lot, LotId, Tender }
+import ./typed { refusal }
+
+pub fn save_lot(edit tender: Tender, id: LotId?, name: Str, units: Str) -> ignorable LotId {
+  lot = Lot { name: typed.words(name, "Give the lot a name."), units: typed.count(units, "Units") }
+  if lot_named(tender, name) is some(other) and id != other {
+    fail refusal("There's already a lot called {tender.lots[other].name}.")
+  }
+
+  place = id else LotId(next_number(tender.lots.keys().map(it => Int(it))))
+  tender.lots[place] = lot
+  place
+}
+
+pub fn save_firm(
+  edit tender: Tender,
+  id: FirmId?,
+  name: Str,
+  capacity: Str = "",
+  disqualified: Str = "",
+) -> ignorable FirmId {
+  if firm_named(tender, name) is some(other) and id != other {
+    fail refusal("There's already a bidder called {tender.firms[other].name}.")
+  }
+
+  place = id else FirmId(next_number(tender.firms.keys().map(it => Int(it))))
+  tender.firms[place] = Firm {
+    name: typed.words(name, "Give the bidder a name."),
+    capacity: if capacity.is_blank() { none } else { typed.count(capacity, "Capacity") },
+    disqualified: grounds(disqualified),
+    bids: tender.firms.get(place)?.bids else Map(),
+  }
+
+  place
+}
+
+// A blank withdraws the bid. A new price doesn't lift a disqualification.
+pub fn set_price(edit tender: Tender, lot: LotId, firm: FirmId, text: Str) {
+  if text.is_blank() {
+    return tender.firms[firm].bids.retain((other, _) => other != lot)
+  }
+
+  price = typed.price(text, tender.currency)
+  tender.firms[firm].bids.get_or_insert(lot, Bid { price }).price = price
+}
+
+// With no reason, the bid is reinstated.
+pub fn disqualify(edit tender: Tender, lot: LotId, firm: FirmId, reason: Text?) {
+  if tender.bid(lot, firm) is none { fail refusal("That bid has been removed.") }
+  tender.firms[firm].bids[lot].disqualified = reason
+}
+
+pub fn lot_named(tender: Tender, name: Str) -> LotId? {
+  tender.lots.keys().first_where(id => is_same_name(tender.lots[id].name, name))
+}
+
+pub fn firm_named(tender: Tender, name: Str) -> FirmId? {
+  tender.firms.keys().first_where(id => is_same_name(tender.firms[id].name, name))
+}
+
+fn is_same_name(a: Str, b: Str) -> Bool { unicode.name_key(a) == unicode.name_key(b) }
+
+fn grounds(text: Str) -> Text? {
+  if text.is_blank() { none } else { text.trim() }
+}
+
+fn next_number(used: [Int]) -> Int { (used.max() else 0) + 1 }

@@ -1,0 +1,1 @@
+.other-button { margin-inline-end: auto }
