@@ -8,6 +8,7 @@ import ./views/bids_screen { BidsScreen }
 import ./views/masthead { Masthead }
 import ./views/notes_screen { NotesScreen }
 import ./views/screens { Screen }
+import ./views/terms_screen { TermsScreen }
 
 type Shortcut = undo | redo
 
@@ -41,8 +42,9 @@ view Page() {
       </tabs.Tabs>
       <tabs.Panel id="screens">
         match screens.current {
-          :award => <AwardScreen/>
           :bids => <BidsScreen/>
+          :terms => <TermsScreen/>
+          :award => <AwardScreen/>
           :notes => <NotesScreen/>
         }
       </tabs.Panel>

@@ -66,4 +66,4 @@ fn grounds(text: Str) -> Text? {
   if text.is_blank() { none } else { text.trim() }
 }
 
-fn next_number(used: [Int]) -> Int { (used.max() else 0) + 1 }
+pub fn next_number(used: [Int]) -> Int { (used.max() else 0) + 1 }

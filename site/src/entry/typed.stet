@@ -19,7 +19,7 @@ pub fn count(text: Str, field: Str) -> Count {
 }
 
 pub fn price(text: Str, currency: Currency) -> Price {
-  currency.read_price(text) else fail refusal(
+  currency.read_price(words(text, "Give an amount.")) else fail refusal(
     "Write “{text.trim()}” as an amount such as 1,250.50, above 0 and under ten billion."
   )
 }

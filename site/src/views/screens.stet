@@ -2,6 +2,7 @@
 
 pub table Screen | label: Str {
   bids           | "Bids"
+  terms          | "Discounts and caps"
   award          | "Award"
   notes          | "Notes"
 }

@@ -1,0 +1,93 @@
+// The dialogs for a discount, and for the tender's caps.
+import text_search
+import widgets/combobox { MultiSelect, Option }
+import ../desk
+import ../entry/terms { BundleForm, CapsForm, save_bundle, save_caps }
+import ../rules/tender { BundleId, FirmId, LotId }
+import ./form_dialog { FormDialog, editor }
+
+pub view BundleDialog(id: BundleId?, on.close) {
+  live saved = if id is some(bundle) { desk.tender.bundles.get(bundle) } else { none }
+  live editing = editor(on.done: on.close())
+  var entered = if @saved is some(bundle) { BundleForm(bundle) } else { BundleForm {} }
+
+  <FormDialog
+    title={if id is none { "Add a discount" } else { "Edit discount" }}
+    editing={@editing}
+    on.save={@editing.apply(it => save_bundle(edit it, id, @entered))}
+  >
+    <label>
+      "Bidder"
+      <select value={edit @entered.firm}>
+        <option value="">"Choose…"</option>
+        for firm, bidder in desk.tender.firms { <option value="{Int(firm)}">{bidder.name}</option> }
+      </select>
+    </label>
+    <LotPicker lots={edit @entered.lots}/>
+    <label>
+      "Kind of discount"
+      <select value={edit @entered.kind}>
+        <option value="percent">"A percentage of those lots"</option>
+        <option value="amount">"A fixed amount"</option>
+      </select>
+    </label>
+    <label>
+      if @entered.kind == :percent { "Percent off" } else { "Amount off" }
+      <input inputmode="decimal" value={edit @entered.size}/>
+    </label>
+    view other_button() {
+      if id is none { return }
+      <button
+        type="button"
+        class="danger"
+        on.click={@editing.apply(it => it.bundles.retain((other, _) => id != other))}
+      >
+        "Remove discount"
+      </button>
+    }
+  </FormDialog>
+}
+
+view LotPicker(edit lots: List<LotId>) {
+  var search = ""
+  live matches =
+    desk.tender.lots.keys().filter(id => text_search.contains(desk.tender.lots[id].name, @search))
+
+  <div class="stack picker">
+    <label for="bundle-lots">"If it wins all of"</label>
+    <MultiSelect
+      id="bundle-lots"
+      chosen={@lots.filter_map(lot => option_for(lot))}
+      options={@matches.filter_map(lot => option_for(lot))}
+      on.search={@search = value}
+      on.change={@lots = value.filter_map(option => LotId(try option.value.to_int()))}
+    />
+  </div>
+}
+
+fn option_for(lot: LotId) -> Option? {
+  Option { value: "{Int(lot)}", label: try desk.tender.lots.get(lot)?.name }
+}
+
+pub view CapsDialog(on.close) {
+  live editing = editor(on.done: on.close())
+  var entered = CapsForm(desk.tender.caps)
+
+  <FormDialog
+    title="Caps on any one firm"
+    editing={@editing}
+    on.save={@editing.apply(it => save_caps(edit it, @entered))}
+  >
+    <label>
+      "Most lots" <input inputmode="numeric" placeholder="No cap" value={edit @entered.lots}/>
+    </label>
+    <label>
+      "Largest share of all units, in percent"
+      <input inputmode="decimal" placeholder="No cap" value={edit @entered.share}/>
+    </label>
+    <label>
+      "Highest value, after discounts"
+      <input inputmode="decimal" placeholder="No cap" value={edit @entered.value}/>
+    </label>
+  </FormDialog>
+}
