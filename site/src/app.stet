@@ -1,3 +1,4 @@
+import widgets/dialog
 import widgets/shortcuts { Command }
 import widgets/tabs
 import widgets/toasts
@@ -44,12 +45,22 @@ view Page() {
         match screens.current {
           :bids => <BidsScreen/>
           :terms => <TermsScreen/>
+          :award | :notes if desk.tender.lots.is_empty() => <NoLots/>
           :award => <AwardScreen/>
           :notes => <NotesScreen/>
         }
       </tabs.Panel>
     </main>
+    <dialog.ConfirmDialog/>
     <toasts.ToastList/>
     <tooltips.Tooltips/>
+  </div>
+}
+
+view NoLots() {
+  <div class="empty">
+    <h2>"There's nothing to award yet"</h2>
+    <p>"Begin with the lots, the bidders and their prices."</p>
+    <button class="primary" on.click={screens.show(:bids)}>"Enter the bids"</button>
   </div>
 }

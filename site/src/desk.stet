@@ -23,6 +23,7 @@ pub live currency = @tender.currency
 pub live total = pricing.total(@tender, @award)
 pub live discounts = pricing.applied(@tender, @award)
 pub live breaches = limits.breaches(@tender, @award)
+pub live is_unreadable = @store.is_unreadable
 pub live can_undo = @history.can_undo()
 pub live can_redo = @history.can_redo()
 
@@ -31,6 +32,7 @@ pub fn toggle(lot: LotId, firm: FirmId) {
   change(it => if it.award.get(lot) == firm { it.reopen(lot) } else { it.give(lot, firm) })
 }
 
+pub fn replace_dossier(next: Dossier) { change(it => it = next) }
 pub fn replace_award(next: Award) { change(it => it.replace_award(next)) }
 
 pub fn set_remark(lot: LotId, text: Str) {

@@ -1,0 +1,54 @@
+import test_tabs { BrowserTab, css, open_blank_tab, open_tab }
+import ../rules/fixtures { ash, elm, small_tender }
+import ./opening { open_with }
+
+with test_tabs
+
+fn choose(tab: BrowserTab, item: Str) {
+  tab.click("Tender")
+  tab.click(item)
+}
+
+fn open(tab: BrowserTab, contents: [u8]) {
+  tab.add_file("tender.json", "application/json", contents)
+  tab.type(css("input[type=file]"), "tender.json")
+}
+
+test "a tender that's saved to a file opens in another browser" {
+  tab = open_with(small_tender(), [ash, elm])
+  choose(tab, "Title and currency…")
+  tab.type("Title", "Chairs")
+  tab.type("Currency", "Euros")
+  tab.click("Save")
+  choose(tab, "Save to a file")
+
+  other = open_tab("/", browser: "other")
+  open(other, tab.downloads()[0].body)
+  expect other.texts(css("h1, #total")) == ["Chairs", "€285.00"]
+}
+
+test "a file that isn't a tender changes nothing" {
+  tab = open_with(small_tender())
+  open(tab, `{}`)
+  expect tab.is_visible("That file isn't a tender that this page can read.")
+  expect tab.texts(css("h1")) == ["Desks"]
+}
+
+test "starting a new tender asks first, and its empty screens lead to the bids" {
+  tab = open_with(small_tender())
+  choose(tab, "Start a new tender")
+  tab.click("Cancel")
+  expect tab.texts(css("h1")) == ["Desks"]
+  choose(tab, "Start a new tender")
+  tab.click("Replace")
+  tab.click(each("Award", "Notes"))
+  tab.click("Enter the bids")
+  expect tab.is_visible("There are no lots yet.")
+}
+
+test "the page says when what was saved can't be read" {
+  tab = open_blank_tab()
+  tab.store(:local, "dossier", "damaged")
+  tab.visit("/")
+  expect tab.has_text(css(".alert"), "couldn't be read")
+}
