@@ -1,6 +1,7 @@
-// The dialogs for a lot, a bidder and a bid. An id that's none adds a new one.
+// The dialogs for a lot, a bidder, a bid and a pasted sheet. An id that's none adds a new one.
 import ../desk
 import ../entry/bids
+import ../entry/sheet { add_sheet }
 import ../entry/typed { Refusal }
 import ../rules/tender { FirmId, LotId, Tender }
 import ./form_dialog { FormDialog, editor }
@@ -116,5 +117,27 @@ pub view DisqualifyDialog(lot: LotId, firm: FirmId, on.close) {
         "Reinstate"
       </button>
     }
+  </FormDialog>
+}
+
+pub view PasteDialog(on.close) {
+  live editing = editor(on.done: on.close())
+  var pasted = ""
+
+  <FormDialog
+    title="Paste from a spreadsheet"
+    accept="Add these bids"
+    editing={@editing}
+    on.save={@editing.apply(it => add_sheet(edit it, @pasted))}
+  >
+    <p>
+      "Copy a block with the headings Lot, Units and then each bidder's name. A name that's already here is updated, and a blank cell changes nothing."
+    </p>
+    <textarea
+      aria-label="Copied cells"
+      wrap="off"
+      placeholder="Lot\tUnits\tOak Ltd\tElm & Co\nNorth\t120\t74,400.00\t71,950.50\nSouth\t80\t49,200.00"
+      value={edit @pasted}
+    ></textarea>
   </FormDialog>
 }

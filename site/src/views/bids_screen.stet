@@ -5,12 +5,12 @@ import ../desk
 import ../entry/bids
 import ../rules/money { digits }
 import ../rules/tender { FirmId, LotId }
-import ./bid_dialogs { DisqualifyDialog, FirmDialog, LotDialog }
+import ./bid_dialogs { DisqualifyDialog, FirmDialog, LotDialog, PasteDialog }
 import ./form_dialog { attempt }
 import ./marks { FirmName, LotName }
 import ./matrix { Matrix }
 
-type Dialog = lot(LotId?) | firm(FirmId?) | disqualify(LotId, FirmId)
+type Dialog = lot(LotId?) | firm(FirmId?) | disqualify(LotId, FirmId) | paste
 
 pub view BidsScreen() {
   var open: Dialog? = none
@@ -22,6 +22,7 @@ pub view BidsScreen() {
       </p>
       <button on.click={@open = :lot(none)}><Icon name={icons.plus}/>"Add lot"</button>
       <button on.click={@open = :firm(none)}><Icon name={icons.plus}/>"Add bidder"</button>
+      <button on.click={@open = :paste}><Icon name={icons.clipboard_paste}/>"Paste bids"</button>
     </div>
     <Matrix label="Bids">
       view lot_cell(lot) {
@@ -63,6 +64,7 @@ pub view BidsScreen() {
         firm={firm}
         on.close={@open = none}
       />
+      some(:paste) => <PasteDialog on.close={@open = none}/>
       none => {}
     }
   </div>

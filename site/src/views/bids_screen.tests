@@ -106,3 +106,15 @@ test "a new bidder inherits nothing from one that was removed" {
   expect tab.value("Yew's bid for North") == ""
   expect total(tab) == ["$470.00"]
 }
+
+test "a pasted sheet goes in whole, or not at all" {
+  tab = open_bids()
+  tab.click("Paste bids")
+  tab.type("Copied cells", "Lot\tUnits\tYew\nNorth\t10\t90\nWest\t5\tn/a")
+  tab.click("Add these bids")
+  expect tab.has_text(css("dialog .alert"), "Row 3: Write “n/a” as an amount")
+  expect tab.count(css(".price-field")) == 9
+  tab.type("Copied cells", "Lot\tUnits\tYew\nNorth\t10\t90\nWest\t5\t45")
+  tab.click("Add these bids")
+  expect tab.count(css(".price-field")) == 16 and tab.value("Yew's bid for West") == "45.00"
+}

@@ -1,0 +1,34 @@
+import ../rules/fixtures { elm, north, oak, small_tender }
+import ../rules/tender { Bid }
+
+fn problem_with(pasted: Str) -> Text? {
+  var tender = Tender {}
+  add_sheet(edit tender, pasted) catch refused { return refused.message }
+  none
+}
+
+test "a sheet updates what it names, adds what's new and leaves the rest" {
+  var tender = small_tender()
+  tender.firms[elm].bids[north].disqualified = "Late"
+  add_sheet(
+    edit tender,
+    "Lot\tUnits\telm\tOak\tYew\r\nNorth\t12\t$1,000.50\t\t7\r\n\r\nWest\t5\t\t3\r\n",
+  )
+  expect tender.lots.values().map(lot => "{lot.name} {lot.units}")
+    == ["North 12", "South 20", "East 30", "West 5"]
+  expect tender.firms.values().map(firm => "{firm.name} {firm.bids.size}")
+    == ["Oak 4", "Elm 3", "Ash 2", "Yew 1"]
+  expect tender.bid(north, elm) == Bid { price: 1_000_50, disqualified: "Late" }
+  expect tender.bid(north, oak) == Bid { price: 100_00 }
+}
+
+test "a sheet that could be misread is refused" {
+  expect (problem_with(each("", "Lot\tOak\tElm\nNorth\t100\t110")) else "").starts_with(
+    "The first row must"
+  )
+  expect problem_with("Lot\tUnits\tOak\toak") == "Oak has two columns."
+  expect problem_with("Lot\tUnits\nNorth\t1\nNorth\t2") == "North has two rows."
+  expect problem_with("Lot\tUnits\nNorth") == "Row 2: Give the lot's name and its units."
+  expect problem_with("Lot\tUnits\tOak\nNorth\t1\t2\t3")
+    == "Row 2: There's a price under no bidder's name."
+}
