@@ -15,6 +15,15 @@
 
 html, body { background: var(--paper); font-variant-numeric: lining-nums tabular-nums }
 
+h2, h3 { font-family: var(--font-heading) }
+[role=tabpanel] { margin-top: 1rem }
+
+/* The look's gray buttons would be lost on the paper. */
+button:not(.plain, .ghost, .link, .primary, .danger, [role], .chip *, .toast *) {
+  border: 1px solid color-mix(in srgb, var(--foreground) 18%, transparent);
+  &:not(:hover) { background: var(--sheet) }
+}
+
 /* Each firm has a color, which follows it through every screen. */
 .firm-0 { --firm: light-dark(#23639b, #86bbea) }
 .firm-1 { --firm: light-dark(#a04a1f, #f0a57e) }
@@ -39,7 +48,7 @@ html, body { background: var(--paper); font-variant-numeric: lining-nums tabular
 
 .panel, .matrix { border: 1px solid var(--border); border-radius: var(--radius); background: var(--sheet) }
 .panel { display: grid; align-content: start; gap: 0.6rem; padding: 0.9rem 1.1rem; overflow-wrap: anywhere }
-.panel p { margin: 0 }
+.panel :is(p, h2, h3):not(dialog *), .hint { margin: 0 }
 
 .matrix { max-height: 85vh; margin: 0; padding: 0; --row-background: var(--sheet) }
 .matrix td { padding: 3px }
@@ -50,6 +59,6 @@ html, body { background: var(--paper); font-variant-numeric: lining-nums tabular
 .hint { color: var(--muted-foreground); font-size: 0.82rem }
 
 @media print {
-  html, body { background: none }
+  html, body { background: none; color-scheme: light }
   .no-print { display: none !important }
 }

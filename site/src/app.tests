@@ -23,6 +23,7 @@ test "a second click opens the lot again" {
   tab = open_tab("/")
   tab.click("Award Plains to Elmstead")
   expect tab.is_visible("Total for 7 of 8 lots")
+  expect tab.texts(css(".holder"))[4..7] == ["Dovetail", "Not awarded", "Birch & Co"]
   expect tab.texts(css("#total")) == ["$938,358.10"]
 }
 
@@ -63,4 +64,14 @@ test "two tabs share one award, and neither can undo the other's move" {
   second.click("Award Plains to Birch & Co")
   expect first.texts(css("#total")) == ["$1,044,276.39"]
   expect first.is_disabled("Undo") and not second.is_disabled("Undo")
+}
+
+test "every screen fits a phone, and no price is cut off" {
+  tab = open_tab("/")
+  tab.resize(390, 800)
+  expect not tab.overflows_horizontally(css("td:has(#bid-1-1-price)"))
+  for screen in ["Bids", "Discounts and caps", "Award", "Notes"] {
+    tab.click(screen)
+    expect not tab.overflows_horizontally(css("html"))
+  }
 }

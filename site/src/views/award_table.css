@@ -4,7 +4,6 @@
   align-items: center;
   gap: 0 0.3rem;
   width: 100%;
-  min-width: 8rem;
   padding: 0.35rem 0.5rem;
   border-radius: 6px;
   text-align: end;
@@ -33,3 +32,4 @@
 .no-bid { display: block; padding-inline: 0.5rem; color: var(--muted-foreground); font-size: 0.75rem; text-align: end }
 .tags { grid-area: tags; display: flex; flex-wrap: wrap; gap: 2px }
 .over { margin-inline-end: 0.3rem; color: var(--bad) }
+.holder { display: block; overflow: hidden; color: var(--caution); font-size: 0.72rem; line-height: 1.25; text-overflow: ellipsis }

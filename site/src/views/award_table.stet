@@ -10,7 +10,13 @@ import ./matrix { Matrix }
 
 pub view AwardTable() {
   <Matrix label="Award table">
-    view lot_cell(lot) { <LotName lot={lot}/> }
+    view lot_cell(lot) {
+      <LotName lot={lot}/>
+      // The winning bid may be scrolled out of sight.
+      <span class="holder">
+        if desk.award.get(lot) is some(firm) { <FirmName firm={firm}/> } else { "Not awarded" }
+      </span>
+    }
     view firm_header(firm) {
       if desk.breaches.any(load => load.firm == firm) {
         <span class="over" role="img" aria-label="Over a limit">

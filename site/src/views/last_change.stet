@@ -7,7 +7,11 @@ import ../rules/phrases { offer_phrase }
 import ../rules/tender { Award }
 
 pub view LastChange() {
-  <section class="panel last-change" aria-live="polite">
+  <section
+    class="panel last-change"
+    class.has-news={desk.previous_award is not none}
+    aria-live="polite"
+  >
     <h2>"Last change"</h2>
     if desk.previous_award is some(before) {
       outcome = effect(desk.tender, before, desk.award)

@@ -1,8 +1,8 @@
 .firm-name { color: var(--firm); font-weight: 650 }
 .struck { text-decoration: line-through }
-.lot-name { display: grid; min-width: 5.5rem; max-width: 14rem; line-height: 1.25; white-space: normal }
+.lot-name { display: grid; min-width: 5.5rem; max-width: 14rem; line-height: 1.25; white-space: normal; overflow-wrap: anywhere }
 .lot-name b { font-weight: 600 }
-.lot-name small { color: var(--muted-foreground) }
+.lot-name small { color: var(--muted-foreground); font-size: 0.72rem }
 
 .tag {
   --ink: var(--tag-ink, var(--firm));

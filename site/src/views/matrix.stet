@@ -1,6 +1,6 @@
 // A table with a row for each lot and a column for each bidder.
 import fields
-import extra/data_table
+import extra/data_table { Width }
 import ../desk
 import ../rules/tender { FirmId, LotId }
 import ./marks { firm_color }
@@ -15,9 +15,11 @@ pub view Matrix(
   bid_cell: view(LotId, FirmId),
 ) {
   live rows = desk.tender.lots.map((id, lot) => LotRow { id: Int(id), name: lot.name })
-  live columns = [data_table.column("name", "Lot", sortable: false)] + desk.tender.firms.map(
-    (id, firm) => data_table.column(field_of(id), firm.name, has_data: false)
-  )
+  live width: Width = if has_long_prices() { 190 } else { 142 }
+  live columns = [data_table.column("name", "Lot", sortable: false, width: 144)]
+    + desk.tender.firms.map(
+      (id, firm) => data_table.column(field_of(id), firm.name, width: @width, has_data: false)
+    )
   live table = data_table.table(@rows, row => "{row.id}", @columns, is_paged: false)
 
   <data_table.Table
@@ -39,6 +41,10 @@ pub view Matrix(
       if firm_in(field) is some(firm) { bid_cell(lot, firm) } else { lot_cell(lot) }
     }
   </data_table.Table>
+}
+
+fn has_long_prices() -> Bool {
+  desk.tender.firms.any((_, firm) => firm.bids.any((_, bid) => bid.price >= 1_000_000_00))
 }
 
 fn field_of(firm: FirmId) -> Text { "firm{Int(firm)}" }

@@ -1,5 +1,5 @@
 .notes-screen { display: grid; gap: 0.75rem; max-width: 52rem; margin-inline: auto }
-.progress { margin-inline-end: auto; font-weight: 600 }
+.progress { flex: 1 1 18rem; font-weight: 600 }
 .report { padding: clamp(1rem, 5vw, 3rem) }
 h2 { font-size: 1.6rem }
 h3 { font-size: 1.15rem }
