@@ -1,10 +1,12 @@
 // The award that the page suggests: as many lots as the rules allow, at the lowest total.
 import ../rules/limits { all_keep_limits, breaches }
+import ../rules/moves { limits_in_the_way, moved }
+import ../rules/pricing { total }
 import ../rules/tender { Award, Tender }
 import ./packages { Puzzle }
 import ./solve { solve }
 
-// That's a few seconds' work for a large tender.
+// In a browser, that's a second or two for a tender of 50 lots.
 const usual_steps = 1_000_000
 
 // `is_cheapest` is false if the search stopped before it had ruled out every other award.
@@ -33,5 +35,23 @@ fn search(tender: Tender, max_steps: Int) -> Suggestion {
     for at in package.lots { award[lots[at]] = firm }
   }
 
+  // A search that was cut short may have missed a saving that anyone could see in the table.
+  if not solution.is_finished {
+    while one_move_better(tender, award) is some(better) { award = better }
+  }
+
   Suggestion { award, is_cheapest: solution.is_finished }
+}
+
+fn one_move_better(tender: Tender, award: Award) -> Award? {
+  cost = total(tender, award)
+  for lot, _ in tender.lots {
+    for firm in tender.firms.keys().filter(it => tender.is_eligible(lot, it)) {
+      if not limits_in_the_way(tender, award, lot, firm).is_empty() { continue }
+      after = moved(award, lot, firm)
+      if after.size > award.size or total(tender, after) < cost { return after }
+    }
+  }
+
+  none
 }

@@ -3,6 +3,7 @@ import ../rules/fixtures {
 }
 import ../rules/moves { moved }
 import ../rules/pricing { total }
+import ../rules/reasons { passed_over }
 
 test "dearer bids are suggested if their discount makes up for it" {
   var tender = small_tender()
@@ -54,4 +55,12 @@ fn every_award(tender: Tender) -> List<Award> {
 test "a tender of 20 lots and 8 firms is searched to the end" {
   found = suggest(realistic_tender(each(1, 2, 3), 20, 8))
   expect found.is_cheapest and found.award.size == 20
+}
+
+test "however short the search, only a tie in its award goes unexplained" (seed: u32) {
+  tender = random_tender(seed)
+  award = suggest(tender, max_steps: each(1, 6, 1_000)).award
+  for rival in tender.lots.keys().flat_map(lot => passed_over(tender, award, lot)) {
+    if rival.reason is :unexplained(switching) { expect switching.change == 0 }
+  }
 }
