@@ -77,7 +77,7 @@ fn comparison(tender: Tender, rival: PassedOver, winning: Price) -> Text {
   name = tender.firms[rival.firm].name
   if rival.price == winning { return "{name} bid the same." }
   gap = tender.currency.show((rival.price - winning).abs())
-  direction = if rival.price < winning { "less" } else { "more" }
+  direction = if rival.price < winning { "less" } else { "more, but would earn a discount" }
   "{name} bid {tender.currency.show(rival.price)}, which is {gap} {direction}."
 }
 

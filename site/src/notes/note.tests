@@ -50,7 +50,7 @@ test "a note admits it when a tie or a better deal was passed over" {
   expect note.needs_reason
   expect note.points == [
     "Oak bid the same. Giving it this lot would leave the total unchanged. No limit stands in its way.",
-    "Elm bid $110.00, which is $15.00 more. Giving it this lot would gain a discount of $20.00 from Elm (on North and East), and so lower the total by $5.00. No limit stands in its way.",
+    "Elm bid $110.00, which is $15.00 more, but would earn a discount. Giving it this lot would gain a discount of $20.00 from Elm (on North and East), and so lower the total by $5.00. No limit stands in its way.",
   ]
 }
 

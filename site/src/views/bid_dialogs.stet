@@ -91,20 +91,21 @@ pub view DisqualifyDialog(lot: LotId, firm: FirmId, on.close) {
   var reason: Text = @saved else ""
 
   fn save() {
-    @editing.apply(
-      it => bids.disqualify(
-        edit it,
-        lot,
-        firm,
-        typed.words(@reason, "Give a reason, for the lot's note to cite."),
-      )
-    )
+    @editing.apply(it => {
+      grounds = typed.words(@reason, "Give a reason, for the lot's note to cite.")
+      bids.disqualify(edit it, lot, firm, grounds)
+    })
   }
 
   <FormDialog title="Disqualify a bid" accept="Disqualify" editing={@editing} on.save={save()}>
     if desk.tender.bid(lot, firm) is some(bid) {
       <p>
         "{desk.tender.firms[firm].name} bid {desk.currency.show(bid.price)} for {desk.tender.lots[lot].name}."
+      </p>
+    }
+    if desk.tender.firms.get(firm)?.disqualified is some(why) {
+      <p class="alert warning">
+        "The whole firm is disqualified ({why}). Edit the bidder to lift that."
       </p>
     }
     <label>"Reason" <input value={edit @reason} autofocus/></label>

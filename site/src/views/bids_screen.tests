@@ -118,3 +118,14 @@ test "a pasted sheet goes in whole, or not at all" {
   tab.click("Add these bids")
   expect tab.count(css(".price-field")) == 16 and tab.value("Yew's bid for West") == "45.00"
 }
+
+test "disqualifying a firm reopens its lots, and each of its bids says why" {
+  tab = open_bids()
+  tab.click("Edit Elm")
+  tab.type("Disqualified because", "Debarred")
+  tab.click("Save")
+  tab.click("Disqualify Elm's bid for North")
+  expect tab.has_text(css("dialog .alert"), "The whole firm is disqualified (Debarred).")
+  tab.click("Cancel")
+  expect total(tab) == ["$95.00"]
+}

@@ -2,7 +2,7 @@
 import icons { Icon }
 import ../desk
 import ../rules/money { percent_digits }
-import ../rules/phrases { offer_phrase }
+import ../rules/phrases { offer_phrase, standing_phrase }
 import ../rules/pricing { list_price, worth }
 import ../rules/tender { Bundle, BundleId }
 import ./marks { BundleTag, FirmName, firm_color }
@@ -34,15 +34,11 @@ view Discounts() {
 }
 
 view Offer(id: BundleId, bundle: Bundle, on.open) {
-  (price, saving) = (list_price(desk.tender, bundle), worth(desk.tender, bundle))
-
   <div class="line firm-{firm_color(bundle.firm)}">
     <BundleTag id={id}/>
     <div>
       <p><FirmName firm={bundle.firm}/> ": {offer_phrase(desk.tender, bundle)}"</p>
-      <p class="hint">
-        "{desk.currency.show(price)} − {desk.currency.show(saving)} = {desk.currency.show(price - saving)}"
-      </p>
+      <p class="hint">{arithmetic(bundle)}</p>
     </div>
     <button
       class="ghost"
@@ -52,6 +48,14 @@ view Offer(id: BundleId, bundle: Bundle, on.open) {
       <Icon name={icons.pencil}/>"Edit"
     </button>
   </div>
+}
+
+fn arithmetic(bundle: Bundle) -> Text {
+  barred = bundle.lots.filter(lot => not desk.tender.is_eligible(lot, bundle.firm))
+  if not barred.is_empty() { return standing_phrase(desk.tender, :no_valid_bid(barred)) }
+  (price, saving) = (list_price(desk.tender, bundle), worth(desk.tender, bundle))
+  currency = desk.currency
+  "{currency.show(price)} − {currency.show(saving)} = {currency.show(price - saving)}"
 }
 
 view Caps() {

@@ -71,3 +71,13 @@ test "caps are set, lifted, and held against the award that's already made" {
   tab.click("Award")
   expect tab.texts(css(".breaches p")) == ["Oak holds 3 lots, above the cap of 2 for one firm."]
 }
+
+test "a discount that rests on a disqualified bid shows no price" {
+  var tender = small_tender()
+  offer(edit tender, oak, [north, south], :percent(10_00))
+  tender.firms[oak].bids[south].disqualified = "Late"
+  tab = open_with(tender)
+  expect tab.texts(css(".standing")) == ["No valid bid for South"]
+  tab.click("Discounts and caps")
+  expect tab.texts(css(".discounts .line .hint")) == ["No valid bid for South"]
+}
