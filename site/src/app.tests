@@ -75,3 +75,10 @@ test "every screen fits a phone, and no price is cut off" {
     expect not tab.overflows_horizontally(css("html"))
   }
 }
+
+test "no run of random clicks and typing makes the page panic" {
+  set_time_limit(120s)
+  tab = open_tab("/")
+  tab.click(each("Bids", "Discounts and caps", "Award", "Notes"))
+  tab.run_random_steps(60)
+}

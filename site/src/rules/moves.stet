@@ -8,6 +8,9 @@ import ./tender { Award, FirmId, LotId, Tender }
 pub data Effect { change: Int, gained: List<Discount>, lost: List<Discount> }
 
 pub fn moved(take award: Award, lot: LotId, firm: FirmId) -> Award {
+  claim result.get(lot) == firm
+  claim every other: LotId { other == lot or result.get(other) == (old award).get(other) }
+
   award[lot] = firm
   award
 }

@@ -9,11 +9,18 @@ part pricing_proofs
 pub data Contract { lots: List<LotId>, units: Int, gross: Int, discounts: List<Discount> }
 
 pub fn Contract.saving(self) -> Int { @discounts.sum(amount) }
-pub fn Contract.net(self) -> Int { @gross - @saving() }
+
+pub fn Contract.net(self) -> Int {
+  claim result + @discounts.sum(amount) == @gross
+
+  @gross - @saving()
+}
 
 pub fn contract(tender: Tender, award: Award, firm: FirmId) -> Contract {
   claim every discount in result.discounts { is_earned(tender, award, firm, discount) }
   claim share_no_lot(result.discounts)
+  claim result.discounts == best_combination(earned(tender, award, firm))
+  claim result.units == result.lots.sum(lot => Int(tender.lots[lot].units))
   claim result.gross == result.lots.sum(lot => cents_bid(tender, firm, lot))
 
   // However the offers pile up, a firm never ends up owing the buyer money.
@@ -63,6 +70,11 @@ pub spec fn is_earned(tender: Tender, award: Award, firm: FirmId, discount: Disc
 
 fn earned(tender: Tender, award: Award, firm: FirmId) -> List<Discount> {
   claim every discount in result { is_earned(tender, award, firm, discount) }
+  claim every id, bundle in tender.bundles {
+    if bundle.firm == firm and (every lot in bundle.lots { award.get(lot) == firm }) {
+      any discount in result { discount.bundle == id }
+    }
+  }
 
   var found = List<Discount>()
   for id, bundle in tender.bundles {
@@ -77,6 +89,9 @@ fn earned(tender: Tender, award: Award, firm: FirmId) -> List<Discount> {
 // What a bundle takes off. A percentage is rounded once, on the sum of its lots.
 pub fn worth(tender: Tender, bundle: Bundle) -> Cents {
   claim result <= list_price(tender, bundle)
+  claim if bundle.offer is :percent(percent) {
+    -5_000 < result * 10_000 - list_price(tender, bundle) * percent <= 5_000
+  }
 
   price = list_price(tender, bundle)
   match bundle.offer {
@@ -94,5 +109,7 @@ pub fn list_price(tender: Tender, bundle: Bundle) -> Cents {
 }
 
 fn cents_bid(tender: Tender, firm: FirmId, lot: LotId) -> Int {
+  claim if tender.is_eligible(lot, firm) { result == tender.firms[firm].bids[lot].price }
+
   if tender.bid(lot, firm) is some(bid) { bid.price } else { 0 }
 }

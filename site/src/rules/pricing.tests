@@ -1,4 +1,7 @@
-import ./fixtures { ash, award_to, east, elm, north, oak, offer, small_tender, south }
+import random
+import ./fixtures {
+  random_tender, ash, award_to, east, elm, north, oak, offer, small_tender, south,
+}
 
 test "with no discounts, the total is the sum of the winning bids" {
   expect total(small_tender(), award_to([ash, oak, elm])) == 575_00
@@ -36,4 +39,36 @@ test "a fixed discount never takes off more than its own lots cost" {
   var tender = small_tender()
   offer(edit tender, oak, [north, south], :amount(5_000_00))
   expect total(tender, award_to([oak, oak, oak])) == 300_00
+}
+
+test "the total is the winning bids, less the best set of discounts that the rules allow" (
+  seed: u32,
+) {
+  tender = random_tender(seed)
+  var dice = random.new(seed), award = Award(), bids = 0
+  for lot, _ in tender.lots {
+    // One firm is favored, so that it often earns several discounts.
+    firm = FirmId(max(dice.below(8) - 4, 1))
+    if not tender.is_eligible(lot, firm) { continue }
+    award[lot] = firm
+    bids += tender.firms[firm].bids[lot].price
+  }
+
+  saving = most_saved(tender, award, tender.bundles.values(), [])
+  expect total(tender, award) == bids - saving
+  expect applied(tender, award).sum(amount) == saving
+}
+
+// A slow model, which shares no code with the pricing that it checks.
+fn most_saved(tender: Tender, award: Award, bundles: [Bundle], discounted: [LotId]) -> Int {
+  bundle = bundles.first() else return 0
+  without = most_saved(tender, award, bundles[1..], discounted)
+  if bundle.lots.any(lot => award.get(lot) != bundle.firm or discounted.has(lot)) { return without }
+  price = bundle.lots.sum(lot => Int(tender.firms[bundle.firm].bids[lot].price))
+  saved = match bundle.offer {
+    :percent(percent) => price * percent / 10_000 + Int(price * percent % 10_000 >= 5_000)
+    :amount(cents) => min(price, cents)
+  }
+
+  max(without, saved + most_saved(tender, award, bundles[1..], discounted + bundle.lots))
 }
