@@ -1,5 +1,4 @@
-// The made-up tender that a first visit opens with. Its award keeps every rule, but can be
-// bettered.
+// The made-up tender that a first visit opens with. Its award is lawful, but not the cheapest.
 import ./rules/dossier { Dossier }
 import ./rules/money { Price }
 import ./rules/tender { Bid, Bundle, BundleId, Caps, Firm, FirmId, Lot, LotId, Tender }

@@ -25,14 +25,11 @@ pub fn save_firm(
     fail refusal("There's already a bidder called {tender.firms[other].name}.")
   }
 
+  firm_name = typed.words(name, "Give the bidder a name.")
+  most = if capacity.is_blank() { none } else { some(typed.count(capacity, "Capacity")) }
   place = id else FirmId(next_number(tender.firms.keys().map(it => Int(it))))
-  tender.firms[place] = Firm {
-    name: typed.words(name, "Give the bidder a name."),
-    capacity: if capacity.is_blank() { none } else { typed.count(capacity, "Capacity") },
-    disqualified: grounds(disqualified),
-    bids: tender.firms.get(place)?.bids else Map(),
-  }
-
+  edit firm = tender.firms.get_or_insert(place, Firm { name: firm_name })
+  (firm.name, firm.capacity, firm.disqualified) = (firm_name, most, grounds(disqualified))
   place
 }
 

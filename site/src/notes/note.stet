@@ -3,7 +3,7 @@ import ../rules/discounts { Discount }
 import ../rules/limits { Load, breaches_by }
 import ../rules/money { Price }
 import ../rules/moves { Effect, limits_in_the_way }
-import ../rules/phrases { breach_phrase, breach_sentence, listed, lot_names, offer_phrase }
+import ../rules/phrases { breach_phrase, breach_sentence, lot_names, offer_phrase }
 import ../rules/pricing { contract }
 import ../rules/reasons { PassedOver, passed_over }
 import ../rules/tender { Award, FirmId, LotId, Tender }

@@ -1,7 +1,6 @@
 // The award table, where a click on a bid awards its lot.
 import icons { Icon }
 import ../desk
-import ../rules/limits { Load }
 import ../rules/moves { limits_in_the_way, moved }
 import ../rules/pricing
 import ../rules/tender { FirmId, LotId }

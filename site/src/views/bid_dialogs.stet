@@ -2,8 +2,8 @@
 import ../desk
 import ../entry/bids
 import ../entry/sheet { add_sheet }
-import ../entry/typed { Refusal }
-import ../rules/tender { FirmId, LotId, Tender }
+import ../entry/typed
+import ../rules/tender { FirmId, LotId }
 import ./form_dialog { FormDialog, editor }
 
 pub view LotDialog(id: LotId?, on.close) {

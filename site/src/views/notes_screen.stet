@@ -5,7 +5,6 @@ import widgets/toasts
 import ../advice
 import ../desk
 import ../notes/report { Entry, Status }
-import ./marks { firm_color }
 
 live entries = report.entries(desk.dossier)
 

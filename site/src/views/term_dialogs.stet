@@ -3,7 +3,7 @@ import text_search
 import widgets/combobox { MultiSelect, Option }
 import ../desk
 import ../entry/terms { BundleForm, CapsForm, save_bundle, save_caps }
-import ../rules/tender { BundleId, FirmId, LotId }
+import ../rules/tender { BundleId, LotId }
 import ./form_dialog { FormDialog, editor }
 
 pub view BundleDialog(id: BundleId?, on.close) {
