@@ -44,7 +44,6 @@ pub proof fn none_saves_more(earned: [Discount], other: [Discount]) {
 
   first = earned.first() else return
   if other.find(first) is some(at) {
-    sum_without(other, at, amount)
     none_saves_more(earned[1..].filter(it => are_apart(first, it)), other.without(at))
   } else {
     none_saves_more(earned[1..], other)

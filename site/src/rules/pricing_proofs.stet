@@ -14,6 +14,7 @@ proof fn within_the_bids(tender: Tender, award: Award, firm: FirmId, discounts: 
     .filter(lot => award.get(lot) == firm)
     .sum(lot => cents_bid(tender, firm, lot))
 
+  // Each discount is at most the bids for its own lots.
   sum_le(discounts, amount, it => bids_among(tender, firm, tender.lots.keys(), it.lots))
   each_bid_counts_once(tender, award, firm, discounts, tender.lots.keys())
 }
