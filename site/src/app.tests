@@ -12,6 +12,7 @@ test "each bid says what a click would do, and the click does that" {
   tab = open_tab("/")
   expect tab.texts(css("[id^=bid-7-].outlook"))
     == ["Over capacity", "Awarded", "−$4,691.71", "+$6,600.00"]
+  expect tab.texts(css(".outlook .saves")) == ["−$4,691.71"]
   tab.click("Award South Bay to Cedarline")
   expect tab.texts(css("#total")) == ["$1,046,616.39"]
   tab.reload()

@@ -42,3 +42,13 @@ test "a saved file reads back, unless it awards a lot to a disqualified bid" {
   forged = saved.replace(`"price":9500`, `"price":9500,"disqualified":"Late"`)
   expect json.try_decode<Dossier>(forged) is none
 }
+
+test "a remark goes with its bid, and isn't inherited by a later one" {
+  var dossier = awarded(small_tender(), [ash]), without_ash = small_tender()
+  dossier.set_remark(north, "Good desks")
+  without_ash.firms.retain((firm, _) => firm != ash)
+  dossier.revise(without_ash)
+  dossier.revise(small_tender())
+  expect dossier.give(north, ash)
+  expect dossier.remark(north) == ""
+}

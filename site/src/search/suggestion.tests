@@ -31,7 +31,16 @@ test "a search that's cut short doesn't call its answer the cheapest" {
 }
 
 test "the suggestion is as good as the best of all possible awards" (seed: u32) {
-  tender = random_tender(seed)
+  expect_best(random_tender(seed))
+}
+
+// Few tenders turn on a single cent, so it takes many to catch a search that's off by one.
+test "that holds for 1,000 tenders in a row" {
+  set_time_limit(120s)
+  for seed in 0..1_000 { expect_best(random_tender(u32(seed))) }
+}
+
+fn expect_best(tender: Tender) {
   lawful = every_award(tender).filter(award => breaches(tender, award).is_empty())
   best = lawful.map(award => (-award.size, total(tender, award))).min()
   found = suggest(tender)

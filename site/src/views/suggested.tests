@@ -1,5 +1,5 @@
-import test_tabs { css }
-import ../rules/fixtures { ash, elm, north, oak, offer, small_tender, south }
+import test_tabs { css, wait }
+import ../rules/fixtures { ash, elm, north, oak, offer, realistic_tender, small_tender, south }
 import ./opening { open_with }
 
 with test_tabs
@@ -33,4 +33,29 @@ test "it says when the limits leave a lot with no taker" {
   tender.caps.value = 250_00
   expect open_with(tender)
     .is_visible("With these bids and limits, at least 1 lot has to stay open.")
+}
+
+test "the old suggestion goes as soon as its bid is disqualified" {
+  tab = open_with(small_tender(), [none, elm, elm])
+  expect tab.texts(css(".suggested li")) == ["North → Ash"]
+  tab.click("Bids")
+  tab.click("Disqualify Ash's bid for North")
+  tab.type("Reason", "Late")
+  tab.click("Disqualify")
+  tab.click("Award")
+  expect tab.texts(css(".suggested :is(p, li)")) == ["Searching for the cheapest award…"]
+  wait(1s)
+  expect tab.texts(css(".suggested li")) == ["North → Oak"]
+}
+
+test "an award isn't called the cheapest if the search didn't finish" {
+  set_time_limit(120s)
+  var tender = realistic_tender(1, 20, 6)
+  tender.caps.share = 12_00
+  tab = open_with(tender)
+  tab.click("Use this award")
+  expect tab.texts(css(".suggested p")) == [
+    "No cheaper award was found.",
+    "This tender is too large to search to the end, so a better award may exist.",
+  ]
 }

@@ -49,6 +49,7 @@ test "a discount can be changed to a fixed amount, and removed" {
   tab.type("Amount off", "12")
   tab.click("Save")
   tab.click("Edit $12.00 off North and South")
+  expect tab.value("Amount off") == "12.00"
   tab.click("Remove discount")
   expect tab.is_visible("No discounts have been entered.")
 }
