@@ -14,7 +14,7 @@ pub fn words(text: Str, if_blank: Str) -> Text {
 }
 
 pub fn count(text: Str, field: Str) -> Count {
-  Count.of(read_whole(text) else 0)
+  Count.of(read_whole(text.trim()) else 0)
     else fail refusal("{field} must be a whole number, from 1 to a billion.")
 }
 

@@ -17,8 +17,6 @@ pub table Currency | symbol: Str | label: Str {
 
 pub Currency is Json
 
-type Hundredths = Decimal(2)
-
 // Rounds to the nearest cent. Half a cent goes up, which in a discount favors the buyer.
 pub fn percent_of(amount: Cents, percent: Percent) -> Cents {
   claim -5_000 < result * 10_000 - amount * percent <= 5_000
@@ -49,28 +47,70 @@ pub fn percent_digits(percent: Percent) -> Text {
 }
 
 pub fn Currency.read_price(self, text: Str) -> Price? {
+  claim if result is some(price) {
+    spells((text.trim().strip_prefix(@symbol) else text.trim()).trim(), price)
+  }
+
   typed = text.trim()
-  Price.of(try read_hundredths(typed.strip_prefix(@symbol) else typed))
+  Price.of(try read_hundredths((typed.strip_prefix(@symbol) else typed).trim()))
 }
 
 pub fn read_percent(text: Str) -> Percent? {
+  claim if result is some(percent) {
+    spells((text.trim().strip_suffix("%") else text.trim()).trim(), percent)
+  }
+
   typed = text.trim()
-  Percent.of(try read_hundredths(typed.strip_suffix("%") else typed))
+  Percent.of(try read_hundredths((typed.strip_suffix("%") else typed).trim()))
 }
 
 // Commas may only separate thousands. So "12,50" is refused, and never read as 1,250.
 pub fn read_whole(text: Str) -> Int? {
-  groups = text.trim().split(',').list()
-  first = try groups.first()
-  if groups.size > 1 and (not 1 <= first.size <= 3 or first.starts_with("0")) { return none }
-  if groups[1..].any(group => group.size != 3) { return none }
-  Int.of(try groups.join("").parse_digits(10))
+  claim if result is some(number) { is_whole(text) and number == whole_value(text) }
+
+  if text.has(',') {
+    if text[0] is ',' | '0' { return none }
+    for at, byte in text.bytes {
+      if (byte == ',') != ((text.size - at) % 4 == 0) { return none }
+    }
+  }
+
+  text.bytes.filter(byte => byte != ',').parse_digits(10)
 }
 
 fn read_hundredths(text: Str) -> Int? {
-  (before, after) = text.trim().cut('.')
-  fraction = after else "0"
-  if fraction.size > 2 { return none }
+  claim if result is some(number) { spells(text, number) }
+
+  (before, after) = text.cut('.')
+  fraction = after else ""
   whole = if before.is_empty() { 0 } else { try read_whole(before) }
-  (try Hundredths.read("{whole}.{fraction}")).units
+  part = match fraction.size {
+    0 => 0
+    1 => 10 * try fraction.parse_digits(10)
+    2 => try fraction.parse_digits(10)
+    else => return none
+  }
+
+  (try whole.checked_mul(100)).checked_add(part)
 }
+
+// The text is a whole number with at most two decimals, and it's worth just this many hundredths.
+pub spec fn spells(text: Str, hundredths: Int) -> Bool {
+  (whole, after) = text.cut('.')
+  decimals = after else ""
+  is_whole(whole)
+    and decimals.size <= 2
+    and (every byte in decimals.bytes { byte.is_digit() })
+    and hundredths
+      == whole_value(whole) * 100
+        + value_of_digits(decimals.bytes, 10) * if decimals.size == 1 { 10 } else { 1 }
+}
+
+// It's all digits, or else just every fourth character from the right is a comma.
+pub spec fn is_whole(text: [u8]) -> Bool {
+  every at, byte in text {
+    if text.has(',') and (text.size - at) % 4 == 0 { byte == ',' } else { byte.is_digit() }
+  }
+}
+
+pub spec fn whole_value(text: [u8]) -> Int { value_of_digits(text.filter(byte => byte != ','), 10) }
