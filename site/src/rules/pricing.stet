@@ -22,6 +22,7 @@ pub fn contract(tender: Tender, award: Award, firm: FirmId) -> Contract {
   claim result.discounts == best_combination(earned(tender, award, firm))
   claim result.units == result.lots.sum(lot => Int(tender.lots[lot].units))
   claim result.gross == result.lots.sum(lot => cents_bid(tender, firm, lot))
+  claim result.gross == bids_won(tender, award, firm)
 
   // However the offers pile up, a firm never ends up owing the buyer money.
   claim 0 <= result.discounts.sum(amount) <= result.gross
@@ -38,12 +39,39 @@ pub fn contract(tender: Tender, award: Award, firm: FirmId) -> Contract {
 }
 
 pub fn total(tender: Tender, award: Award) -> Int {
-  tender.firms.keys().sum(firm => contract(tender, award, firm).net())
+  claim result == winning_bids(tender, award) - applied(tender, award).sum(amount)
+  claim 0 <= result <= winning_bids(tender, award)
+
+  proof add_up_by_firm(tender, award)
+  firms = tender.firms.keys()
+  var cents = 0
+  for at, firm in firms {
+    invariant cents + firms[..at].sum(it => contract(tender, award, it).discounts.sum(amount))
+      == firms[..at].sum(it => bids_won(tender, award, it))
+    invariant 0 <= cents <= firms[..at].sum(it => bids_won(tender, award, it))
+
+    cents += contract(tender, award, firm).net()
+  }
+
+  cents
+}
+
+// Each lot counts once, at the price that its holder bid.
+pub spec fn winning_bids(tender: Tender, award: Award) -> Int {
+  tender.lots.keys().sum(lot => winning_bid(tender, award, lot))
+}
+
+pub spec fn winning_bid(tender: Tender, award: Award, lot: LotId) -> Int {
+  holder = award.get(lot) else return 0
+  firm = tender.firms.get(holder) else return 0
+  firm.bids.get(lot)?.price else 0
 }
 
 // The discounts that are in the total.
 pub fn applied(tender: Tender, award: Award) -> List<Discount> {
   claim share_no_lot(result)
+  claim result.sum(amount)
+    == tender.firms.keys().sum(firm => contract(tender, award, firm).discounts.sum(amount))
 
   var found = List<Discount>()
   for firm, _ in tender.firms {
@@ -92,6 +120,8 @@ pub fn worth(tender: Tender, bundle: Bundle) -> Cents {
   claim if bundle.offer is :percent(percent) {
     -5_000 < result * 10_000 - list_price(tender, bundle) * percent <= 5_000
   }
+
+  claim if bundle.offer is :amount(cents) { result == min(cents, list_price(tender, bundle)) }
 
   price = list_price(tender, bundle)
   match bundle.offer {

@@ -51,3 +51,22 @@ proof fn first_bid_counts_once(tender: Tender, firm: FirmId, discounts: [Discoun
 
   if not discounts.is_empty() { first_bid_counts_once(tender, firm, discounts[1..], lots) }
 }
+
+// Why the total is exact: adding up the winning bids by firm is the same as adding them up by lot.
+
+spec fn bids_won(tender: Tender, award: Award, firm: FirmId) -> Int {
+  tender.lots.keys().filter(lot => award.get(lot) == firm).sum(lot => cents_bid(tender, firm, lot))
+}
+
+proof fn add_up_by_firm(tender: Tender, award: Award) {
+  claim tender.firms.keys().sum(firm => bids_won(tender, award, firm))
+    == winning_bids(tender, award)
+
+  sum_by_rows_or_columns(
+    tender.firms.keys(),
+    tender.lots.keys(),
+    (firm, lot) => if award.get(lot) == firm { cents_bid(tender, firm, lot) } else { 0 },
+    firm => bids_won(tender, award, firm),
+    lot => winning_bid(tender, award, lot),
+  )
+}
