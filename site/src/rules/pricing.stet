@@ -1,5 +1,5 @@
 // What an award costs: each firm's bids for the lots it holds, less the discounts it has earned.
-import ./discounts { Discount, amount, best_combination, share_no_lot }
+import ./discounts { Discount, amount, best_combination, none_saves_more, share_no_lot }
 import ./money { Cents, percent_of }
 import ./tender { Award, Bundle, FirmId, LotId, Tender }
 
@@ -70,6 +70,12 @@ pub spec fn winning_bid(tender: Tender, award: Award, lot: LotId) -> Int {
 // The discounts that are in the total.
 pub fn applied(tender: Tender, award: Award) -> List<Discount> {
   claim share_no_lot(result)
+  claim every discount in result { is_due(tender, award, discount) }
+  claim every firm, _ in tender.firms {
+    contract(tender, award, firm) returns _
+      and offered_by(tender, firm, result) == contract(tender, award, firm).discounts
+  }
+
   claim result.sum(amount)
     == tender.firms.keys().sum(firm => contract(tender, award, firm).discounts.sum(amount))
 
@@ -80,10 +86,51 @@ pub fn applied(tender: Tender, award: Award) -> List<Discount> {
       every lot in discount.lots { award.get(lot) is some(holder) and not _rest.has(holder) }
     }
 
-    found.append(contract(tender, award, firm).discounts)
+    invariant every other, _ in tender.firms {
+      if _rest.has(other) {
+        offered_by(tender, other, found).is_empty()
+      } else {
+        contract(tender, award, other) returns _
+          and offered_by(tender, other, found) == contract(tender, award, other).discounts
+      }
+    }
+
+    discounts = contract(tender, award, firm).discounts
+    proof adds_to_one_firm(tender, firm, found, discounts)
+    found.append(discounts)
   }
 
   found
+}
+
+// The buyer never overpays: no other choice among the discounts that are due saves more.
+pub proof fn applied_saves_most(tender: Tender, award: Award, other: [Discount]) {
+  require every discount in other { is_due(tender, award, discount) }
+  require share_no_lot(other)
+  claim if applied(tender, award) returns used { other.sum(amount) <= used.sum(amount) }
+
+  if applied(tender, award) returns used {
+    prove every firm, _ in tender.firms {
+      offered_by(tender, firm, other).sum(amount) <= offered_by(tender, firm, used).sum(amount)
+    } by {
+      firm_saves_most(tender, award, firm, offered_by(tender, firm, other))
+    }
+
+    saves_more_in_all(tender, other, used)
+  }
+}
+
+spec fn offered_by(tender: Tender, firm: FirmId, discounts: [Discount]) -> [Discount] {
+  claim if share_no_lot(discounts) { share_no_lot(result) }
+
+  discounts.filter(it => tender.bundles.get(it.bundle)?.firm == firm)
+}
+
+// One of the tender's bidders has earned the discount.
+pub spec fn is_due(tender: Tender, award: Award, discount: Discount) -> Bool {
+  tender.bundles.get(discount.bundle) is some(bundle)
+    and tender.firms.has(bundle.firm)
+    and is_earned(tender, award, bundle.firm, discount)
 }
 
 // The discount is one that this firm offered, and the firm holds every lot in it.

@@ -70,3 +70,61 @@ proof fn add_up_by_firm(tender: Tender, award: Award) {
     lot => winning_bid(tender, award, lot),
   )
 }
+
+// Why the applied discounts save most: any other choice splits up by firm, and no part beats its
+// firm's contract.
+
+proof fn adds_to_one_firm(tender: Tender, firm: FirmId, found: [Discount], added: [Discount]) {
+  require every it in added { tender.bundles.get(it.bundle)?.firm == firm }
+  claim offered_by(tender, firm, found + added) == offered_by(tender, firm, found) + added
+  claim every other: FirmId {
+    other == firm or offered_by(tender, other, found + added) == offered_by(tender, other, found)
+  }
+}
+
+proof fn firm_saves_most(tender: Tender, award: Award, firm: FirmId, other: [Discount]) {
+  require every discount in other { is_earned(tender, award, firm, discount) }
+  require share_no_lot(other)
+  claim if contract(tender, award, firm) returns won {
+    other.sum(amount) <= won.discounts.sum(amount)
+  }
+
+  if earned(tender, award, firm) returns all { none_saves_more(all, other) }
+}
+
+proof fn saves_more_in_all(tender: Tender, less: [Discount], more: [Discount]) {
+  require every it in less + more {
+    tender.bundles.get(it.bundle) is some(bundle) and tender.firms.has(bundle.firm)
+  }
+
+  require every firm, _ in tender.firms {
+    offered_by(tender, firm, less).sum(amount) <= offered_by(tender, firm, more).sum(amount)
+  }
+
+  claim less.sum(amount) <= more.sum(amount)
+
+  sum_le(
+    tender.firms.keys(),
+    firm => offered_by(tender, firm, less).sum(amount),
+    firm => offered_by(tender, firm, more).sum(amount),
+  )
+  add_up_by_offerer(tender, less)
+  add_up_by_offerer(tender, more)
+}
+
+proof fn add_up_by_offerer(tender: Tender, discounts: [Discount]) {
+  require every it in discounts {
+    tender.bundles.get(it.bundle) is some(bundle) and tender.firms.has(bundle.firm)
+  }
+
+  claim tender.firms.keys().sum(firm => offered_by(tender, firm, discounts).sum(amount))
+    == discounts.sum(amount)
+
+  sum_by_rows_or_columns(
+    tender.firms.keys(),
+    discounts,
+    (firm, it) => if tender.bundles.get(it.bundle)?.firm == firm { amount(it) } else { 0 },
+    firm => offered_by(tender, firm, discounts).sum(amount),
+    amount,
+  )
+}
