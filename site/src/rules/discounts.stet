@@ -49,3 +49,23 @@ pub proof fn none_saves_more(earned: [Discount], other: [Discount]) {
     none_saves_more(earned[1..], other)
   }
 }
+
+// A discount is only left out for one that shares a lot with it.
+pub proof fn left_out_overlaps(earned: [Discount], discount: Discount) {
+  require earned.has(discount)
+  claim if best_combination(earned) returns best {
+    best.has(discount) or any used in best { not are_apart(used, discount) }
+  }
+
+  decreases earned.size
+
+  first = earned[0]
+  compatible = earned[1..].filter(other => are_apart(first, other))
+  if discount != first {
+    left_out_overlaps(earned[1..], discount)
+    if are_apart(first, discount) { left_out_overlaps(compatible, discount) }
+  } else if best_combination(earned[1..]) returns rest {
+    // If none of the rest were in its way, adding it to them would save no less.
+    if every used in rest { are_apart(first, used) } { none_saves_more(compatible, rest) }
+  }
+}

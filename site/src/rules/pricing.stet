@@ -1,7 +1,9 @@
 // What an award costs: each firm's bids for the lots it holds, less the discounts it has earned.
-import ./discounts { Discount, amount, best_combination, none_saves_more, share_no_lot }
+import ./discounts {
+  Discount, amount, best_combination, left_out_overlaps, none_saves_more, share_no_lot,
+}
 import ./money { Cents, percent_of }
-import ./tender { Award, Bundle, FirmId, LotId, Tender }
+import ./tender { Award, Bundle, BundleId, FirmId, LotId, Tender }
 
 part pricing_proofs
 
@@ -103,6 +105,24 @@ pub fn applied(tender: Tender, award: Award) -> List<Discount> {
   found
 }
 
+// If a firm holds all of a bundle's lots, some discount of its contract covers one of them.
+pub proof fn held_bundle_is_discounted(tender: Tender, award: Award, id: BundleId, bundle: Bundle) {
+  require tender.bundles.get(id) == bundle
+  require every lot in bundle.lots { award.get(lot) == bundle.firm }
+  claim if contract(tender, award, bundle.firm) returns won {
+    any it in won.discounts {
+      any lot in it.lots { bundle.lots.has(lot) }
+    }
+  }
+
+  if earned(tender, award, bundle.firm) returns all {
+    if all.first_where(it => it.bundle == id) is some(discount) {
+      left_out_overlaps(all, discount)
+      prove discount.lots.has(bundle.lots[0])
+    }
+  }
+}
+
 // The buyer never overpays: no other choice among the discounts that are due saves more.
 pub proof fn applied_saves_most(tender: Tender, award: Award, other: [Discount]) {
   require every discount in other { is_due(tender, award, discount) }
@@ -120,7 +140,7 @@ pub proof fn applied_saves_most(tender: Tender, award: Award, other: [Discount])
   }
 }
 
-spec fn offered_by(tender: Tender, firm: FirmId, discounts: [Discount]) -> [Discount] {
+pub spec fn offered_by(tender: Tender, firm: FirmId, discounts: [Discount]) -> [Discount] {
   claim if share_no_lot(discounts) { share_no_lot(result) }
 
   discounts.filter(it => tender.bundles.get(it.bundle)?.firm == firm)

@@ -1,6 +1,6 @@
 // How near a bundle is to being applied.
-import ./pricing { contract }
-import ./tender { Award, BundleId, LotId, Tender }
+import ./pricing { applied, contract, held_bundle_is_discounted, offered_by, worth }
+import ./tender { Award, BundleId, LotId, Tender, is_valid }
 
 pub type Standing =
   | applied
@@ -11,6 +11,12 @@ pub type Standing =
 
 pub fn standing(tender: Tender, award: Award, id: BundleId) -> Standing {
   require tender.bundles.has(id)
+  claim stands(tender, award, id, result)
+
+  // A discount that's in the total is never shown as anything but applied.
+  claim if is_valid(tender, award) and (any it in applied(tender, award) { it.bundle == id }) {
+    result is :applied
+  }
 
   bundle = tender.bundles[id]
   barred = bundle.lots.filter(lot => not tender.is_eligible(lot, bundle.firm))
@@ -18,5 +24,25 @@ pub fn standing(tender: Tender, award: Award, id: BundleId) -> Standing {
   missing = bundle.lots.filter(lot => award.get(lot) != bundle.firm)
   if not missing.is_empty() { return :needs(missing) }
   used = contract(tender, award, bundle.firm).discounts
+  prove tender.is_eligible(bundle.lots[0], bundle.firm)
+  prove used == offered_by(tender, bundle.firm, applied(tender, award))
+  prove every it in used { applied(tender, award).has(it) }
+  proof held_bundle_is_discounted(tender, award, id, bundle)
   if used.any(discount => discount.bundle == id) { :applied } else { :overlapped }
+}
+
+pub spec fn stands(tender: Tender, award: Award, id: BundleId, found: Standing) -> Bool {
+  bundle = tender.bundles.get(id) else return false
+  used = applied(tender, award)
+  match found {
+    :applied => any it in used { it.bundle == id and it.amount == worth(tender, bundle) }
+    :overlapped => (every lot in bundle.lots { award.get(lot) == bundle.firm }) and any it in used {
+      it.bundle != id and any lot in it.lots { bundle.lots.has(lot) }
+    }
+    :needs(lots) => lots.size > 0
+      and lots == bundle.lots.filter(lot => award.get(lot) != bundle.firm)
+      and every lot in bundle.lots { tender.is_eligible(lot, bundle.firm) }
+    :no_valid_bid(lots) =>
+      lots.size > 0 and lots == bundle.lots.filter(lot => not tender.is_eligible(lot, bundle.firm))
+  }
 }

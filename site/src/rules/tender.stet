@@ -65,6 +65,11 @@ pub fn Tender.is_eligible(self, lot: LotId, firm: FirmId) -> Bool {
   @lots.has(lot) and @bid(lot, firm) is not none and @disqualification(lot, firm) is none
 }
 
+// Every lot that's held is held by a valid bid.
+pub spec fn is_valid(tender: Tender, award: Award) -> Bool {
+  every lot, firm in award { tender.is_eligible(lot, firm) }
+}
+
 pub fn Tender.units(self) -> Int { @lots.values().sum(lot => Int(lot.units)) }
 
 pub fn Tender.has_parts_of(self, bundle: Bundle) -> Bool {
