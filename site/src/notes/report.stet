@@ -56,13 +56,13 @@ pub fn summary(tender: Tender, award: Award, suggestion: Suggestion?) -> Text {
 }
 
 fn comparison(tender: Tender, award: Award, found: Suggestion) -> Text? {
-  match compare(tender, award, found.award) {
-    :as_good if found.is_cheapest => "No award of as many lots keeps the rules and costs less."
+  match compare(tender, award, found) {
+    :cheapest => "No award of as many lots keeps the rules and costs less."
     :costs_more(extra) =>
       "Another award would keep the rules and cost {tender.currency.show(extra)} less."
     :leaves_lots_open =>
       "{found.award.size.with_noun("lot", "lots")} could be awarded within the rules."
-    :as_good | :breaks_rules => none
+    :unbeaten | :breaks_rules => none
   }
 }
 

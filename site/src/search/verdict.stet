@@ -1,13 +1,32 @@
 // How the buyer's award compares with the suggested one.
-import ../rules/limits { breaches }
+import ../rules/limits { all_keep_limits, breaches }
 import ../rules/pricing { total }
 import ../rules/tender { Award, Tender }
+import ./suggestion { Suggestion }
 
-pub type Verdict = breaks_rules | leaves_lots_open | costs_more(Int) | as_good
+pub type Verdict =
+  | breaks_rules
+  | leaves_lots_open
+  | costs_more(Int)
+  // The search found nothing better, but hasn't shown that there is nothing.
+  | unbeaten
+  | cheapest
 
-pub fn compare(tender: Tender, award: Award, suggested: Award) -> Verdict {
+pub fn compare(tender: Tender, award: Award, found: Suggestion) -> Verdict {
+  spec is_lawful = all_keep_limits(tender, award)
+  spec is_comparable = is_lawful and award.size == found.award.size
+  claim (result is :breaks_rules) == not is_lawful
+  claim (result is :leaves_lots_open) == (is_lawful and award.size < found.award.size)
+  claim (result is :costs_more(_))
+    == (is_comparable and total(tender, award) > total(tender, found.award))
+  claim if result is :costs_more(more) { total(tender, award) == total(tender, found.award) + more }
+  claim (result is :cheapest)
+    == (is_comparable and found.is_cheapest and total(tender, award) == total(tender, found.award))
+
   if not breaches(tender, award).is_empty() { return :breaks_rules }
-  if award.size < suggested.size { return :leaves_lots_open }
-  extra = total(tender, award) - total(tender, suggested)
-  if award.size == suggested.size and extra > 0 { :costs_more(extra) } else { :as_good }
+  if award.size < found.award.size { return :leaves_lots_open }
+  if award.size > found.award.size { return :unbeaten }
+  extra = total(tender, award) - total(tender, found.award)
+  if extra > 0 { return :costs_more(extra) }
+  if extra == 0 and found.is_cheapest { :cheapest } else { :unbeaten }
 }

@@ -22,12 +22,10 @@ pub view Suggested() {
 view Comparison(found: Suggestion) {
   live total = desk.currency.show(pricing.total(desk.tender, found.award))
 
-  match compare(desk.tender, desk.award, found.award) {
-    :as_good if desk.award.is_empty() => <p>"There's nothing to suggest yet."</p>
-    :as_good if found.is_cheapest => <p class="saves">
-      "Yours is the cheapest award that the rules allow."
-    </p>
-    :as_good => <p>"No cheaper award was found."</p>
+  match compare(desk.tender, desk.award, found) {
+    :cheapest | :unbeaten if desk.award.is_empty() => <p>"There's nothing to suggest yet."</p>
+    :cheapest => <p class="saves">"Yours is the cheapest award that the rules allow."</p>
+    :unbeaten => <p>"No cheaper award was found."</p>
     :costs_more(extra) => {
       <p>
         "You could pay "
