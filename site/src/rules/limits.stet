@@ -43,6 +43,9 @@ pub fn loads(tender: Tender, award: Award, firm: FirmId) -> List<Load> {
 pub fn breaches_by(tender: Tender, award: Award, firm: FirmId) -> List<Load> {
   claim every load in result { load.firm == firm and is_breach(tender, award, load) }
   claim result.is_empty() == keeps_limits(tender, firm, contract(tender, award, firm))
+  claim every limit: Limit {
+    is_over(tender, award, firm, limit) == any load in result { load.limit == limit }
+  }
 
   loads(tender, award, firm).filter(load => load.is_over())
 }
@@ -60,6 +63,11 @@ pub spec fn is_breach(tender: Tender, award: Award, load: Load) -> Bool {
   allowance(tender, load.firm, load.limit) == load.most
     and usage(contract(tender, award, load.firm), load.limit) == load.used
     and load.used > load.most
+}
+
+pub spec fn is_over(tender: Tender, award: Award, firm: FirmId, limit: Limit) -> Bool {
+  allowance(tender, firm, limit) is some(most)
+    and usage(contract(tender, award, firm), limit) > most
 }
 
 // The limits as the tender would word them, with no rounding.

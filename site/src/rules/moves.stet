@@ -1,6 +1,6 @@
 // What would happen if a lot changed hands.
 import ./discounts { Discount }
-import ./limits { Load, breaches_by, is_breach, keeps_limits }
+import ./limits { Limit, Load, breaches_by, is_breach, is_over, keeps_limits }
 import ./pricing { applied, contract, total }
 import ./tender { Award, FirmId, LotId, Tender }
 
@@ -38,19 +38,33 @@ pub spec fn is_effect(tender: Tender, before: Award, after: Award, found: Effect
 pub fn limits_in_the_way(tender: Tender, award: Award, lot: LotId, firm: FirmId) -> List<Load> {
   claim every load in result { is_breach(tender, moved(award, lot, firm), load) }
   claim every load in result { load.firm == firm or award.get(lot) == load.firm }
-  claim if result.is_empty() {
-    keeps_limits(tender, firm, contract(tender, moved(award, lot, firm), firm))
+  claim every load in result {
+    load.firm == firm or not is_over(tender, award, load.firm, load.limit)
   }
+
+  claim if result.is_empty() { is_free_to_move(tender, award, lot, firm) }
 
   after = moved(award, lot, firm)
   var found = breaches_by(tender, after, firm)
 
   // Losing a lot can cost its holder so large a discount that the rest goes over the value cap.
   if award.get(lot) is some(holder) and holder != firm {
-    if breaches_by(tender, award, holder).is_empty() {
-      found.append(breaches_by(tender, after, holder))
-    }
+    already = breaches_by(tender, award, holder)
+    found.append(
+      breaches_by(tender, after, holder).filter(load => already.all(it => it.limit != load.limit))
+    )
   }
 
   found
+}
+
+// The firm would keep its limits, and the lot's holder wouldn't go over one that it now keeps.
+pub spec fn is_free_to_move(tender: Tender, award: Award, lot: LotId, firm: FirmId) -> Bool {
+  after = moved(award, lot, firm)
+  keeps_limits(tender, firm, contract(tender, after, firm))
+    and if award.get(lot) is some(holder) and holder != firm {
+      every limit: Limit {
+        is_over(tender, award, holder, limit) or not is_over(tender, after, holder, limit)
+      }
+    }
 }

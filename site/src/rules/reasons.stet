@@ -1,8 +1,8 @@
 // Why a bid that looks as good as the winner's, or better, didn't win. A note is worded from these.
-import ./limits { Load, is_breach, keeps_limits }
+import ./limits { Load, is_breach }
 import ./money { Price }
-import ./moves { Effect, effect, is_effect, limits_in_the_way, moved }
-import ./pricing { contract, total }
+import ./moves { Effect, effect, is_effect, is_free_to_move, limits_in_the_way, moved }
+import ./pricing { total }
 import ./tender { Award, FirmId, LotId, Tender }
 
 pub type Reason =
@@ -86,6 +86,6 @@ pub spec fn really_applies(
     :unexplained(switching) => is_effect(tender, award, after, switching)
       and switching.change <= 0
       and tender.disqualification(lot, firm) is none
-      and keeps_limits(tender, firm, contract(tender, after, firm))
+      and is_free_to_move(tender, award, lot, firm)
   }
 }

@@ -64,3 +64,10 @@ test "a move is in the way of the holder's value cap if it costs a large discoun
   tender.caps.value = 250_00
   expect summary(tender, [oak, none, oak], north) == ["Ash: Oak value 30000>25000"]
 }
+
+test "that's so even if the holder is already over another limit" {
+  var tender = small_tender()
+  offer(edit tender, oak, [north, east], :amount(150_00))
+  (tender.caps.value, tender.caps.lots) = (250_00, 1)
+  expect summary(tender, [oak, none, oak], north) == ["Ash: Oak value 30000>25000"]
+}
