@@ -30,7 +30,7 @@ pub fn draft(tender: Tender, award: Award, lot: LotId) -> Note {
   }
 
   for rival in rivals {
-    points.push("{comparison(tender, rival, price)} {why_not(tender, award, rival)}")
+    points.push("{comparison(tender, rival)} {why_not(tender, award, rival)}")
   }
 
   Note {
@@ -73,12 +73,15 @@ fn decision(tender: Tender, award: Award, lot: LotId, winner: FirmId, price: Pri
   "{awarded} Its offer of {offer} applies, and saves {tender.currency.show(discount.amount)} across those lots."
 }
 
-fn comparison(tender: Tender, rival: PassedOver, winning: Price) -> Text {
-  name = tender.firms[rival.firm].name
-  if rival.price == winning { return "{name} bid the same." }
-  gap = tender.currency.show((rival.price - winning).abs())
-  direction = if rival.price < winning { "less" } else { "more, but would earn a discount" }
-  "{name} bid {tender.currency.show(rival.price)}, which is {gap} {direction}."
+fn comparison(tender: Tender, rival: PassedOver) -> Text {
+  (name, currency) = (tender.firms[rival.firm].name, tender.currency)
+  bid = "{name} bid {currency.show(rival.price)}"
+  match rival.gap {
+    :less(cents) => "{bid}, which is {currency.show(cents)} less."
+    :same => "{name} bid the same."
+    :more_with_discount(cents) =>
+      "{bid}, which is {currency.show(cents)} more, but would earn a discount."
+  }
 }
 
 fn why_not(tender: Tender, award: Award, rival: PassedOver) -> Text {

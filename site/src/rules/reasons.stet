@@ -1,8 +1,8 @@
 // Why a bid that looks as good as the winner's, or better, didn't win. A note is worded from these.
 import ./limits { Load, is_breach }
-import ./money { Price }
+import ./money { Cents, Price }
 import ./moves { Effect, effect, is_effect, is_free_to_move, limits_in_the_way, moved }
-import ./pricing { total }
+import ./pricing { applied, applied_saves_most, total, winning_bid }
 import ./tender { Award, FirmId, LotId, Tender }
 
 pub type Reason =
@@ -12,11 +12,15 @@ pub type Reason =
   // No rule or price favors the winner, so the buyer has to give a reason of her own.
   | unexplained(Effect)
 
-pub data PassedOver { firm: FirmId, price: Price, reason: Reason }
+// How a rival's price compares with the winner's.
+pub type Gap = less(Cents) | same | more_with_discount(Cents)
+
+pub data PassedOver { firm: FirmId, price: Price, gap: Gap, reason: Reason }
 
 // The bids that a lot's note has to account for, lowest first. An open lot has none.
 pub fn passed_over(tender: Tender, award: Award, lot: LotId) -> List<PassedOver> {
   claim every one in result { is_true(tender, award, lot, one) }
+  claim every one in result { is_rival(tender, award, lot, one.firm) }
   claim every firm, _ in tender.firms {
     if is_rival(tender, award, lot, firm) {
       any one in result { one.firm == firm }
@@ -30,6 +34,7 @@ pub fn passed_over(tender: Tender, award: Award, lot: LotId) -> List<PassedOver>
       found.push(PassedOver {
         firm,
         price: bid.price,
+        gap: gap_between(bid.price, tender.firms[award[lot]].bids[lot].price),
         reason: reason_against(tender, award, lot, firm),
       })
     }
@@ -48,12 +53,29 @@ pub fn is_rival(tender: Tender, award: Award, lot: LotId, firm: FirmId) -> Bool 
     result
   }
 
+  // Nor does a tie, or any valid bid that would lower the total. Nothing else is a rival.
+  claim result
+    == (award.get(lot) is some(holder)
+      and holder != firm
+      and tender.bid(lot, holder) is some(won)
+      and tender.bid(lot, firm) is some(lost)
+      and (lost.price <= won.price or would_save(tender, award, lot, firm)))
+
   winner = award.get(lot) else return false
   winning = tender.bid(lot, winner) else return false
   bid = tender.bid(lot, firm) else return false
   if firm == winner { return false }
   if bid.price <= winning.price { return true }
   tender.is_eligible(lot, firm) and total(tender, moved(award, lot, firm)) < total(tender, award)
+}
+
+pub spec fn would_save(tender: Tender, award: Award, lot: LotId, firm: FirmId) -> Bool {
+  tender.is_eligible(lot, firm) and total(tender, moved(award, lot, firm)) < total(tender, award)
+}
+
+fn gap_between(price: Price, winning: Price) -> Gap {
+  if price == winning { return :same }
+  if price < winning { :less(winning - price) } else { :more_with_discount(price - winning) }
 }
 
 fn reason_against(tender: Tender, award: Award, lot: LotId, firm: FirmId) -> Reason {
@@ -68,7 +90,16 @@ fn reason_against(tender: Tender, award: Award, lot: LotId, firm: FirmId) -> Rea
 
 pub spec fn is_true(tender: Tender, award: Award, lot: LotId, one: PassedOver) -> Bool {
   tender.bid(lot, one.firm)?.price == one.price
+    and is_gap(one.price, winning_bid(tender, award, lot), one.gap)
     and really_applies(tender, award, lot, one.firm, one.reason)
+}
+
+pub spec fn is_gap(price: Price, winning: Int, gap: Gap) -> Bool {
+  match gap {
+    :less(cents) => cents > 0 and price + cents == winning
+    :same => price == winning
+    :more_with_discount(cents) => cents > 0 and price == winning + cents
+  }
 }
 
 pub spec fn really_applies(
@@ -87,5 +118,29 @@ pub spec fn really_applies(
       and switching.change <= 0
       and tender.disqualification(lot, firm) is none
       and is_free_to_move(tender, award, lot, firm)
+  }
+}
+
+// A rival that bid more than the winner would earn a discount on that very lot.
+pub proof fn dearer_rival_earns_a_discount(tender: Tender, award: Award, lot: LotId, firm: FirmId) {
+  require tender.bid(lot, firm) is some(bid) and bid.price > winning_bid(tender, award, lot)
+  claim if is_rival(tender, award, lot, firm) returns true
+      and applied(tender, award) returns _
+      and moved(award, lot, firm) returns after
+      and applied(tender, after) returns used {
+    any discount in used { discount.lots.has(lot) }
+  }
+
+  if moved(award, lot, firm) returns after and applied(tender, after) returns used {
+    sum_le(
+      tender.lots.keys(),
+      it => winning_bid(tender, award, it),
+      it => winning_bid(tender, after, it),
+    )
+
+    // Otherwise the same discounts would have been due before the move.
+    if every discount in used { not discount.lots.has(lot) } {
+      applied_saves_most(tender, award, used)
+    }
   }
 }
