@@ -1,8 +1,9 @@
-// Puts a lot's reasons into words. Which reasons apply is decided in rules/reasons.stet.
+// Puts a lot's reasons into words. What there is to say is decided, and proved, in rules/.
 import ../rules/discounts { Discount }
+import ../rules/field { OpenBid, open_bids, rank }
 import ../rules/limits { Load, breaches_by }
 import ../rules/money { Price }
-import ../rules/moves { Effect, limits_in_the_way }
+import ../rules/moves { Effect }
 import ../rules/phrases { breach_phrase, breach_sentence, lot_names, offer_phrase }
 import ../rules/pricing { contract }
 import ../rules/reasons { PassedOver, passed_over }
@@ -23,10 +24,10 @@ pub fn draft(tender: Tender, award: Award, lot: LotId) -> Note {
   breaches = breaches_by(tender, award, winner)
 
   var points = breaches.map(load => breach_sentence(tender, load))
-  if rivals.all(rival => rival.price > price) {
-    points.push(
-      "This was the {if bids_for(tender, lot).size == 1 { "only" } else { "lowest" }} bid."
-    )
+  match rank(tender, lot, winner) {
+    :only => points.push("This was the only bid.")
+    :lowest => points.push("This was the lowest bid.")
+    :tied_or_undercut => {}
   }
 
   for rival in rivals {
@@ -42,27 +43,20 @@ pub fn draft(tender: Tender, award: Award, lot: LotId) -> Note {
 }
 
 fn open_note(tender: Tender, award: Award, lot: LotId) -> Note {
-  var points = List<Text>()
-  for (price, firm) in bids_for(tender, lot) {
-    points.push(
-      "{tender.firms[firm].name} bid {tender.currency.show(price)}. {availability(tender, award, lot, firm)}"
-    )
-  }
+  var points = open_bids(tender, award, lot).map(bid => {
+    "{tender.firms[bid.firm].name} bid {tender.currency.show(bid.price)}. {availability(tender, award, bid)}"
+  })
 
   if points.is_empty() { points.push("No bids were received.") }
   Note { decision: "Not awarded.", points }
 }
 
-fn bids_for(tender: Tender, lot: LotId) -> List<(Price, FirmId)> {
-  tender.firms.keys()
-    .filter_map(firm => (try tender.bid(lot, firm)?.price, firm))
-    .sorted_by(bid => bid.0)
-}
-
-fn availability(tender: Tender, award: Award, lot: LotId, firm: FirmId) -> Text {
-  if tender.disqualification(lot, firm) is some(why) { return disqualified(why) }
-  loads = limits_in_the_way(tender, award, lot, firm)
-  if loads.is_empty() { "It could take this lot." } else { over_limit(tender, award, firm, loads) }
+fn availability(tender: Tender, award: Award, bid: OpenBid) -> Text {
+  match bid.prospect {
+    :disqualified(why) => disqualified(why)
+    :over_limit(loads) => over_limit(tender, award, bid.firm, loads)
+    :could_take => "It could take this lot."
+  }
 }
 
 fn decision(tender: Tender, award: Award, lot: LotId, winner: FirmId, price: Price) -> Text {

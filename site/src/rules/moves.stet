@@ -1,7 +1,7 @@
 // What would happen if a lot changed hands.
 import ./discounts { Discount }
-import ./limits { Limit, Load, breaches_by, is_breach, is_over, keeps_limits }
-import ./pricing { applied, contract, total }
+import ./limits { Limit, Load, breaches_by, is_breach, is_over, keeps_limits, usage }
+import ./pricing { applied, contract, shrinks_without, total }
 import ./tender { Award, FirmId, LotId, Tender }
 
 // How one award differs from another. `change` is what the total rises by.
@@ -36,12 +36,7 @@ pub spec fn is_effect(tender: Tender, before: Award, after: Award, found: Effect
 
 // The limits that would be broken if this firm got the lot, and no other lot moved.
 pub fn limits_in_the_way(tender: Tender, award: Award, lot: LotId, firm: FirmId) -> List<Load> {
-  claim every load in result { is_breach(tender, moved(award, lot, firm), load) }
-  claim every load in result { load.firm == firm or award.get(lot) == load.firm }
-  claim every load in result {
-    load.firm == firm or not is_over(tender, award, load.firm, load.limit)
-  }
-
+  claim every load in result { is_in_the_way(tender, award, lot, firm, load) }
   claim if result.is_empty() { is_free_to_move(tender, award, lot, firm) }
 
   after = moved(award, lot, firm)
@@ -58,6 +53,19 @@ pub fn limits_in_the_way(tender: Tender, award: Award, lot: LotId, firm: FirmId)
   found
 }
 
+// After the move, the firm would be over this limit, or the lot's holder would newly be.
+pub spec fn is_in_the_way(
+  tender: Tender,
+  award: Award,
+  lot: LotId,
+  firm: FirmId,
+  load: Load,
+) -> Bool {
+  is_breach(tender, moved(award, lot, firm), load)
+    and (load.firm == firm
+      or (award.get(lot) == load.firm and not is_over(tender, award, load.firm, load.limit)))
+}
+
 // The firm would keep its limits, and the lot's holder wouldn't go over one that it now keeps.
 pub spec fn is_free_to_move(tender: Tender, award: Award, lot: LotId, firm: FirmId) -> Bool {
   after = moved(award, lot, firm)
@@ -67,4 +75,24 @@ pub spec fn is_free_to_move(tender: Tender, award: Award, lot: LotId, firm: Firm
         is_over(tender, award, holder, limit) or not is_over(tender, after, holder, limit)
       }
     }
+}
+
+// A firm can only go over a limit by losing a lot if it loses a discount that covered that lot.
+pub proof fn holder_loses_a_discount(
+  tender: Tender,
+  award: Award,
+  lot: LotId,
+  firm: FirmId,
+  holder: FirmId,
+  limit: Limit,
+) {
+  require award.get(lot) == holder and holder != firm
+  claim if contract(tender, award, holder) returns had
+      and contract(tender, moved(award, lot, firm), holder) returns left {
+    usage(left, limit) <= usage(had, limit) or any discount in had.discounts {
+      discount.lots.has(lot) and not left.discounts.has(discount)
+    }
+  }
+
+  if moved(award, lot, firm) returns after { shrinks_without(tender, award, after, holder, lot) }
 }

@@ -128,3 +128,51 @@ proof fn add_up_by_offerer(tender: Tender, discounts: [Discount]) {
     amount,
   )
 }
+
+// Why a contract is smaller without one of its lots, unless that lot was discounted.
+
+pub proof fn shrinks_without(
+  tender: Tender,
+  before: Award,
+  after: Award,
+  firm: FirmId,
+  lot: LotId,
+) {
+  require after.get(lot) != firm
+  require every other: LotId { other == lot or after.get(other) == before.get(other) }
+  claim if contract(tender, before, firm) returns had
+      and contract(tender, after, firm) returns left {
+    left.lots.size <= had.lots.size
+      and left.units <= had.units
+      and (left.gross - left.discounts.sum(amount) <= had.gross - had.discounts.sum(amount)
+        or any discount in had.discounts { discount.lots.has(lot) })
+  }
+
+  fewer_weigh_less(tender, before, after, firm, tender.lots.keys())
+  if contract(tender, before, firm) returns had {
+    if every discount in had.discounts { not discount.lots.has(lot) } {
+      firm_saves_most(tender, after, firm, had.discounts)
+    }
+  }
+}
+
+proof fn fewer_weigh_less(
+  tender: Tender,
+  before: Award,
+  after: Award,
+  firm: FirmId,
+  lots: [LotId],
+) {
+  require every lot in lots {
+    tender.lots.has(lot) and (after.get(lot) != firm or before.get(lot) == firm)
+  }
+
+  spec had = lots.filter(lot => before.get(lot) == firm)
+  spec left = lots.filter(lot => after.get(lot) == firm)
+  claim left.size <= had.size
+  claim left.sum(lot => Int(tender.lots[lot].units)) <= had.sum(lot => Int(tender.lots[lot].units))
+  claim left.sum(lot => cents_bid(tender, firm, lot))
+    <= had.sum(lot => cents_bid(tender, firm, lot))
+
+  if not lots.is_empty() { fewer_weigh_less(tender, before, after, firm, lots[1..]) }
+}

@@ -1,7 +1,9 @@
 // Why a bid that looks as good as the winner's, or better, didn't win. A note is worded from these.
-import ./limits { Load, is_breach }
+import ./limits { Load }
 import ./money { Cents, Price }
-import ./moves { Effect, effect, is_effect, is_free_to_move, limits_in_the_way, moved }
+import ./moves {
+  Effect, effect, is_effect, is_free_to_move, is_in_the_way, limits_in_the_way, moved,
+}
 import ./pricing { applied, applied_saves_most, total, winning_bid }
 import ./tender { Award, FirmId, LotId, Tender }
 
@@ -112,7 +114,8 @@ pub spec fn really_applies(
   after = moved(award, lot, firm)
   match reason {
     :disqualified(why) => tender.disqualification(lot, firm) == why
-    :over_limit(loads) => loads.size > 0 and every load in loads { is_breach(tender, after, load) }
+    :over_limit(loads) => loads.size > 0
+      and every load in loads { is_in_the_way(tender, award, lot, firm, load) }
     :raises_total(switching) => is_effect(tender, award, after, switching) and switching.change > 0
     :unexplained(switching) => is_effect(tender, award, after, switching)
       and switching.change <= 0

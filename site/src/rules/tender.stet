@@ -49,6 +49,10 @@ pub fn Tender.bid(self, lot: LotId, firm: FirmId) -> read Bid? {
 
 // Why a bid is out of the running, if it is.
 pub fn Tender.disqualification(self, lot: LotId, firm: FirmId) -> Text? {
+  claim if result is some(grounds) {
+    @firms[firm].disqualified == grounds or @firms[firm].bids[lot].disqualified == grounds
+  }
+
   bidder = try @firms.get(firm)
   bid = try bidder.bids.get(lot)
   if bidder.disqualified is some(reason) { reason } else { bid.disqualified }
