@@ -1,12 +1,12 @@
 // Puts a lot's reasons into words. What there is to say is decided, and proved, in rules/.
 import ../rules/discounts { Discount }
 import ../rules/field { OpenBid, open_bids, rank }
-import ../rules/limits { Load, breaches_by }
+import ../rules/limits { Load, breaches_by, keeps_limits }
 import ../rules/money { Price }
 import ../rules/moves { Effect }
 import ../rules/phrases { breach_phrase, breach_sentence, lot_names, offer_phrase }
 import ../rules/pricing { contract }
-import ../rules/reasons { PassedOver, passed_over }
+import ../rules/reasons { PassedOver, has_unexplained, passed_over }
 import ../rules/tender { Award, FirmId, LotId, Tender }
 
 // `needs_reason` says that some bid was passed over with no rule or price against it.
@@ -18,6 +18,11 @@ pub data Note {
 }
 
 pub fn draft(tender: Tender, award: Award, lot: LotId) -> Note {
+  claim result.is_over_limit
+    == (award.get(lot) is some(holder)
+      and not keeps_limits(tender, holder, contract(tender, award, holder)))
+  claim result.needs_reason == (award.has(lot) and has_unexplained(passed_over(tender, award, lot)))
+
   winner = award.get(lot) else return open_note(tender, award, lot)
   price = tender.bid(lot, winner)?.price else panic("a lot is only awarded to a bid")
   rivals = passed_over(tender, award, lot)

@@ -1,9 +1,11 @@
 // The award report: a summary, and then every lot's note.
+import unicode
 import ../rules/discounts { amount }
 import ../rules/dossier { Dossier }
-import ../rules/limits { breaches }
+import ../rules/limits { breaches, keeps_limits }
 import ../rules/phrases { breach_sentence, lot_names }
 import ../rules/pricing { applied, contract, total }
+import ../rules/reasons { has_unexplained, passed_over }
 import ../rules/tender { Award, LotId, Tender }
 import ../search/suggestion { Suggestion }
 import ../search/verdict { compare }
@@ -18,19 +20,45 @@ pub table Status | label: Str {
 
 pub data Entry { key lot: LotId, heading: Text, note: Note, remark: Text, status: Status }
 
+// A remark that's only spaces, of any kind, gives no reason.
+pub fn is_a_reason(remark: Str) -> Bool { not unicode.trim(remark).is_empty() }
+
 pub fn entries(dossier: Dossier) -> List<Entry> {
-  dossier.tender.lots.map((id, lot) => {
-    (note, remark) = (draft(dossier.tender, dossier.award, id), dossier.remark(id))
-    status =
-      status_of(dossier.award.has(id), note.is_over_limit, note.needs_reason and remark.is_blank())
-    Entry {
-      lot: id,
-      heading: "{lot.name}, {lot.units.with_noun("unit", "units")}",
-      note,
-      remark,
-      status,
-    }
-  })
+  claim result.size == dossier.tender.lots.size
+  claim every at, entry in result { entry.lot == dossier.tender.lots.keys()[at] }
+  claim every entry in result { is_status(dossier, entry.lot, entry.status) }
+
+  var found = List<Entry>()
+  for lot in dossier.tender.lots.keys() { found.push(entry_for(dossier, lot)) }
+  found
+}
+
+fn entry_for(dossier: Dossier, id: LotId) -> Entry {
+  claim result.lot == id and is_status(dossier, id, result.status)
+
+  lot = dossier.tender.lots[id]
+  (note, remark) = (draft(dossier.tender, dossier.award, id), dossier.remark(id))
+  status = status_of(
+    dossier.award.has(id),
+    note.is_over_limit,
+    note.needs_reason and not is_a_reason(remark),
+  )
+  heading = "{lot.name}, {lot.units.with_noun("unit", "units")}"
+  Entry { lot: id, heading, note, remark, status }
+}
+
+pub spec fn is_status(dossier: Dossier, lot: LotId, status: Status) -> Bool {
+  (tender, award) = (dossier.tender, dossier.award)
+  holder = award.get(lot) else return status is :open
+  is_lawful = keeps_limits(tender, holder, contract(tender, award, holder))
+  is_settled =
+    not has_unexplained(passed_over(tender, award, lot)) or is_a_reason(dossier.remark(lot))
+  match status {
+    :explained => is_lawful and is_settled
+    :needs_reason => is_lawful and not is_settled
+    :over_limit => not is_lawful
+    :open => false
+  }
 }
 
 table status_of(is_awarded: Bool, is_over_limit: Bool, lacks_reason: Bool) -> Status {
@@ -83,7 +111,7 @@ pub fn plain_text(dossier: Dossier, suggestion: Suggestion?) -> Text {
     flag = if entry.status == :explained { "" } else { " [{entry.status.label}]" }
     text.add("\n{entry.heading}{flag}\n{entry.note.decision}\n")
     for point in entry.note.points { text.add("- {point}\n") }
-    if not entry.remark.is_blank() { text.add("Buyer's reason: {entry.remark.trim()}\n") }
+    if is_a_reason(entry.remark) { text.add("Buyer's reason: {entry.remark.trim()}\n") }
   }
 
   text

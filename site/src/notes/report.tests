@@ -1,4 +1,4 @@
-import ../rules/fixtures { ash, award_to, elm, small_tender }
+import ../rules/fixtures { ash, award_to, elm, north, small_tender }
 
 test "the summary says no more than the search has shown" {
   (tender, whole, partial) = (small_tender(), award_to([ash, elm, elm]), award_to([ash]))
@@ -14,4 +14,13 @@ test "the summary says when more lots could be awarded" {
   best = Suggestion { award: award_to([ash, elm, elm]), is_cheapest: true }
   expect summary(small_tender(), award_to([ash]), best)
     .ends_with(" 3 lots could be awarded within the rules.")
+}
+
+test "a remark that's only spaces doesn't explain a lot" {
+  var dossier = Dossier(small_tender())
+  dossier.give(north, elm)
+  dossier.set_remark(north, each(" \n", "\u{A0}", "\u{3000}"))
+  expect entries(dossier).map(entry => entry.status) == [:needs_reason, :open, :open]
+  dossier.set_remark(north, "Quicker")
+  expect entries(dossier)[0].status == :explained
 }

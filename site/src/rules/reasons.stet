@@ -1,5 +1,5 @@
 // Why a bid that looks as good as the winner's, or better, didn't win. A note is worded from these.
-import ./limits { Load }
+import ./limits { Load, all_keep_limits }
 import ./money { Cents, Price }
 import ./moves {
   Effect, effect, is_effect, is_free_to_move, is_in_the_way, limits_in_the_way, moved,
@@ -144,6 +144,31 @@ pub proof fn dearer_rival_earns_a_discount(tender: Tender, award: Award, lot: Lo
     // Otherwise the same discounts would have been due before the move.
     if every discount in used { not discount.lots.has(lot) } {
       applied_saves_most(tender, award, used)
+    }
+  }
+}
+
+pub spec fn has_unexplained(rivals: [PassedOver]) -> Bool {
+  any one in rivals { one.reason is :unexplained(_) }
+}
+
+// No saving is hidden: if some lawful move of this lot would lower the total, a reason is asked
+// for.
+pub proof fn a_saving_is_unexplained(tender: Tender, award: Award, lot: LotId, firm: FirmId) {
+  require award.get(lot) is some(holder) and holder != firm and tender.is_eligible(lot, holder)
+  claim if passed_over(tender, award, lot) returns rivals
+      and would_save(tender, award, lot, firm)
+      and all_keep_limits(tender, moved(award, lot, firm)) {
+    has_unexplained(rivals)
+  }
+
+  if passed_over(tender, award, lot) returns rivals
+      and would_save(tender, award, lot, firm)
+      and all_keep_limits(tender, moved(award, lot, firm)) {
+    prove tender.firms.has(firm) and is_rival(tender, award, lot, firm)
+    prove any one in rivals { one.firm == firm }
+    if rivals.first_where(it => it.firm == firm) is some(one) and one.reason is :over_limit(loads) {
+      prove is_in_the_way(tender, award, lot, firm, loads[0]) and tender.firms.has(loads[0].firm)
     }
   }
 }

@@ -93,7 +93,7 @@ view LotNote(entry: Entry) {
         "Add your own reason"
       </button>
     }
-    if not entry.remark.is_blank() {
+    if report.is_a_reason(entry.remark) {
       <p class="printed-reason">"Buyer's reason: {entry.remark}"</p>
     }
   </section>
