@@ -83,6 +83,19 @@ pub fn random_tender(seed: u32) -> Tender {
   tender
 }
 
+// A valid award, which may leave lots open or break limits. One firm is favored, so that it often
+// earns several discounts.
+pub fn random_award(tender: Tender, seed: u32) -> Award {
+  var dice = random.new(~seed), award = Award()
+  favorite = dice.below(3)
+  for lot, _ in tender.lots {
+    firm = FirmId(1 + if dice.below(2) == 0 { favorite } else { dice.below(4) })
+    if tender.is_eligible(lot, firm) { award[lot] = firm }
+  }
+
+  award
+}
+
 // A tender of any size, with close prices, three bundles from each firm, and caps that bind.
 pub fn realistic_tender(seed: u32, lot_count: Int, firm_count: Int) -> Tender {
   var dice = random.new(seed), tender = Tender {}
