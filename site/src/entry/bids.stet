@@ -63,4 +63,13 @@ fn grounds(text: Str) -> Text? {
   if text.is_blank() { none } else { text.trim() }
 }
 
-pub fn next_number(used: [Int]) -> Int { (used.max() else 0) + 1 }
+// A file may already use the highest number that there is.
+pub fn next_number(used: [Int]) -> Int {
+  claim not used.has(result)
+
+  var number = (used.max() else 0).checked_add(1) else 1
+  while used.has(number) { number += 1 }
+  number
+}
+
+expect next_number([1, 5]) == 6 and next_number([1, Int.max_value()]) == 2

@@ -2,7 +2,7 @@
 import ../rules/money { Percent, digits, percent_digits, read_percent }
 import ../rules/phrases { lot_names }
 import ../rules/pricing { list_price }
-import ../rules/tender { Bundle, BundleId, Caps, FirmId, LotId, Offer, Tender }
+import ../rules/tender { Bundle, BundleId, Caps, FirmId, LotId, Offer, Tender, has_repeats }
 import ./bids { next_number }
 import ./typed { refusal }
 
@@ -26,6 +26,7 @@ pub fn BundleForm.new(bundle: Bundle) -> BundleForm {
 pub fn save_bundle(edit tender: Tender, id: BundleId?, entered: BundleForm) {
   firm = entered.firm else fail refusal("Choose the bidder that offers this discount.")
   if entered.lots.size < 2 { fail refusal("Choose at least two lots.") }
+  if has_repeats(entered.lots) { fail refusal("Choose each lot only once.") }
   bundle = Bundle { firm, lots: entered.lots, offer: read_offer(tender, entered) }
   if not tender.has_parts_of(bundle) {
     fail refusal("That bidder or one of those lots has been removed.")

@@ -12,6 +12,11 @@ pub type Dossier {
   // No lot is ever held by a bid that's disqualified or missing.
   claim every lot, firm in @award { @tender.is_eligible(lot, firm) }
   claim every _, bundle in @tender.bundles { @tender.has_parts_of(bundle) }
+  // A stray bid or remark would pass to the next lot or bidder that got its number.
+  claim every _, firm in @tender.firms {
+    every lot, _ in firm.bids { @tender.lots.has(lot) }
+  }
+  claim every bid, _ in @remarks { @tender.bid(bid.0, bid.1) is not none }
 
 pub Dossier is Json
 

@@ -28,6 +28,8 @@ pub Offer is Json
 // What a firm will take off if it wins all of these lots.
 pub data Bundle is Json { firm: FirmId, lots: List<LotId>, offer: Offer } where lots.size >= 2
 
+pub fn has_repeats(lots: [LotId]) -> Bool { lots.any(lot => lots.count(it => it == lot) > 1) }
+
 // The most that any one firm may take. `share` is of all units, and `value` is after discounts.
 pub data Caps is Json { lots: Count? = none, share: Percent? = none, value: Price? = none }
 
@@ -76,14 +78,20 @@ pub spec fn is_valid(tender: Tender, award: Award) -> Bool {
 
 pub fn Tender.units(self) -> Int { @lots.values().sum(lot => Int(lot.units)) }
 
+// The bundle names one of this tender's firms, and different lots of it.
 pub fn Tender.has_parts_of(self, bundle: Bundle) -> Bool {
-  @firms.has(bundle.firm) and bundle.lots.all(lot => @lots.has(lot))
+  @firms.has(bundle.firm)
+    and bundle.lots.all(lot => @lots.has(lot))
+    and not has_repeats(bundle.lots)
 }
 
 // Drops what refers to a lot or a firm that has been removed. A bundle goes whole, since its firm
 // never offered that discount for fewer lots.
 pub fn Tender.drop_orphans(edit self) {
   claim every _, bundle in @bundles { @has_parts_of(bundle) }
+  claim every _, firm in @firms {
+    every lot, _ in firm.bids { @lots.has(lot) }
+  }
 
   for _, edit firm in @firms { firm.bids.retain((lot, _) => @lots.has(lot)) }
   var kept = @bundles

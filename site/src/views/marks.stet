@@ -6,7 +6,7 @@ import ../rules/tender { BundleId, FirmId, LotId }
 // style.css has this many classes, from firm-0 up.
 const color_count = 8
 
-pub fn firm_color(firm: FirmId) -> Int { (Int(firm) - 1).floor_mod(color_count) }
+pub fn firm_color(firm: FirmId) -> Int { (Int(firm) % color_count - 1).floor_mod(color_count) }
 
 pub view FirmName(firm: FirmId) {
   bidder = desk.tender.firms.get(firm) else return

@@ -7,6 +7,7 @@ import widgets/dialog
 import widgets/menus
 import widgets/toasts
 import ../desk
+import ../entry/saved_file { read_dossier }
 import ../entry/typed
 import ../example { example }
 import ../rules/dossier { Dossier }
@@ -45,7 +46,7 @@ action open_file(file: File) {
   queue if running
 
   text = await Files.read_text(file) else ""
-  if json.try_decode<Dossier>(text) is some(opened) {
+  if read_dossier(text) is some(opened) {
     switch_to(opened)
   } else {
     toasts.show("That file isn't a tender that this page can read.", kind: :error)

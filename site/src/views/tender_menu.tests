@@ -29,7 +29,7 @@ test "a tender that's saved to a file opens in another browser" {
 
 test "a file that isn't a tender changes nothing" {
   tab = open_with(small_tender())
-  open(tab, `{}`)
+  open(tab, each(`{}`, `{"tender":{"cpas":{"lots":1}},"award":[]}`))
   expect tab.is_visible("That file isn't a tender that this page can read.")
   expect tab.texts(css("h1")) == ["Desks"]
 }
@@ -51,4 +51,15 @@ test "the page says when what was saved can't be read" {
   tab.store(:local, "dossier", "damaged")
   tab.visit("/")
   expect tab.has_text(css(".alert"), "couldn't be read")
+}
+
+test "a file may number its bidders as it likes" {
+  tab = open_tab("/")
+  bidder = `[-9223372036854775808,{"name":"Oak","bids":[[1,{"price":500}]]}]`
+  open(
+    tab,
+    `{"tender":{"lots":[[1,{"name":"North","units":1}]],"firms":[` + bidder + `]},"award":[]}`,
+  )
+  tab.click("Award North to Oak")
+  expect tab.texts(css("#total")) == ["$5.00"]
 }

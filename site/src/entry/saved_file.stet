@@ -1,0 +1,27 @@
+// Reads a tender that was saved to a file, which may since have been damaged or edited by hand.
+import json
+import unicode
+import ../rules/dossier { Dossier }
+import ../rules/tender { Firm }
+
+// A Dossier's own claims are tested as it's read. This also refuses what the dialogs would.
+pub fn read_dossier(text: Str) -> Dossier? {
+  // If an unknown name were skipped, a misspelling could lift a cap or a disqualification.
+  dossier = json.decode_strict<Dossier>(text) catch _ { return none }
+  (lots, firms) = (dossier.tender.lots.values(), dossier.tender.firms.values())
+  if not tell_apart(lots.map(lot => lot.name)) or not tell_apart(firms.map(firm => firm.name)) {
+    return none
+  }
+
+  if firms.any(has_blank_grounds) { none } else { dossier }
+}
+
+fn tell_apart(names: [Text]) -> Bool {
+  not names.any(name => name.is_blank())
+    and Set.of(names.map(name => unicode.name_key(name))).size == names.size
+}
+
+fn has_blank_grounds(firm: Firm) -> Bool {
+  (firm.disqualified?.is_blank() else false)
+    or firm.bids.any((_, bid) => bid.disqualified?.is_blank() else false)
+}
