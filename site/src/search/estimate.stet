@@ -5,62 +5,99 @@
 // the tolls on all the room there is, plus its packages' excesses. That's true of any rates, and
 // any tolls that aren't negative, so tuning them only affects speed. This is known as Lagrangian
 // relaxation. Its floats steer the search, and never reach a total.
-import ./packages { Need, Package, Puzzle }
+import ./packages { Package, Puzzle }
 
 pub data Estimate { floor: F64, excess: List<F64> }
 
-// A toll is what it costs to use the whole of a limit.
-type Market { rates: List<F64>, tolls: List<F64> }
+// Lots and then limits are the *goods*. A package takes the whole of some, and a fraction of
+// others.
+type Share { good: Size, fraction: F64 }
+type Basket { cost: F64, shares: List<Share> }
 
-const rounds = 1_500
-const cooling = 0.991
+// The simplex method, on the puzzle as it would be if packages could be taken in part.
+type Market {
+  // A lot's price is its rate, and a limit's is minus the toll for using all of it.
+  prices: List<F64>,
+  // How much is taken of each basket that's in use.
+  taken: List<F64>,
+  // For each of those baskets, how much of it a whole good would displace.
+  displaced: List<List<F64>>,
+}
+
+const trades_per_good = 20
 
 pub fn Estimate.new(puzzle: Puzzle) -> Estimate {
-  var market = Market.filled(puzzle, 0.0, 0.0), stride = F64(puzzle.open_cost) / 5.0
-  for _ in 0..rounds {
-    market.shift(market.pressure(puzzle), stride)
-    stride *= cooling
-  }
+  baskets = puzzle.packages.map(package => basket_of(puzzle, package))
+  var prices = best_prices(puzzle, baskets)
+  for good in puzzle.lot_count..prices.size { prices[good] = min(prices[good], 0.0) }
 
   // This is far more than the floats' rounding could add up to.
-  margin = F64(puzzle.open_cost) * 1e-10
-  Estimate {
-    floor: market.rates.sum() - market.tolls.sum() - margin,
-    excess: puzzle.packages.map(package => market.excess(puzzle, package)),
+  margin = (F64(puzzle.open_cost) + prices.sum(price => price.abs())) * 1e-12
+  Estimate { floor: prices.sum() - margin, excess: baskets.map(basket => basket.excess(prices)) }
+}
+
+fn basket_of(puzzle: Puzzle, package: Package) -> Basket {
+  lots = package.lots.map(lot => Share { good: lot, fraction: 1.0 })
+  room = package.needs.filter(need => need.amount > 0).map(need => Share {
+    good: puzzle.lot_count + need.limit,
+    fraction: F64(need.amount) / F64(puzzle.room[need.limit]),
+  })
+
+  Basket { cost: F64(package.cost), shares: lots + room }
+}
+
+fn Basket.worth(self, prices: [F64]) -> F64 { @shares.sum(it => prices[it.good] * it.fraction) }
+fn Basket.excess(self, prices: [F64]) -> F64 { @cost - @worth(prices) }
+
+// Starts with every lot open, and trades in the best bargain until there's none left.
+fn best_prices(puzzle: Puzzle, packages: [Basket]) -> List<F64> {
+  (goods, open_cost) = (puzzle.lot_count + puzzle.room.size, F64(puzzle.open_cost))
+  unused_room = List.filled_by(puzzle.room.size, limit => Basket {
+    cost: 0.0,
+    shares: [Share { good: puzzle.lot_count + limit, fraction: 1.0 }],
+  })
+
+  baskets = packages + unused_room
+  var market = Market {
+    prices: List.filled_by(goods, good => if good < puzzle.lot_count { open_cost } else { 0.0 }),
+    // These differ a little, so that ties don't send the trades round in a circle.
+    taken: List.filled_by(goods, good => 1.0 + F64(good + 1).sqrt() * 1e-6),
+    displaced: List.filled_by(goods, row => List.filled_by(goods, good => F64(Int(good == row)))),
   }
-}
 
-fn Market.filled(puzzle: Puzzle, rate: F64, toll: F64) -> Market {
-  Market { rates: List.filled(puzzle.lot_count, rate), tolls: List.filled(puzzle.room.size, toll) }
-}
+  for _ in 0..goods * trades_per_good {
+    var bargain: Size? = none, least = open_cost * -1e-12
+    for at, basket in baskets {
+      excess = basket.excess(market.prices)
+      if excess < least { (bargain, least) = (at, excess) }
+    }
 
-fn Market.excess(self, puzzle: Puzzle, package: Package) -> F64 {
-  tolls = package.needs.sum(need => @tolls[need.limit] * fraction(puzzle, need))
-  F64(package.cost) + tolls - package.lots.sum(lot => @rates[lot])
-}
-
-// If every bargain were taken, a lot that nobody took should get a higher rate, and a limit that
-// was overrun should get a higher toll.
-fn Market.pressure(self, puzzle: Puzzle) -> Market {
-  var pressure = Market.filled(puzzle, 1.0, -1.0)
-  for package in puzzle.packages {
-    if @excess(puzzle, package) >= 0.0 { continue }
-    for lot in package.lots { pressure.rates[lot] -= 1.0 }
-    for need in package.needs { pressure.tolls[need.limit] += fraction(puzzle, need) }
+    market.trade_in(baskets[bargain else break])
   }
 
-  for at, toll in @tolls {
-    if toll == 0.0 { pressure.tolls[at] = max(pressure.tolls[at], 0.0) }
+  market.prices
+}
+
+// The basket takes the place of the one that it would use up first.
+fn Market.trade_in(edit self, basket: Basket) {
+  drain = @displaced.map(row => basket.worth(row))
+  var leaving: Size? = none
+  for row, rate in drain {
+    if rate < 1e-7 { continue }
+    if leaving is some(other) and @taken[other] / drain[other] <= @taken[row] / rate { continue }
+    leaving = row
   }
 
-  pressure
-}
+  place = leaving else return
+  (amount, excess) = (@taken[place] / drain[place], basket.excess(@prices))
+  own = @displaced[place].map(part => part / drain[place])
+  for good, part in own { @prices[good] += excess * part }
+  for row, rate in drain {
+    if rate == 0.0 { continue }
+    @taken[row] -= rate * amount
+    for good, part in own { @displaced[row][good] -= rate * part }
+  }
 
-fn Market.shift(edit self, toward: Market, stride: F64) {
-  length = (toward.rates + toward.tolls).sum(part => part * part).sqrt()
-  if length == 0.0 { return }
-  for at, part in toward.rates { @rates[at] += part * stride / length }
-  for at, part in toward.tolls { @tolls[at] = max(@tolls[at] + part * stride / length, 0.0) }
+  @taken[place] = amount
+  @displaced[place] = own
 }
-
-fn fraction(puzzle: Puzzle, need: Need) -> F64 { F64(need.amount) / F64(puzzle.room[need.limit]) }

@@ -1,8 +1,10 @@
+import random
 import ../rules/fixtures {
   ash, award_to, east, elm, north, oak, offer, random_tender, realistic_tender, small_tender, south,
 }
+import ../rules/limits { breaches_by }
 import ../rules/moves { moved }
-import ../rules/pricing { total }
+import ../rules/pricing { contract, total }
 import ../rules/reasons { passed_over }
 
 test "dearer bids are suggested if their discount makes up for it" {
@@ -72,4 +74,78 @@ test "however short the search, only a tie in its award goes unexplained" (seed:
   for rival in tender.lots.keys().flat_map(lot => passed_over(tender, award, lot)) {
     if rival.reason is :unexplained(switching) { expect switching.change == 0 }
   }
+}
+
+test "the suggestion is the best award of 16 lots among 6 firms that may take 2 each" {
+  set_time_limit(120s)
+  var tender = realistic_tender(u32(each(1..=6)), 16, 6)
+  tender.caps.lots = 2
+  expect_best_by_firm(tender)
+}
+
+type Squeeze = nothing | lots | share | value | capacity
+
+test "it's the best award of up to 10 lots among up to 6 firms, whichever limit is tight" (
+  seed: u32,
+  squeeze: Squeeze,
+) {
+  set_time_limit(120s)
+  var dice = random.new(seed)
+  (lot_count, firm_count) = (6 + dice.below(5), 2 + dice.below(5))
+  var tender = realistic_tender(seed, lot_count, firm_count)
+
+  // Each firm may take this percentage, which is from too little in all to just about enough.
+  part = (50 + dice.below(70)) / firm_count
+  match squeeze {
+    :nothing => {}
+    :lots => tender.caps.lots = max(lot_count * part / 100, 1)
+    :share => tender.caps.share = part * 100
+    :value => tender.caps.value = tender.units() * part * 6_30
+    :capacity => for _, edit firm in tender.firms {
+      firm.capacity = 1 + dice.below(5 * lot_count * part)
+    }
+  }
+
+  expect_best_by_firm(tender)
+}
+
+// A model that reaches larger tenders than `every_award` can, and knows nothing of the search. It
+// brings in one firm at a time, and keeps the least that each set of lots can be had for.
+fn expect_best_by_firm(tender: Tender) {
+  var least = List.filled_by(1 << tender.lots.size, set => if set == 0 { some(0) } else { none })
+  for firm, _ in tender.firms {
+    choices = lawful_contracts(tender, firm)
+    for taken, spent in copy least {
+      before = spent else continue
+      for (set, net) in choices {
+        if (set & taken) != 0 { continue }
+        least[set | taken] = min(before + net, least[set | taken] else Int.max_value())
+      }
+    }
+  }
+
+  var best = (0, 0)
+  for set, spent in least { best = min(best, (-set.count_ones(), spent else continue)) }
+  found = suggest(tender)
+  expect found.is_cheapest
+  expect best == (-found.award.size, total(tender, found.award))
+}
+
+// Each set of lots that the firm could hold, with a bit for each lot, and what it would be paid.
+fn lawful_contracts(tender: Tender, firm: tender.FirmId) -> List<(Int, Int)> {
+  var found = List<(Int, Int)>()
+  for set in 1..(1 << tender.lots.size) {
+    if tender.caps.lots is some(most) and set.count_ones() > most { continue }
+    var award = Award()
+    for at, lot in tender.lots.keys() {
+      if (set >> at) & 1 == 1 { award[lot] = firm }
+    }
+
+    if award.all((lot, _) => tender.is_eligible(lot, firm))
+        and breaches_by(tender, award, firm).is_empty() {
+      found.push((set, contract(tender, award, firm).net()))
+    }
+  }
+
+  found
 }
