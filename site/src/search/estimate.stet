@@ -36,6 +36,15 @@ pub fn Estimate.new(puzzle: Puzzle) -> Estimate {
   Estimate { floor: prices.sum() - margin, excess: baskets.map(basket => basket.excess(prices)) }
 }
 
+// No solution awards more lots than this. It comes from the floor if only open lots had a cost.
+pub fn most_lots(take puzzle: Puzzle) -> Int {
+  puzzle.open_cost = 1
+  for edit package in puzzle.packages { package.cost = Int(package.firm is none) }
+  estimate = Estimate(puzzle)
+  fewest_open = estimate.floor + estimate.excess.sum(excess => min(excess, 0.0))
+  puzzle.lot_count - (fewest_open - 1e-6).ceil().to_int_clamped(0, puzzle.lot_count)
+}
+
 fn basket_of(puzzle: Puzzle, package: Package) -> Basket {
   lots = package.lots.map(lot => Share { good: lot, fraction: 1.0 })
   room = package.needs.filter(need => need.amount > 0).map(need => Share {

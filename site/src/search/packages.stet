@@ -29,6 +29,16 @@ pub fn Puzzle.new(tender: Tender) -> Puzzle {
   puzzle
 }
 
+// Adds a limit that all the firms share, on how many lots are awarded.
+pub fn Puzzle.limit_lots(edit self, most: Int) {
+  for edit package in @packages {
+    if package.firm is none { continue }
+    package.needs.push(Need { limit: @room.size, amount: package.lots.size })
+  }
+
+  @room.push(most)
+}
+
 fn highest_bid(tender: Tender, lot: LotId) -> Int {
   tender.firms.keys().filter_map(firm => tender.bid(lot, firm)?.price).max() else 0
 }

@@ -1,6 +1,6 @@
 // Finds a puzzle's cheapest solution, by trying packages lot by lot, and leaving each branch as
 // soon as the estimate shows that it can't win.
-import ./estimate { Estimate }
+import ./estimate { Estimate, most_lots }
 import ./packages { Package, Puzzle }
 
 // If the search ran out of steps, this is only the best that it had found.
@@ -21,7 +21,11 @@ type Search {
   best_cost: Int,
 }
 
-pub fn solve(puzzle: Puzzle, max_steps: Int) -> Solution {
+pub fn solve(take puzzle: Puzzle, max_steps: Int) -> Solution {
+  // Without this, the estimate would count on fitting part of a lot into what room is left over.
+  most = most_lots(puzzle)
+  if most < puzzle.lot_count { puzzle.limit_lots(most) }
+
   estimate = Estimate(puzzle)
   var search = Search {
     puzzle,
@@ -54,9 +58,10 @@ fn options_by_lot(puzzle: Puzzle, estimate: Estimate) -> List<List<Option>> {
 fn Search.explore(edit self, spent: Int, floor: F64) {
   if @steps_left == 0 { return }
   @steps_left -= 1
+  if spent >= @best_cost { return }
 
   (least_excess, most_urgent) = @survey()
-  lot = most_urgent else return @keep_if_best(spent)
+  lot = most_urgent else return @keep_as_best(spent)
   for rank in 0..@options[lot].size {
     if floor + least_excess > F64(@best_cost - 1) { return }
     at = @options[lot][rank].package
@@ -101,6 +106,4 @@ fn Search.put_back(edit self, at: Size) {
   _ = @chosen.pop()
 }
 
-fn Search.keep_if_best(edit self, cost: Int) {
-  if cost < @best_cost { (@best, @best_cost) = (@chosen, cost) }
-}
+fn Search.keep_as_best(edit self, cost: Int) { (@best, @best_cost) = (@chosen, cost) }

@@ -68,6 +68,13 @@ test "a tender of 20 lots and 8 firms is searched to the end" {
   expect found.is_cheapest and found.award.size == 20
 }
 
+test "so is one of 20 lots whose share cap leaves some open" {
+  var tender = realistic_tender(each(1, 2, 3), 20, 6)
+  tender.caps.share = 12_00
+  found = suggest(tender)
+  expect found.is_cheapest and found.award.size < 20
+}
+
 test "however short the search, only a tie in its award goes unexplained" (seed: u32) {
   tender = random_tender(seed)
   award = suggest(tender, max_steps: each(1, 6, 1_000)).award

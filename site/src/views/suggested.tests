@@ -50,7 +50,7 @@ test "the old suggestion goes as soon as its bid is disqualified" {
 
 test "an award isn't called the cheapest if the search didn't finish" {
   set_time_limit(120s)
-  var tender = realistic_tender(1, 20, 6)
+  var tender = realistic_tender(2, 16, 6)
   tender.caps.share = 12_00
   tab = open_with(tender)
   tab.click("Use this award")
