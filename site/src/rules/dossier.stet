@@ -1,6 +1,6 @@
 // The buyer's whole file: the tender, and the award that she has made so far. It's what is saved.
 import json { Json }
-import ./tender { Award, FirmId, LotId, Tender }
+import ./tender { Award, FirmId, LotId, Tender, is_valid }
 
 // Other files can't write these fields, and a saved file that breaks a claim isn't read.
 pub type Dossier {
@@ -36,9 +36,20 @@ pub fn Dossier.give(edit self, lot: LotId, firm: FirmId) -> ignorable Bool {
   true
 }
 
-pub fn Dossier.reopen(edit self, lot: LotId) { @award.retain((held, _) => held != lot) }
+pub fn Dossier.reopen(edit self, lot: LotId) {
+  claim not @award.has(lot)
+  claim every other: LotId { other == lot or @award.get(other) == (old @award).get(other) }
 
-pub fn Dossier.replace_award(edit self, award: Award) { @award = valid_part(@tender, award) }
+  @award.retain((held, _) => held != lot)
+}
+
+pub fn Dossier.replace_award(edit self, award: Award) {
+  claim if is_valid(@tender, award) {
+    every lot: LotId { @award.get(lot) == award.get(lot) }
+  }
+
+  @award = valid_part(@tender, award)
+}
 
 // Takes an edited tender. A lot is open again just if its winning bid has gone or is disqualified.
 pub fn Dossier.revise(edit self, take tender: Tender) {
