@@ -97,6 +97,9 @@ pub fn applied(tender: Tender, award: Award) -> List<Discount> {
       }
     }
 
+    invariant found.sum(amount) == tender.firms.keys()[..tender.firms.size - _rest.size()]
+      .sum(it => contract(tender, award, it).discounts.sum(amount))
+
     discounts = contract(tender, award, firm).discounts
     proof adds_to_one_firm(tender, firm, found, discounts)
     found.append(discounts)
