@@ -103,11 +103,6 @@ proof fn saves_more_in_all(tender: Tender, less: [Discount], more: [Discount]) {
 
   claim less.sum(amount) <= more.sum(amount)
 
-  sum_le(
-    tender.firms.keys(),
-    firm => offered_by(tender, firm, less).sum(amount),
-    firm => offered_by(tender, firm, more).sum(amount),
-  )
   add_up_by_offerer(tender, less)
   add_up_by_offerer(tender, more)
 }
