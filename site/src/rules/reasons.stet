@@ -31,6 +31,7 @@ pub fn passed_over(tender: Tender, award: Award, lot: LotId) -> List<PassedOver>
 
   var found = List<PassedOver>()
   for firm, _ in tender.firms {
+    invariant every one in found { is_true(tender, award, lot, one) }
     invariant every one in found { is_rival(tender, award, lot, one.firm) }
 
     bid = tender.bid(lot, firm) else continue
