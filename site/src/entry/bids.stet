@@ -60,8 +60,11 @@ pub fn firm_named(tender: Tender, name: Str) -> FirmId? {
 fn is_same_name(a: Str, b: Str) -> Bool { unicode.name_key(a) == unicode.name_key(b) }
 
 fn grounds(text: Str) -> Text? {
-  if text.is_blank() { none } else { text.trim() }
+  trimmed = unicode.trim(text)
+  if trimmed.is_empty() { none } else { trimmed }
 }
+
+expect grounds("\u{A0}") is none and grounds(" Late ") == "Late"
 
 // A file may already use the highest number that there is.
 pub fn next_number(used: [Int]) -> Int {
