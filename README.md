@@ -28,26 +28,61 @@ The browser keeps one tender, and saves each change. To keep more, save them as 
 
 Disqualifying or withdrawing a winning bid opens its lot again. Removing a lot removes every bundle that it's in. Amounts are written as 1,250.50, and a price is above zero and under ten billion.
 
-The search for a suggestion stops after a million steps. In trials that was usually enough for 30 lots, but not for 50, nor always for 20 when the caps leave some open. The page then says that a better award may exist. A click can take seconds if one firm has earned some sixty overlapping discounts at once.
+A file isn't opened if it's damaged, has a field that the page doesn't know, or has a blank or repeated name, or a disqualification with no reason.
+
+**The search for a suggestion stops after a million steps, and that can happen with as few as 11 lots.** The page then says that a better award may exist, and calls nothing the cheapest. There's no bound on how much better. In trials on made-up tenders, it always finished with up to 10 lots. This is how many of six it finished at larger sizes:
+
+| Lots, and firms | 12, 4 | 16, 6 | 20, 6 | 30, 8 | 50, 10 |
+|-|-|-|-|-|-|
+| The caps leave room to spare | 6 | 6 | 6 | 6 | 4 |
+| The share cap leaves barely enough | 6 | 6 | 6 | 5 | 0 |
+| The lot cap leaves lots open | 6 | 6 | 6 | 6 | 6 |
+| The share cap leaves lots open | 6 | 5 | 6 | 4 | 0 |
+| The value cap leaves lots open | 6 | 4 | 2 | 2 | 0 |
+
+A click can take seconds if one firm has earned some sixty overlapping discounts at once.
 
 ## The rules, and how they're kept
 
-**Proved,** for every tender, of calls that return:
+### Proved
 
-- A discount is applied only when the firm that offered it holds every lot in it.
-- No lot is discounted twice. Every discount that a firm has earned is considered, and no other combination of them saves more.
-- What a firm is paid is exactly its bids for the lots that it holds, less its discounts, in whole cents, and is never negative. A percentage is rounded to the nearest cent.
-- No lot is ever held by a bid that's disqualified or missing. A saved file that says otherwise isn't read.
+These hold for every tender, of calls that return. Each proof stops at the value that's worked out, so putting it into words or on the screen is only tested.
+
+**Money**
+
+- The total is exactly the winning bids, each lot counted once, less the applied discounts. So is each firm's payment, for its own lots. Neither is ever negative.
+- A discount is applied only when the firm that offered it holds every lot in it. A percentage is rounded to the nearest cent, and a fixed amount is taken off in full, up to what its lots cost.
+- No lot is discounted twice, and no other choice among the earned discounts saves more.
+- The discounts that a move gains or loses are just the difference between those applied before and after.
+- A bundle is "Applied" exactly when it's in the total. Otherwise the reason is true: it needs just those lots, has no valid bid for them, or shares a lot with a discount that's applied.
+- A price or percentage that's accepted is digits, with commas only in the thousands' places and at most two decimals, and is read at exactly that value. A symbol and spaces may be around it.
+
+**The award**
+
+- No lot is ever held by a bid that's disqualified or missing. No bid, bundle or remark refers to something that isn't there, and no bundle lists a lot twice.
 - A firm is found to be over a limit exactly when it is.
-- Each cheaper bid for an awarded lot gets a reason, and that reason is true: the bid is disqualified on those grounds, or with the lot moved those limits would be exceeded, or the total would rise by that amount. A bid is only called unexplained if it isn't disqualified, its firm would stay within its limits, and the total wouldn't rise.
+- Your award is called the cheapest exactly when it keeps every limit, and has as many lots and the same total as a search that finished. That such a search found the best award is only tested.
 
-**Checked on every call:** a suggestion has no disqualified bid, and breaks no limit. The search itself isn't proved, but it's proved that no answer gets past the check otherwise.
+**The notes**
 
-**Only tested:**
+- An awarded lot's note answers every bid that's cheaper or tied, every valid one that would lower the total, and no others. The difference in price is exact, and a dearer one really would earn a discount on that lot.
+- Each reason is true: the bid is disqualified on those grounds, or with the lot moved those limits would be exceeded, or the total would rise by that amount. A holder that would go over a limit by losing the lot really would lose a discount.
+- "No limit stands in its way" and "It could take this lot" mean that the bid isn't disqualified, its firm would keep its limits, and any holder would break no new one.
+- A winner is "the only bid" or "the lowest bid" exactly when it is. Disqualified bids count, and a tie isn't the lowest.
+- A lot is "Explained" exactly when its holder keeps its limits, and either a rule or price answers each of those bids or you've given a reason. So a lawful saving from moving that one lot always calls for your reason.
 
-- That the firms' payments are added into the right total, which is compared with a slow model on generated tenders.
-- That the suggestion is the cheapest, which is compared with trying every award on small generated tenders.
-- The wording of the notes, the reading of what's typed or pasted, and everything that the screens show or do.
+### Checked on every call
+
+- A suggestion has no disqualified bid, and breaks no limit. The search itself isn't proved, but it's proved that no answer gets past the check otherwise.
+- A saved tender is checked as it's read, against the first rule under "The award" and each number's range. Names, blank reasons and unknown fields are checked in a file, but not in what the browser keeps.
+
+### Only tested
+
+- That a search that finishes has found the best award. It's compared with trying every award for up to 5 lots, with a second model for up to 10 lots and 6 firms under each kind of limit, and with that model on six tenders of 16 lots. Both models use the proved prices and limits.
+- The notes' words, names and figures, and the order of their points. A model that shares no code with them writes the same notes for thousands of generated tenders.
+- That a well-formed amount is accepted, and one such as 0,500 or ,500 isn't. A model judges every text of up to six characters from seven keys, and generated prices with one slip.
+- That a file that the page saved opens again, and that a malformed one doesn't. Generated files are cut at every byte, and have each name misspelled and each number changed.
+- Pasting from a spreadsheet, undo, and everything that the screens show or do.
 
 ## The code
 
@@ -60,8 +95,8 @@ The search for a suggestion stops after a million steps. In trials that was usua
 |-|-|
 | rules/ | The tender, its pricing, limits and reasons, and the claims about them |
 | search/ | The suggested award |
-| notes/ | The wording of the notes and the report |
-| entry/ | Reading what's typed or pasted |
+| notes/ | The wording of the notes and the report, and each lot's status |
+| entry/ | Reading what's typed, pasted or opened |
 | desk.stet, advice.stet | The page's state |
 | views/ | The screens |
 
