@@ -171,3 +171,10 @@ fn take_step(edit dossier: Dossier, step: Step) {
 
   dossier.revise(tender)
 }
+
+test "a file opens again after a zero-width space was pasted as a firm's grounds" {
+  var tender = small_tender()
+  save_firm(edit tender, oak, "Oak", disqualified: "\u{200B}")
+  expect read_dossier(json.encode(Dossier(tender))) is not none
+  expect tender.is_eligible(north, oak)
+}

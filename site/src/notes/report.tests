@@ -19,7 +19,7 @@ test "the summary says when more lots could be awarded" {
 test "a remark that's only spaces doesn't explain a lot" {
   var dossier = Dossier(small_tender())
   dossier.give(north, elm)
-  dossier.set_remark(north, each(" \n", "\u{A0}", "\u{3000}"))
+  dossier.set_remark(north, each(" \n", "\u{A0}", "\u{3000}", "\u{200B}", "\u{200E}"))
   expect entries(dossier).map(entry => entry.status) == [:needs_reason, :open, :open]
   dossier.set_remark(north, "Quicker")
   expect entries(dossier)[0].status == :explained
