@@ -1,4 +1,4 @@
-import ../notes/report { plain_text }
+import ../notes/report { is_a_reason, plain_text }
 import ../rules/fixtures {
   ash, elm, north, oak, offer, random_award, random_tender, small_tender, south,
 }
@@ -177,4 +177,28 @@ test "a file opens again after a zero-width space was pasted as a firm's grounds
   save_firm(edit tender, oak, "Oak", disqualified: "\u{200B}")
   expect read_dossier(json.encode(Dossier(tender))) is not none
   expect tender.is_eligible(north, oak)
+}
+
+test "any one character is a name or a reason just if it shows, and its file opens again" {
+  set_time_limit(120s)
+  for code in 0..=0xFFFF {
+    character = Char.of(u32(code)) else continue
+    text = "{character}"
+    shows = not (text.is_blank()
+      or unicode.is_default_ignorable(character)
+      or code is 0..=0x1F | 0x7F..=0x9F)
+
+    var tender = Tender {}
+    firm = save_firm(edit tender, none, "Oak", disqualified: text)
+    _ = save_firm(edit tender, none, text) catch _ {}
+    _ = save_lot(edit tender, none, text, "1") catch _ {}
+    taken = [
+      tender.firms[firm].disqualified is not none,
+      tender.firms.size == 2,
+      tender.lots.size == 1,
+      is_a_reason(text),
+    ]
+    expect (code, taken) == (code, [shows; 4])
+    expect read_dossier(json.encode(Dossier(tender))) is not none
+  }
 }
