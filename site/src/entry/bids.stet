@@ -29,7 +29,8 @@ pub fn save_firm(
   most = if capacity.is_blank() { none } else { some(typed.count(capacity, "Capacity")) }
   place = id else FirmId(next_number(tender.firms.keys().map(it => Int(it))))
   edit firm = tender.firms.get_or_insert(place, Firm { name: firm_name })
-  (firm.name, firm.capacity, firm.disqualified) = (firm_name, most, grounds(disqualified))
+  (firm.name, firm.capacity) = (firm_name, most)
+  firm.disqualified = typed.optional_words(disqualified)
   place
 }
 
@@ -58,13 +59,6 @@ pub fn firm_named(tender: Tender, name: Str) -> FirmId? {
 }
 
 fn is_same_name(a: Str, b: Str) -> Bool { unicode.name_key(a) == unicode.name_key(b) }
-
-fn grounds(text: Str) -> Text? {
-  trimmed = unicode.trim(text)
-  if trimmed.is_empty() { none } else { trimmed }
-}
-
-expect grounds("\u{A0}") is none and grounds(" Late ") == "Late"
 
 // A file may already use the highest number that there is.
 pub fn next_number(used: [Int]) -> Int {

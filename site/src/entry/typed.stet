@@ -2,16 +2,19 @@
 import unicode
 import ../rules/money { Currency, Price, read_whole }
 import ../rules/tender { Count }
+import ../rules/writing { is_visible }
 
 pub data Refusal { message: Text }
 
 pub fn refusal(message: Str) -> Refusal { Refusal { message } }
 
-pub fn words(text: Str, if_blank: Str) -> Text {
-  trimmed = unicode.trim(text)
-  if trimmed.is_empty() { fail refusal(if_blank) }
-  trimmed
+pub fn words(text: Str, if_blank: Str) -> Text { optional_words(text) else fail refusal(if_blank) }
+
+pub fn optional_words(text: Str) -> Text? {
+  if is_visible(text) { unicode.trim(text) } else { none }
 }
+
+expect optional_words("\u{A0}") is none and optional_words(" Late ") == "Late"
 
 pub fn count(text: Str, field: Str) -> Count {
   Count.of(read_whole(text.trim()) else 0)

@@ -1,5 +1,4 @@
 // The award report: a summary, and then every lot's note.
-import unicode
 import ../rules/discounts { amount }
 import ../rules/dossier { Dossier }
 import ../rules/limits { breaches, keeps_limits }
@@ -7,6 +6,7 @@ import ../rules/phrases { breach_sentence, lot_names }
 import ../rules/pricing { applied, contract, total }
 import ../rules/reasons { has_unexplained, passed_over }
 import ../rules/tender { Award, LotId, Tender }
+import ../rules/writing { is_visible }
 import ../search/suggestion { Suggestion }
 import ../search/verdict { compare }
 import ./note { Note, draft }
@@ -20,8 +20,7 @@ pub table Status | label: Str {
 
 pub data Entry { key lot: LotId, heading: Text, note: Note, remark: Text, status: Status }
 
-// A remark that's only spaces, of any kind, gives no reason.
-pub fn is_a_reason(remark: Str) -> Bool { not unicode.trim(remark).is_empty() }
+pub fn is_a_reason(remark: Str) -> Bool { is_visible(remark) }
 
 pub fn entries(dossier: Dossier) -> List<Entry> {
   claim result.size == dossier.tender.lots.size
