@@ -32,3 +32,11 @@ test "a sheet that could be misread is refused" {
   expect problem_with("Lot\tUnits\tOak\nNorth\t1\t2\t3")
     == "Row 2: There's a price under no bidder's name."
 }
+
+test "a heading that wraps in its cell still names the same bidder" {
+  var tender = small_tender()
+  save_firm(edit tender, oak, "Oak Ltd", disqualified: "Debarred")
+  add_sheet(edit tender, "Lot\tUnits\t\"Oak\nLtd\"\nNorth\t10\t1")
+  expect tender.firms.values().map(firm => firm.name) == ["Oak Ltd", "Elm", "Ash"]
+  expect tender.bid(north, oak) == Bid { price: 1_00 }
+}
