@@ -40,3 +40,42 @@ test "a heading that wraps in its cell still names the same bidder" {
   expect tender.firms.values().map(firm => firm.name) == ["Oak Ltd", "Elm", "Ash"]
   expect tender.bid(north, oak) == Bid { price: 1_00 }
 }
+
+table Gap      | text: Str {
+  space        | " "
+  line_break   | "\n"
+  tab          | "\t"
+  non_breaking | "\u{A0}"
+  narrow       | "\u{202F}"
+  wide         | "\u{3000}"
+}
+
+table Hidden  | text: Str {
+  zero_width  | "\u{200B}"
+  soft_hyphen | "\u{AD}"
+  direction   | "\u{200E}"
+  byte_order  | "\u{FEFF}"
+}
+
+test "names that read the same are one lot or bidder, and others aren't" (
+  first: Gap,
+  more: List<Gap>,
+  hidden: List<Hidden>,
+) {
+  gap = first.text + more.map(it => it.text).join("")
+  unseen = hidden.map(it => it.text).join("")
+  odd = "{unseen}Red{gap}{unseen}{gap}Ce{unseen}dar{gap}"
+  names: List<Text> = each([odd, "red cedar"], ["red cedar", odd])
+
+  var tender = Tender {}
+  for name in names + ["Redcedar"] {
+    add_sheet(edit tender, "Lot\tUnits\t\"{name}\"\n\"{name}\"\t1\t5")
+  }
+
+  expect (tender.lots.size, tender.firms.size) == (2, 2)
+  expect save_firm(edit tender, none, odd) fails _
+  expect save_lot(edit tender, none, odd, "1") fails _
+
+  // A dialog's field would drop a line break, and so run the words together.
+  expect not tender.firms.any((_, firm) => firm.name.has('\n'))
+}
