@@ -1,6 +1,6 @@
 // Entering lots, bidders and bids. An id that's none adds a new one.
-import unicode
 import ../rules/tender { Bid, Firm, FirmId, Lot, LotId, Tender }
+import ../rules/writing { read_alike }
 import ./typed { refusal }
 
 pub fn save_lot(edit tender: Tender, id: LotId?, name: Str, units: Str) -> ignorable LotId {
@@ -51,14 +51,12 @@ pub fn disqualify(edit tender: Tender, lot: LotId, firm: FirmId, reason: Text?) 
 }
 
 pub fn lot_named(tender: Tender, name: Str) -> LotId? {
-  tender.lots.keys().first_where(id => is_same_name(tender.lots[id].name, name))
+  tender.lots.keys().first_where(id => read_alike(tender.lots[id].name, name))
 }
 
 pub fn firm_named(tender: Tender, name: Str) -> FirmId? {
-  tender.firms.keys().first_where(id => is_same_name(tender.firms[id].name, name))
+  tender.firms.keys().first_where(id => read_alike(tender.firms[id].name, name))
 }
-
-fn is_same_name(a: Str, b: Str) -> Bool { unicode.name_key(a) == unicode.name_key(b) }
 
 // A file may already use the highest number that there is.
 pub fn next_number(used: [Int]) -> Int {

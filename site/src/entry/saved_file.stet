@@ -4,7 +4,8 @@ import unicode
 import ../rules/dossier { Dossier }
 import ../rules/tender { Firm }
 
-// A Dossier's own claims are tested as it's read. This also refuses what the dialogs would.
+// A Dossier's own claims are tested as it's read. The tests of names here are looser than the
+// dialogs', since tightening one would lock the buyer out of a file that she has already saved.
 pub fn read_dossier(text: Str) -> Dossier? {
   // If an unknown name were skipped, a misspelling could lift a cap or a disqualification.
   dossier = json.decode_strict<Dossier>(text) catch _ { return none }

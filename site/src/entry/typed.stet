@@ -1,8 +1,7 @@
 // Reads what the buyer types, or says what's wrong with it.
-import unicode
 import ../rules/money { Currency, Price, read_whole }
 import ../rules/tender { Count }
-import ../rules/writing { is_visible }
+import ../rules/writing { is_visible, single_spaced }
 
 pub data Refusal { message: Text }
 
@@ -11,7 +10,7 @@ pub fn refusal(message: Str) -> Refusal { Refusal { message } }
 pub fn words(text: Str, if_blank: Str) -> Text { optional_words(text) else fail refusal(if_blank) }
 
 pub fn optional_words(text: Str) -> Text? {
-  if is_visible(text) { unicode.trim(text) } else { none }
+  if is_visible(text) { single_spaced(text) } else { none }
 }
 
 expect optional_words("\u{A0}") is none and optional_words(" Late ") == "Late"
