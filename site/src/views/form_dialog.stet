@@ -24,8 +24,15 @@ pub fn attempt(make_edit: fn(edit Tender) fails Refusal) -> Text? {
 // A dialog's state. It's done once an edit is accepted, or it's canceled.
 pub helper editor(on.done) {
   pub var problem: Text? = none
+  var opened_on = desk.tender
 
   pub fn apply(make_edit: fn(edit Tender) fails Refusal) {
+    // The fields would put back old values, and an id may by now belong to something else.
+    if desk.tender != @opened_on {
+      @problem = "The tender was changed in another tab. Cancel, and open this again."
+      return
+    }
+
     @problem = attempt(make_edit)
     if @problem is none { on.done() }
   }
