@@ -76,3 +76,14 @@ test "no reason excuses a broken limit" {
   expect tab.texts(css(".badge")) == ["Breaks a limit", "Breaks a limit", "Explained"]
   expect tab.has_text(css(".summary"), "Oak holds 2 lots, above the cap of 1 for one firm.")
 }
+
+test "Undo brings back a reason that was later typed over" {
+  tab = open_with(small_tender(), [oak])
+  tab.click("Notes")
+  tab.type(north_reason, "Quicker delivery.")
+  tab.click("Award")
+  tab.click("Notes")
+  tab.type(north_reason, "x")
+  tab.click("Undo")
+  expect tab.value(north_reason) == "Quicker delivery."
+}
