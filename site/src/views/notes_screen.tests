@@ -87,3 +87,25 @@ test "Undo brings back a reason that was later typed over" {
   tab.click("Undo")
   expect tab.value(north_reason) == "Quicker delivery."
 }
+
+test "Undo and Redo reach each reason that the buyer left in the field" {
+  set_time_limit(120s)
+  (way_out, first_key_changes_nothing) = (each("Copy", "Award"), each(false, true))
+  reasons: List<Text> = ["", "Quicker.", "Quicker. Nearer.", "", "Sturdier."]
+  tab = open_with(small_tender(), [oak])
+  tab.click("Notes")
+  for at in 1..reasons.size {
+    if first_key_changes_nothing and at > 1 { tab.type(north_reason, reasons[at - 1]) }
+    tab.type(north_reason, "Half wri")
+    tab.type(north_reason, reasons[at])
+    tab.click(way_out)
+    tab.click("Notes")
+  }
+
+  for (button, expected) in [("Undo", reasons.reversed()), ("Redo", reasons)] {
+    for reason in expected[1..] {
+      tab.click(button)
+      expect tab.value(north_reason) == reason
+    }
+  }
+}
