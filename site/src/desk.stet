@@ -35,7 +35,13 @@ pub fn toggle(lot: LotId, firm: FirmId) {
 pub fn replace_dossier(next: Dossier) { change(it => it = next) }
 pub fn replace_award(next: Award) { change(it => it.replace_award(next)) }
 
+// Each visit to a remark's field is a step of its own.
+pub fn begin_remark() { @remarking = none }
+
 pub fn set_remark(lot: LotId, text: Str) {
+  // That would make no step for the rest of the typing to join.
+  if text == @dossier.remark(lot) { return }
+
   if @remarking == lot {
     step(it => it.set_remark(lot, text))
   } else {

@@ -70,6 +70,7 @@ view LotNote(entry: Entry) {
           id="reason-{Int(entry.lot)}"
           aria-label="Your reason for {entry.heading}"
           value={entry.remark}
+          on.focus={desk.begin_remark()}
           on.input={
             @is_writing = true
             desk.set_remark(entry.lot, value)
