@@ -129,3 +129,28 @@ test "disqualifying a firm reopens its lots, and each of its bids says why" {
   tab.click("Cancel")
   expect total(tab) == ["$95.00"]
 }
+
+test "clearing a price and typing it again doesn't lift a disqualification" {
+  tab = open_bids()
+  tab.click("Disqualify Ash's bid for North")
+  tab.type("Reason", "Late")
+  tab.click("Disqualify")
+  for price in ["", "94"] {
+    tab.type("Ash's bid for North", price)
+    tab.press("enter")
+  }
+
+  tab.click("Award")
+  wait(1s)
+  expect tab.texts(css(".suggested li")) == ["North → Oak"]
+}
+
+test "clearing a price says that the buyer's reason for that bid went with it" {
+  tab = open_with(small_tender(), [oak])
+  tab.click("Notes")
+  tab.type("Your reason for North, 10 units", "Quicker delivery.")
+  tab.click("Bids")
+  tab.type("Oak's bid for North", "")
+  tab.press("enter")
+  expect tab.is_visible("1 reason that you wrote was removed.")
+}
