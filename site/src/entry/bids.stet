@@ -21,6 +21,8 @@ pub fn save_firm(
   capacity: Str = "",
   disqualified: Str = "",
 ) -> ignorable FirmId {
+  claim if id is none { keeps_disqualifications(old tender, tender) }
+
   if firm_named(tender, name) is some(other) and id != other {
     fail refusal("There's already a bidder called {tender.firms[other].name}.")
   }
@@ -36,12 +38,25 @@ pub fn save_firm(
 
 // A blank withdraws the bid. A new price doesn't lift a disqualification.
 pub fn set_price(edit tender: Tender, lot: LotId, firm: FirmId, text: Str) {
+  claim keeps_disqualifications(old tender, tender)
+
   if text.is_blank() {
     return tender.firms[firm].bids.retain((other, _) => other != lot)
   }
 
   price = typed.price(text, tender.currency)
   tender.firms[firm].bids.get_or_insert(lot, Bid { price }).price = price
+}
+
+// Each bid that was disqualified still is, on the same grounds.
+pub spec fn keeps_disqualifications(before: Tender, after: Tender) -> Bool {
+  every lot: LotId {
+    every firm: FirmId {
+      if before.disqualification(lot, firm) is some(why) {
+        after.disqualification(lot, firm) == why
+      }
+    }
+  }
 }
 
 // With no reason, the bid is reinstated.

@@ -1,11 +1,13 @@
 // Takes in a block of bids that's been copied from a spreadsheet.
 import extra/data_table/clipboard_text
 import ../rules/tender { FirmId, LotId, Tender }
-import ./bids { firm_named, lot_named, save_firm, save_lot, set_price }
+import ./bids { firm_named, keeps_disqualifications, lot_named, save_firm, save_lot, set_price }
 import ./typed { refusal }
 
 // Lots and bidders are matched by name, and added if they're new. A blank cell changes nothing.
 pub fn add_sheet(edit tender: Tender, pasted: Str) {
+  claim keeps_disqualifications(old tender, tender)
+
   rows = clipboard_text.read(pasted)
   firms = add_bidders(edit tender, rows.first() else [])
   var lots = List<LotId>()
@@ -22,6 +24,8 @@ pub fn add_sheet(edit tender: Tender, pasted: Str) {
 
 // Returns the bidder for each column of prices.
 fn add_bidders(edit tender: Tender, headings: [Text]) -> List<FirmId?> {
+  claim keeps_disqualifications(old tender, tender)
+
   // Without this test, a sheet with no units would have its first prices taken for them.
   if not (headings.get(1) is some(second) and second.trim().equals_no_case_ascii("units")) {
     fail refusal("The first row must have the headings Lot and Units, and then each bidder's name.")
@@ -43,6 +47,8 @@ fn add_bidders(edit tender: Tender, headings: [Text]) -> List<FirmId?> {
 }
 
 fn add_row(edit tender: Tender, firms: [FirmId?], row: [Text]) -> LotId {
+  claim keeps_disqualifications(old tender, tender)
+
   [name, units, ..] = row else fail refusal("Give the lot's name and its units.")
   lot = save_lot(edit tender, lot_named(tender, name), name, units)
   for column, price in row[2..] {
