@@ -36,11 +36,15 @@ pub fn save_firm(
   place
 }
 
-// A blank withdraws the bid. A new price doesn't lift a disqualification.
+// A blank withdraws the bid.
 pub fn set_price(edit tender: Tender, lot: LotId, firm: FirmId, text: Str) {
   claim keeps_disqualifications(old tender, tender)
 
   if text.is_blank() {
+    if tender.bid(lot, firm)?.disqualified is not none {
+      fail refusal("It's disqualified, so reinstate it before you remove it.")
+    }
+
     return tender.firms[firm].bids.retain((other, _) => other != lot)
   }
 
@@ -48,14 +52,14 @@ pub fn set_price(edit tender: Tender, lot: LotId, firm: FirmId, text: Str) {
   tender.firms[firm].bids.get_or_insert(lot, Bid { price }).price = price
 }
 
-// Each bid that was disqualified still is, on the same grounds.
+// Each firm or bid that was disqualified still is, on the same grounds.
 pub spec fn keeps_disqualifications(before: Tender, after: Tender) -> Bool {
-  every lot: LotId {
-    every firm: FirmId {
-      if before.disqualification(lot, firm) is some(why) {
-        after.disqualification(lot, firm) == why
+  every id, firm in before.firms {
+    after.firms.get(id) is some(now)
+      and now.disqualified == firm.disqualified
+      and every lot, bid in firm.bids {
+        if bid.disqualified is some(why) { now.bids.get(lot)?.disqualified == why }
       }
-    }
   }
 }
 

@@ -12,6 +12,8 @@ pub fn add_sheet(edit tender: Tender, pasted: Str) {
   firms = add_bidders(edit tender, rows.first() else [])
   var lots = List<LotId>()
   for index, row in rows {
+    invariant keeps_disqualifications(old tender, tender)
+
     if index == 0 or row.all(cell => cell.is_blank()) { continue }
     lot = add_row(edit tender, firms, row) catch refused {
       fail refusal("Row {index + 1}: {refused.message}")

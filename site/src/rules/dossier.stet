@@ -1,6 +1,7 @@
 // The buyer's whole file: the tender, and the award that she has made so far. It's what is saved.
 import json { Json }
 import ./tender { Award, FirmId, LotId, Tender, is_valid }
+import ./writing { is_visible }
 
 // Other files can't write these fields, and a saved file that breaks a claim isn't read.
 pub type Dossier {
@@ -68,6 +69,9 @@ pub fn Dossier.remark(self, lot: LotId) -> Text {
   firm = @award.get(lot) else return ""
   @remarks.get((lot, firm)) else ""
 }
+
+// This counts those for bids that don't hold their lots just now.
+pub fn Dossier.remark_count(self) -> Int { @remarks.count((_, text) => is_visible(text)) }
 
 pub fn Dossier.set_remark(edit self, lot: LotId, text: Str) {
   firm = @award.get(lot) else return

@@ -8,6 +8,7 @@ import ../rules/tender { Tender }
 // Edits the tender, and says what else went with the edit. Returns why it was refused, if it was.
 pub fn attempt(make_edit: fn(edit Tender) fails Refusal) -> Text? {
   (awarded, offered) = (desk.award.size, desk.tender.bundles.size)
+  written = desk.dossier.remark_count()
   desk.revise(make_edit) catch refused { return refused.message }
   (reopened, removed) = (awarded - desk.award.size, offered - desk.tender.bundles.size)
   if reopened > 0 {
@@ -16,6 +17,13 @@ pub fn attempt(make_edit: fn(edit Tender) fails Refusal) -> Text? {
 
   if removed > 0 {
     toasts.show("{removed.with_noun("discount was", "discounts were")} removed.")
+  }
+
+  erased = written - desk.dossier.remark_count()
+  if erased > 0 {
+    toasts.show(
+      "{erased.with_noun("reason that you wrote was", "reasons that you wrote were")} removed."
+    )
   }
 
   none
