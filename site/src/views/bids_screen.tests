@@ -154,3 +154,12 @@ test "clearing a price says that the buyer's reason for that bid went with it" {
   tab.press("enter")
   expect tab.is_visible("1 reason that you wrote was removed.")
 }
+
+test "the browser asks before a reload just if a price is still being typed" {
+  tab = open_bids()
+  (typed, key) = (each("185", "190.00", "oops"), each("", "enter", "tab"))
+  tab.type("Elm's bid for South", typed)
+  if key != "" { tab.press(key) }
+  tab.reload()
+  expect tab.browser_messages().has("Leave site?") == (key == "" and typed != "190.00")
+}
