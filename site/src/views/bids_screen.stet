@@ -1,5 +1,6 @@
 // Where the lots, the bidders and their prices are entered.
 import icons { Icon }
+import router
 import widgets/toasts
 import ../desk
 import ../entry/bids
@@ -73,8 +74,18 @@ pub view BidsScreen() {
 view PriceField(lot: LotId, firm: FirmId, on.disqualify) {
   live bid = desk.tender.bid(lot, firm)
   live disqualification = desk.tender.disqualification(lot, firm)
+  live saved = @bid.map(it => digits(it.price)) else ""
+  var unsaved: Text? = none
+
+  // Half a price mustn't reach the total, so it's only saved on Enter or when the field is left.
+  task guard_typing {
+    run while @unsaved is not none
+
+    await router.ask_before_leaving("Leave without saving this price?")
+  }
 
   fn enter(text: Str) {
+    @unsaved = none
     problem = attempt(it => bids.set_price(edit it, lot, firm, text)) else return
     toasts.show("The bid wasn't changed. {problem}", kind: :error, duration: 10s)
   }
@@ -95,8 +106,10 @@ view PriceField(lot: LotId, firm: FirmId, on.disqualify) {
       inputmode="decimal"
       autocomplete="off"
       placeholder="No bid"
-      value={@bid.map(it => digits(it.price)) else ""}
+      value={@unsaved else @saved}
+      on.input={@unsaved = if value == @saved { none } else { value }}
       on.change={enter(value)}
+      on.blur={@unsaved = none}
       on.keydown.enter={move_down()}
     />
     <button

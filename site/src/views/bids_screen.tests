@@ -163,3 +163,13 @@ test "the browser asks before a reload just if a price is still being typed" {
   tab.reload()
   expect tab.browser_messages().has("Leave site?") == (key == "" and typed != "190.00")
 }
+
+test "a price typed key by key is one step, and its field follows Undo" {
+  tab = open_bids()
+  tab.type("Elm's bid for South", "")
+  for key in ["1", "8", "5"] { tab.press(key) }
+  tab.press("enter")
+  expect tab.value("Elm's bid for South") == "185.00"
+  tab.click("Undo")
+  expect tab.value("Elm's bid for South") == "190.00" and tab.is_disabled("Undo")
+}
