@@ -124,3 +124,13 @@ pub fn realistic_tender(seed: u32, lot_count: Int, firm_count: Int) -> Tender {
   tender.caps.value = fair_share * 1_200_00
   tender
 }
+
+// Oak bids $100 for each lot and Elm $101, and Oak takes 2% off each of these pairs of lots.
+pub fn paired_tender(lot_count: Int, pairs: [(Int, Int)]) -> Tender {
+  var tender = Tender {}
+  for n in 1..=lot_count { tender.lots[LotId(n)] = Lot { name: "Lot {n}", units: 1 } }
+  tender.firms[oak] = bidder("Oak", tender.lots.keys().map(lot => (lot, 100)))
+  tender.firms[elm] = bidder("Elm", tender.lots.keys().map(lot => (lot, 101)))
+  for (a, b) in pairs { offer(edit tender, oak, [LotId(a), LotId(b)], :percent(2_00)) }
+  tender
+}

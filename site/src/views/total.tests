@@ -1,7 +1,7 @@
 import test_tabs { css }
 import ../notes/model { Clerk, dollars }
 import ../rules/fixtures {
-  east, north, oak, offer, random_award, random_tender, small_tender, south,
+  east, north, oak, offer, paired_tender, random_award, random_tender, small_tender, south,
 }
 import ./opening { open_with }
 
@@ -26,4 +26,13 @@ test "the largest prices are exact to the cent in the browser too" {
   offer(edit tender, oak, [north, south, east], :percent(99_99))
   expect open_with(tender, [oak, oak, oak]).texts(css("#total, .total dd"))
     == ["$3,000,000.00", "$29,999,999,950.01", "$29,996,999,950.01"]
+}
+
+test "the page opens when a firm has earned a discount on each neighboring pair of 40 lots" {
+  set_time_limit(120s)
+  tender = paired_tender(40, List.filled_by(39, at => (at + 1, at + 2)))
+  tab = open_with(tender, List.filled(40, some(oak)))
+  expect tab.texts(css("#total")) == ["$3,920.00"]
+  tab.click("Award Lot 1 to Elm")
+  expect tab.texts(css("#total")) == ["$3,925.00"]
 }
