@@ -1,6 +1,6 @@
 import random
 import ./fixtures {
-  random_tender, ash, award_to, east, elm, north, oak, offer, small_tender, south,
+  random_tender, ash, award_to, east, elm, north, oak, offer, paired_tender, small_tender, south,
 }
 
 test "with no discounts, the total is the sum of the winning bids" {
@@ -71,4 +71,20 @@ fn most_saved(tender: Tender, award: Award, bundles: [Bundle], discounted: [LotI
   }
 
   max(without, saved + most_saved(tender, award, bundles[1..], discounted + bundle.lots))
+}
+
+test "neighbors on a map of up to 48 lots are paired off, in whatever order they're entered" {
+  set_time_limit(60s)
+  (width, count) = (each(4, 3, 2, 1), each(47, 48))
+  var dice = random.new(u32(width * count))
+  var map = List.filled_by(count, at => at + 1), pairs = List<(Int, Int)>()
+  dice.shuffle(edit map)
+  for at, lot in map {
+    if at % width > 0 { pairs.push((lot, map[at - 1])) }
+    if at >= width { pairs.push((lot, map[at - width])) }
+  }
+
+  dice.shuffle(edit pairs)
+  expect total(paired_tender(count, pairs), award_to(List.filled(count, some(oak))))
+    == count * 100_00 - count / 2 * 4_00
 }
