@@ -131,6 +131,9 @@ pub fn paired_tender(lot_count: Int, pairs: [(Int, Int)]) -> Tender {
   for n in 1..=lot_count { tender.lots[LotId(n)] = Lot { name: "Lot {n}", units: 1 } }
   tender.firms[oak] = bidder("Oak", tender.lots.keys().map(lot => (lot, 100)))
   tender.firms[elm] = bidder("Elm", tender.lots.keys().map(lot => (lot, 101)))
-  for (a, b) in pairs { offer(edit tender, oak, [LotId(a), LotId(b)], :percent(2_00)) }
+  for (a, b) in pairs {
+    offer(edit tender, oak, [LotId(a), LotId(b)], :percent(2_00))
+  }
+
   tender
 }
