@@ -1,6 +1,6 @@
 // The buyer's whole file: the tender, and the award that she has made so far. It's what is saved.
 import json { Json }
-import ./tender { Award, FirmId, LotId, Tender, is_valid }
+import ./tender { Award, FirmId, LotId, Tender, is_valid, is_without_orphans }
 import ./writing { is_visible }
 
 // Other files can't write these fields, and a saved file that breaks a claim isn't read.
@@ -28,6 +28,7 @@ pub fn Dossier.new(take tender: Tender) -> Dossier {
 
 // Returns false, and changes nothing, if the firm has no valid bid for the lot.
 pub fn Dossier.give(edit self, lot: LotId, firm: FirmId) -> ignorable Bool {
+  claim identical(@tender, old @tender) and identical(@remarks, old @remarks)
   claim result == @tender.is_eligible(lot, firm)
   claim if result { @award.get(lot) == firm } else { identical(self, old self) }
   claim every other: LotId { other == lot or @award.get(other) == (old @award).get(other) }
@@ -38,6 +39,7 @@ pub fn Dossier.give(edit self, lot: LotId, firm: FirmId) -> ignorable Bool {
 }
 
 pub fn Dossier.reopen(edit self, lot: LotId) {
+  claim identical(@tender, old @tender) and identical(@remarks, old @remarks)
   claim not @award.has(lot)
   claim every other: LotId { other == lot or @award.get(other) == (old @award).get(other) }
 
@@ -45,6 +47,7 @@ pub fn Dossier.reopen(edit self, lot: LotId) {
 }
 
 pub fn Dossier.replace_award(edit self, award: Award) {
+  claim identical(@tender, old @tender) and identical(@remarks, old @remarks)
   claim if is_valid(@tender, award) {
     every lot: LotId { @award.get(lot) == award.get(lot) }
   }
@@ -54,6 +57,12 @@ pub fn Dossier.replace_award(edit self, award: Award) {
 
 // Takes an edited tender. A lot is open again just if its winning bid has gone or is disqualified.
 pub fn Dossier.revise(edit self, take tender: Tender) {
+  claim is_without_orphans(old tender, @tender)
+  claim every bid, text in old @remarks {
+    if @tender.bid(bid.0, bid.1) is not none { @remarks.get(bid) == text }
+  }
+
+  claim every lot, firm in @award { (old @award).get(lot) == firm }
   claim every lot, firm in old @award {
     (@award.get(lot) == firm) == @tender.is_eligible(lot, firm)
   }
@@ -66,6 +75,12 @@ pub fn Dossier.revise(edit self, take tender: Tender) {
 
 // What the buyer has written about choosing this lot's present holder.
 pub fn Dossier.remark(self, lot: LotId) -> Text {
+  claim if @award.get(lot) is some(holder) and @remarks.get((lot, holder)) is some(text) {
+    result == text
+  } else {
+    result.is_empty()
+  }
+
   firm = @award.get(lot) else return ""
   @remarks.get((lot, firm)) else ""
 }
@@ -74,6 +89,12 @@ pub fn Dossier.remark(self, lot: LotId) -> Text {
 pub fn Dossier.remark_count(self) -> Int { @remarks.count((_, text) => is_visible(text)) }
 
 pub fn Dossier.set_remark(edit self, lot: LotId, text: Str) {
+  claim identical(@tender, old @tender) and identical(@award, old @award)
+  claim if @award.has(lot) { @remark(lot) == text }
+  claim every bid: (LotId, FirmId) {
+    (bid.0 == lot and @award.get(lot) == bid.1) or @remarks.get(bid) == (old @remarks).get(bid)
+  }
+
   firm = @award.get(lot) else return
   @remarks[(lot, firm)] = text
 }

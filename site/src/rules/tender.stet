@@ -88,6 +88,7 @@ pub fn Tender.has_parts_of(self, bundle: Bundle) -> Bool {
 // Drops what refers to a lot or a firm that has been removed. A bundle goes whole, since its firm
 // never offered that discount for fewer lots.
 pub fn Tender.drop_orphans(edit self) {
+  claim is_without_orphans(old self, self)
   claim every _, bundle in @bundles { @has_parts_of(bundle) }
   claim every _, firm in @firms {
     every lot, _ in firm.bids { @lots.has(lot) }
@@ -97,4 +98,17 @@ pub fn Tender.drop_orphans(edit self) {
   var kept = @bundles
   kept.retain((_, bundle) => @has_parts_of(bundle))
   @bundles = kept
+}
+
+// Nothing has changed, except that just the bids and bundles that were orphans have gone.
+pub spec fn is_without_orphans(given: Tender, kept: Tender) -> Bool {
+  identical(kept, Tender { ..given, firms: kept.firms, bundles: kept.bundles })
+    and (every id, bundle in given.bundles { kept.bundles.has(id) == given.has_parts_of(bundle) })
+    and (every id, bundle in kept.bundles { given.bundles.get(id) == bundle })
+    and (every id, _ in kept.firms { given.firms.has(id) })
+    and every id, firm in given.firms {
+      kept.firms.get(id) is some(now)
+        and identical(now, Firm { ..firm, bids: now.bids })
+        and every lot, _ in given.lots { now.bids.get(lot) == firm.bids.get(lot) }
+    }
 }
