@@ -65,6 +65,20 @@ pub spec fn is_breach(tender: Tender, award: Award, load: Load) -> Bool {
     and load.used > load.most
 }
 
+// A breach cites the rule that's really broken, with the tender's own figure for it.
+pub proof fn cites_its_rule(tender: Tender, award: Award, load: Load) {
+  claim if contract(tender, award, load.firm) returns won and is_breach(tender, award, load) {
+    match load.limit {
+      :capacity => load.used == won.units and tender.firms.get(load.firm)?.capacity == load.most
+      :lots => load.used == won.lots.size and tender.caps.lots == load.most
+      :share => load.used == won.units
+        and tender.caps.share is some(share)
+        and load.most * 10_000 <= tender.units() * share < (load.most + 1) * 10_000
+      :value => load.used == won.net() and tender.caps.value == load.most
+    }
+  }
+}
+
 pub spec fn is_over(tender: Tender, award: Award, firm: FirmId, limit: Limit) -> Bool {
   allowance(tender, firm, limit) is some(most)
     and usage(contract(tender, award, firm), limit) > most

@@ -76,7 +76,11 @@ pub spec fn is_valid(tender: Tender, award: Award) -> Bool {
   every lot, firm in award { tender.is_eligible(lot, firm) }
 }
 
-pub fn Tender.units(self) -> Int { @lots.values().sum(lot => Int(lot.units)) }
+pub fn Tender.units(self) -> Int {
+  claim result == @lots.keys().sum(lot => Int(@lots[lot].units))
+
+  @lots.values().sum(lot => Int(lot.units))
+}
 
 // The bundle names one of this tender's firms, and different lots of it.
 pub fn Tender.has_parts_of(self, bundle: Bundle) -> Bool {
