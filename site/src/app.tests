@@ -83,3 +83,17 @@ test "no run of random clicks and typing makes the page panic" {
   tab.click(each("Bids", "Discounts and caps", "Award", "Notes"))
   tab.run_random_steps(60)
 }
+
+test "the bid that has the focus is never hidden behind the lots' names" {
+  set_time_limit(120s)
+  (screen, start) = each(("Award", "Award Lakes to Dovetail"), ("Bids", "Elmstead's bid for Lakes"))
+  tab = open_tab("/")
+  tab.resize(each(390, 640), 800)
+  tab.click(css("[role=tab]", text: screen))
+  tab.focus(start)
+  for _ in 0..8 {
+    tab.press("shift+tab")
+    (bid, names) = (tab.bounding_box(css(":focus")), tab.bounding_box(css("th:first-child")))
+    expect bid.x + bid.width > names.x + names.width
+  }
+}
