@@ -51,6 +51,8 @@ button:not(.plain, .ghost, .link, .primary, .danger, [role], .chip *, .toast *) 
 .panel :is(p, h2, h3):not(dialog *), .hint { margin: 0 }
 
 .matrix { max-height: 85vh; margin: 0; padding: 0; --row-background: var(--sheet) }
+/* This is the width of the pinned column, which would otherwise cover the focus. */
+.matrix { scroll-padding-inline-start: 144px }
 .matrix td { padding: 3px }
 .matrix th { text-align: end; white-space: normal; padding-inline: 0.7rem }
 .matrix :is(td, th):first-child { text-align: start; padding-inline: 0.85rem }
