@@ -90,3 +90,9 @@ fn spellings(cents: Int) -> List<Text> {
   if part == 0 { ends += [".", ""] }
   starts.flat_map(start => ends.map(end => "{start}{end}"))
 }
+
+test "a percentage of any amount can be taken" (percent: Percent) {
+  amount = each(923 * 999_999_999_999, Int.max_value())
+  expect percent_of(amount, 100_00) == amount
+  expect percent_of(amount / 10_000 * 10_000, percent) == amount / 10_000 * percent
+}
