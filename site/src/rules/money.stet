@@ -3,7 +3,7 @@ import json { Json }
 
 pub type Cents = Int where it >= 0
 
-// The upper limit leaves room to multiply the price of a whole tender by a Percent.
+// The upper limit leaves room to add up the prices of nine million lots.
 pub type Price = Int where 1 <= it <= 999_999_999_999
 
 // In hundredths, so 250 is 2.5%.
@@ -22,7 +22,7 @@ pub fn percent_of(amount: Cents, percent: Percent) -> Cents {
   claim -5_000 < result * 10_000 - amount * percent <= 5_000
   claim result <= amount
 
-  (amount * percent + 5_000) / 10_000
+  Int((i128(amount) * percent + 5_000) / 10_000)
 }
 
 // As in "$1,234.50".
