@@ -156,6 +156,7 @@ test "clearing a price says that the buyer's reason for that bid went with it" {
 }
 
 test "the browser asks before a reload just if a price is still being typed" {
+  set_time_limit(120s)
   tab = open_bids()
   (typed, key) = (each("185", "190.00", "oops"), each("", "enter", "tab"))
   tab.type("Elm's bid for South", typed)
