@@ -84,6 +84,10 @@ pub fn Tender.units(self) -> Int {
 
 // The bundle names one of this tender's firms, and different lots of it.
 pub fn Tender.has_parts_of(self, bundle: Bundle) -> Bool {
+  claim result
+    == (@firms.has(bundle.firm)
+      and every lot in bundle.lots { @lots.has(lot) and bundle.lots.count(it => it == lot) <= 1 })
+
   @firms.has(bundle.firm)
     and bundle.lots.all(lot => @lots.has(lot))
     and not has_repeats(bundle.lots)
