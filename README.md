@@ -15,6 +15,13 @@ The brief leaves these open. Check that the page's answers match your tender.
 - **What if not every lot can be awarded?** The suggestion awards as many lots as it can, and then costs as little as it can.
 - **Who wins a tie?** The suggestion picks either, and the note asks the buyer for her reason.
 
+These answers can do harm, so settle them before a real award.
+
+- **Does a reason outlast a change in the bids?** Yes, while the same bid wins. "A tie, settled by a draw" still marks its lot Explained after a rival's price is corrected to $90 less. The page could ask her to confirm it again.
+- **Is a lot Explained if only a swap would save?** Yes, since a note moves one lot at a time. Just the summary says that another award costs less, and not in a report that's taken before the search ends. The page could ask for a reason for the award as a whole.
+- **What if a price is corrected, and a fixed discount now exceeds its lots' bids?** They become free, though the dialog would refuse that discount. The page could set it aside until it's confirmed.
+- **Must the suggestion be the best award?** Not if the search is cut short (see below). It could offer to search for longer.
+
 ## Using it
 
 It opens on a made-up example. **Tender → Start a new tender** begins your own.
@@ -24,13 +31,13 @@ It opens on a made-up example. **Tender → Start a new tender** begins your own
 3. **Award.** Click a bid to award its lot. Under each price is what that would do to the total, and beside the table are the discounts that you just gained or lost, and the suggested award.
 4. **Notes.** Read the drafts, and copy, download or print them. A note compares the award with moving that one lot. Where no rule or price explains your choice, it says so and asks for your reason.
 
-The browser keeps one tender, and saves each change. To keep more, save them as files. Undo lasts until the page is reloaded, or another tab makes a change.
+The browser keeps one tender, and saves each change, though a browser that's killed can lose the last minute's. To keep more, save them as files. Undo lasts until the page is reloaded, or another tab makes a change. A dialog won't save if another tab has changed the tender since it opened.
 
-Disqualifying or withdrawing a winning bid opens its lot again. Removing a lot removes every bundle that it's in. Amounts are written as 1,250.50, and a price is above zero and under ten billion.
+Disqualifying or withdrawing a winning bid opens its lot again. A bid that was itself disqualified has to be reinstated before it's withdrawn. Removing a lot removes every bundle that it's in. Amounts are written as 1,250.50, and a price is above zero and under ten billion. Typed or pasted names that differ only in case, in the kind or number of spaces or in hidden characters are the same name. "Oak Ltd" and "Oak Ltd." are two firms, with a cap each.
 
 A file isn't opened if it's damaged, has a field that the page doesn't know, or has a blank or repeated name, or a disqualification with no reason.
 
-**The search for a suggestion stops after a million steps, and that can happen with as few as 11 lots.** The page then says that a better award may exist, and calls nothing the cheapest. There's no bound on how much better. In trials on made-up tenders, it always finished with up to 10 lots. This is how many of six it finished at larger sizes:
+**The search for a suggestion stops after a million steps, and that can happen with as few as 10 lots.** The page then says that a better award may exist, and calls nothing the cheapest. There's no bound on how much better. In trials of 14 to 20 lots with tight caps, it sometimes left open a lot that could be awarded, or cost up to 1.5% more than a longer search's answer. This is how many of six made-up tenders it finished:
 
 | Lots, and firms | 12, 4 | 16, 6 | 20, 6 | 30, 8 | 50, 10 |
 |-|-|-|-|-|-|
@@ -40,7 +47,7 @@ A file isn't opened if it's damaged, has a field that the page doesn't know, or 
 | The share cap leaves lots open | 6 | 5 | 6 | 4 | 0 |
 | The value cap leaves lots open | 6 | 4 | 2 | 2 | 0 |
 
-A click can take seconds if one firm has earned some sixty overlapping discounts at once.
+**Densely overlapping discounts can still stall the page.** If one firm has earned a discount on every pair of 12 lots, or on each neighboring pair in a row of 50, a click takes under a second. On a map of 30 lots it takes about two. For every pair of 16 lots, which is 120 discounts, a click or a reload takes over 15 seconds, and each further lot multiplies that.
 
 ## The rules, and how they're kept
 
@@ -60,7 +67,9 @@ These hold for every tender, of calls that return. Each proof stops at the value
 **The award**
 
 - No lot is ever held by a bid that's disqualified or missing. No bid, bundle or remark refers to something that isn't there, and no bundle lists a lot twice.
-- A firm is found to be over a limit exactly when it is.
+- A firm is found to be over a limit exactly when it is, and the limit that's cited is the one that's broken, with the tender's figure.
+- Typing or pasting prices never lifts a disqualification.
+- Awarding or reopening lots changes no bid and none of your reasons. Taking in an edited tender drops only the bids, bundles and reasons that refer to something removed. That a dialog makes the right edit is only tested.
 - Your award is called the cheapest exactly when it keeps every limit, and has as many lots and the same total as a search that finished. That such a search found the best award is only tested.
 
 **The notes**
@@ -69,12 +78,12 @@ These hold for every tender, of calls that return. Each proof stops at the value
 - Each reason is true: the bid is disqualified on those grounds, or with the lot moved those limits would be exceeded, or the total would rise by that amount. A holder that would go over a limit by losing the lot really would lose a discount.
 - "No limit stands in its way" and "It could take this lot" mean that the bid isn't disqualified, its firm would keep its limits, and any holder would break no new one.
 - A winner is "the only bid" or "the lowest bid" exactly when it is. Disqualified bids count, and a tie isn't the lowest.
-- A lot is "Explained" exactly when its holder keeps its limits, and either a rule or price answers each of those bids or you've given a reason. So a lawful saving from moving that one lot always calls for your reason.
+- A lot is "Explained" exactly when its holder keeps its limits, and either a rule or price answers each of those bids or you've given a reason. So a lawful saving from moving that one lot always calls for your reason, though one that you wrote earlier counts. Telling a reason from a blank is only tested.
 
 ### Checked on every call
 
 - A suggestion has no disqualified bid, and breaks no limit. The search itself isn't proved, but it's proved that no answer gets past the check otherwise.
-- A saved tender is checked as it's read, against the first rule under "The award" and each number's range. Names, blank reasons and unknown fields are checked in a file, but not in what the browser keeps.
+- A saved tender is checked as it's read, against the first rule under "The award" and each number's range. Names, blank reasons and unknown fields are checked in a file, but not in what the browser keeps, so that another version of the page can read it.
 
 ### Only tested
 
@@ -82,6 +91,7 @@ These hold for every tender, of calls that return. Each proof stops at the value
 - The notes' words, names and figures, and the order of their points. A model that shares no code with them writes the same notes for thousands of generated tenders.
 - That a well-formed amount is accepted, and one such as 0,500 or ,500 isn't. A model judges every text of up to six characters from seven keys, and generated prices with one slip.
 - That a file that the page saved opens again, and that a malformed one doesn't. Generated files are cut at every byte, and have each name misspelled and each number changed.
+- Telling whether two names are the same firm, which every cap relies on.
 - Pasting from a spreadsheet, undo, and everything that the screens show or do.
 
 ## The code
