@@ -25,6 +25,19 @@ pub fn small_tender() -> Tender {
   tender
 }
 
+// A tender with just these bids, in dollars. Each lot has 10 units.
+pub fn tender_of(bids: [(LotId, FirmId, Int)]) -> Tender {
+  named = small_tender()
+  var tender = Tender { title: "Desks" }
+  for (lot, firm, dollars) in bids {
+    tender.lots[lot] = Lot { name: named.lots[lot].name, units: 10 }
+    edit entered = tender.firms.get_or_insert(firm, Firm { name: named.firms[firm].name })
+    entered.bids[lot] = Bid { price: dollars * 100 }
+  }
+
+  tender
+}
+
 fn bidder(name: Str, dollars: [(LotId, Int)]) -> Firm {
   Firm { name, bids: Map.of(dollars, ((lot, price)) => (lot, Bid { price: price * 100 })) }
 }

@@ -1,6 +1,6 @@
-import test_tabs { css }
-import ../rules/fixtures { ash, east, elm, oak, offer, small_tender, south }
-import ./opening { open_with }
+import test_tabs { BrowserTab, css }
+import ../rules/fixtures { ash, east, elm, north, oak, offer, small_tender, south, tender_of }
+import ./opening { correct, open_with }
 
 with test_tabs
 
@@ -108,4 +108,29 @@ test "Undo and Redo reach each reason that the buyer left in the field" {
       expect tab.value(north_reason) == reason
     }
   }
+}
+
+const draw = "A tie, settled by a draw"
+
+fn statuses(tab: BrowserTab) -> List<Text> { tab.texts(css(".note .badge")) }
+
+fn tie_then_cheaper_bid() -> BrowserTab {
+  tab = open_with(tender_of([(north, ash, 100), (north, elm, 100), (north, oak, 120)]), [ash])
+  tab.click("Notes")
+  tab.type(north_reason, draw)
+  expect statuses(tab) == ["Explained"]
+  correct(tab, "Oak's bid for North", "50")
+  tab
+}
+
+test "a reason written for a tie doesn't explain a bid that has since become cheaper" {
+  tab = tie_then_cheaper_bid()
+  expect statuses(tab) == ["Confirm your reason"]
+  expect tab.value(north_reason) == draw and tab.is_visible("Lots explained: 0 of 1")
+  tab.click("Copy")
+  tab.click("Download")
+  text = tab.downloads()[0].text()
+  expect text.contains("\nNorth, 10 units [Confirm your reason]\n") and tab.copied() == text
+  tab.set_printing(true)
+  expect tab.is_visible("Confirm your reason") and tab.is_visible("Buyer's reason: {draw}")
 }

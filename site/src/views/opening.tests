@@ -14,3 +14,11 @@ pub fn open_with(tender: Tender, holders: [FirmId?] = []) -> BrowserTab {
   wait(1s)
   tab
 }
+
+// Corrects a price, waits for the new suggestion, and goes to the notes.
+pub fn correct(tab: BrowserTab, bid: Str, price: Str) {
+  tab.click("Bids")
+  tab.type(bid, price)
+  tab.click("Notes")
+  wait(1s)
+}
