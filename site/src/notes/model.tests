@@ -1,9 +1,11 @@
 // A slow, plain clerk who writes the report from the tender alone. It shares no code with the rules
 // or the notes, so a wrong name or figure in a sentence shows up as a difference.
-import ../rules/fixtures { random_award, random_tender }
+import random
+import ../rules/dossier { Dossier }
+import ../rules/fixtures { disturb, random_award, random_tender }
 import ../rules/tender { Award, Bundle, BundleId, FirmId, LotId, Tender }
 import ./note { draft }
-import ./report { contracts, summary }
+import ./report { contracts, entries, summary }
 
 test "every sentence of a report is the one that the model writes" (seed: u32) {
   _ = checked_sentences(seed)
@@ -43,6 +45,31 @@ fn checked_sentences(seed: u32) -> List<Text> {
   }
 
   sentences
+}
+
+test "whatever changes, a reason counts for just the bids and savings that it was written for" {
+  set_time_limit(120s)
+  var seen = Set<Text>()
+  for seed in 0..1_000 {
+    var dice = random.new(u32(seed)), dossier = Dossier(random_tender(u32(seed)))
+    var weighed = Map<(LotId, FirmId), Map<FirmId, Int>>()
+    dossier.replace_award(random_award(dossier.tender, u32(seed)))
+    for turn in 0..8 {
+      clerk = Clerk { tender: dossier.tender, award: dossier.award }
+      for entry in entries(dossier) {
+        bid = (entry.lot, clerk.award.get(entry.lot) else continue)
+        expect (seed, entry.status.label) == (seed, clerk.status(entry.lot, weighed.get(bid)))
+        seen.add(entry.status.label)
+        if dice.below(3) > 0 { continue }
+        dossier.set_remark(entry.lot, "Reason {turn}")
+        weighed[bid] = clerk.unanswered(entry.lot)
+      }
+
+      disturb(edit dossier, u32(seed * 8 + turn))
+    }
+  }
+
+  expect seen.size == 4
 }
 
 pub data Clerk { tender: Tender, award: Award }
@@ -209,6 +236,30 @@ fn Clerk.answer(self, lot: LotId, winner: FirmId, firm: FirmId) -> Text? {
 
   why = @exclusion(lot, firm) else @limits(lot, firm) else @arithmetic(lot, firm, rise)
   "{@name(firm)} bid {compared}. {why}"
+}
+
+// What moving the lot would save, for each bid that no rule or price answers.
+fn Clerk.unanswered(self, lot: LotId) -> Map<FirmId, Int> {
+  var savings = Map<FirmId, Int>()
+  for firm, bidder in @tender.firms {
+    if firm == @award[lot] or not bidder.bids.has(lot) { continue }
+    if @answer(lot, @award[lot], firm) is some(text) and text.contains("No limit stands") {
+      savings[firm] = @cost() - @giving(lot, firm).cost()
+    }
+  }
+
+  savings
+}
+
+// `weighed` is what was unanswered when the buyer wrote her reason, if she has.
+fn Clerk.status(self, lot: LotId, weighed: Map<FirmId, Int>?) -> Str {
+  if not @excesses(@award[lot]).is_empty() { return "Breaks a limit" }
+  for firm, saving in @unanswered(lot) {
+    then = weighed else return "Needs a reason"
+    if not then.has(firm) or saving > then[firm] { return "Confirm your reason" }
+  }
+
+  "Explained"
 }
 
 fn Clerk.exclusion(self, lot: LotId, firm: FirmId) -> Text? {

@@ -5,6 +5,7 @@
 //   South    200   190     –     20 units
 //   East     300   280   310     30 units
 import random
+import ./dossier { Dossier }
 import ./tender { Award, Bid, Bundle, BundleId, Firm, FirmId, Lot, LotId, Offer, Tender }
 
 pub const north = LotId(1)
@@ -107,6 +108,23 @@ pub fn random_award(tender: Tender, seed: u32) -> Award {
   }
 
   award
+}
+
+// Changes one price, discount, limit, disqualification or holder in a random tender.
+pub fn disturb(edit dossier: Dossier, seed: u32) {
+  var dice = random.new(seed), tender = dossier.tender
+  (lot, firm) = (LotId(1 + dice.below(tender.lots.size)), FirmId(1 + dice.below(3)))
+  edit bid = tender.firms[firm].bids.get_or_insert(lot, Bid { price: 3 })
+  match dice.below(7) {
+    0 => bid.price += 1
+    1 => bid.price = max(bid.price - 1, 1)
+    2 => bid.disqualified = if bid.disqualified is none { "Late" } else { none }
+    3 => offer(edit tender, firm, [north, south], :percent(1 + dice.below(50_00)))
+    4 => tender.caps.lots = 1 + dice.below(5)
+    else => dossier.give(lot, firm)
+  }
+
+  dossier.revise(tender)
 }
 
 // A tender of any size, with close prices, three bundles from each firm, and caps that bind.
