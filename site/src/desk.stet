@@ -51,6 +51,8 @@ pub fn set_remark(lot: LotId, text: Str) {
   @remarking = lot
 }
 
+pub fn confirm_remark(lot: LotId) { change(it => it.set_remark(lot, it.remark(lot))) }
+
 // If the edit fails partway, none of it is kept.
 pub fn revise<E>(make_edit: fn(edit Tender) fails E) fails E {
   var edited = copy @tender

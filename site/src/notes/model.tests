@@ -40,7 +40,7 @@ fn checked_sentences(seed: u32) -> List<Text> {
     drafted = draft(tender, award, lot)
     lines = [drafted.decision] + drafted.points
     expect lines == clerk.note(lot)
-    expect drafted.needs_reason == lines.any(line => line.contains("No limit stands"))
+    expect drafted.needs_reason() == lines.any(line => line.contains("No limit stands"))
     sentences.append(lines)
   }
 

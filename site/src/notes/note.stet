@@ -1,4 +1,5 @@
 // Puts a lot's reasons into words. What there is to say is decided, and proved, in rules/.
+import ../rules/cover { Unanswered, unanswered }
 import ../rules/discounts { Discount }
 import ../rules/field { OpenBid, open_bids, rank }
 import ../rules/limits { Load, breaches_by, keeps_limits }
@@ -9,19 +10,26 @@ import ../rules/pricing { contract }
 import ../rules/reasons { PassedOver, has_unexplained, passed_over }
 import ../rules/tender { Award, FirmId, LotId, Tender }
 
-// `needs_reason` says that some bid was passed over with no rule or price against it.
 pub data Note {
   decision: Text,
   points: List<Text>,
-  needs_reason: Bool = false,
+  unanswered: List<Unanswered> = [],
   is_over_limit: Bool = false,
 }
+
+// Some bid was passed over with no rule or price against it.
+pub fn Note.needs_reason(self) -> Bool { not @unanswered.is_empty() }
 
 pub fn draft(tender: Tender, award: Award, lot: LotId) -> Note {
   claim result.is_over_limit
     == (award.get(lot) is some(holder)
       and not keeps_limits(tender, holder, contract(tender, award, holder)))
-  claim result.needs_reason == (award.has(lot) and has_unexplained(passed_over(tender, award, lot)))
+  claim if award.has(lot) {
+    result.unanswered == unanswered(passed_over(tender, award, lot))
+  }
+
+  claim result.needs_reason()
+    == (award.has(lot) and has_unexplained(passed_over(tender, award, lot)))
 
   winner = award.get(lot) else return open_note(tender, award, lot)
   price = tender.bid(lot, winner)?.price else panic("a lot is only awarded to a bid")
@@ -42,7 +50,7 @@ pub fn draft(tender: Tender, award: Award, lot: LotId) -> Note {
   Note {
     decision: decision(tender, award, lot, winner, price),
     points,
-    needs_reason: rivals.any(rival => rival.reason is :unexplained(_)),
+    unanswered: unanswered(rivals),
     is_over_limit: not breaches.is_empty(),
   }
 }

@@ -1,4 +1,5 @@
 // The award report: a summary, and then every lot's note.
+import ../rules/cover { covers }
 import ../rules/discounts { amount }
 import ../rules/dossier { Dossier }
 import ../rules/limits { breaches, keeps_limits }
@@ -14,6 +15,7 @@ import ./note { Note, draft }
 pub table Status | label: Str {
   explained      | "Explained"
   needs_reason   | "Needs a reason"
+  unconfirmed    | "Confirm your reason"
   over_limit     | "Breaks a limit"
   open           | "Open"
 }
@@ -37,11 +39,18 @@ fn entry_for(dossier: Dossier, id: LotId) -> Entry {
 
   lot = dossier.tender.lots[id]
   (note, remark) = (draft(dossier.tender, dossier.award, id), dossier.remark(id))
-  status = status_of(
-    dossier.award.has(id),
-    note.is_over_limit,
-    note.needs_reason and not is_a_reason(remark),
-  )
+  status: Status = if not dossier.award.has(id) {
+    :open
+  } else if note.is_over_limit {
+    :over_limit
+  } else {
+    reason_status(
+      note.needs_reason(),
+      is_a_reason(remark),
+      covers(dossier.cover(id), note.unanswered),
+    )
+  }
+
   heading = "{lot.name}, {lot.units.with_noun("unit", "units")}"
   Entry { lot: id, heading, note, remark, status }
 }
@@ -50,21 +59,26 @@ pub spec fn is_status(dossier: Dossier, lot: LotId, status: Status) -> Bool {
   (tender, award) = (dossier.tender, dossier.award)
   holder = award.get(lot) else return status is :open
   is_lawful = keeps_limits(tender, holder, contract(tender, award, holder))
-  is_settled =
-    not has_unexplained(passed_over(tender, award, lot)) or is_a_reason(dossier.remark(lot))
+  (rivals, is_given) = (passed_over(tender, award, lot), is_a_reason(dossier.remark(lot)))
+  is_covered = every one in rivals {
+    if one.reason is :unexplained(switching) {
+      any it in dossier.cover(lot) { it.firm == one.firm and switching.change + it.saving >= 0 }
+    }
+  }
+
   match status {
-    :explained => is_lawful and is_settled
-    :needs_reason => is_lawful and not is_settled
+    :explained => is_lawful and (not has_unexplained(rivals) or (is_given and is_covered))
+    :needs_reason => is_lawful and has_unexplained(rivals) and not is_given
+    :unconfirmed => is_lawful and is_given and not is_covered
     :over_limit => not is_lawful
     :open => false
   }
 }
 
-table status_of(is_awarded: Bool, is_over_limit: Bool, lacks_reason: Bool) -> Status {
-  false | _    | _    => :open
-  _     | true | _    => :over_limit
-  _     | _    | true => :needs_reason
-  _     | _    | _    => :explained
+table reason_status(is_needed: Bool, is_given: Bool, is_covered: Bool) -> Status {
+  true | false | _     => :needs_reason
+  true | true  | false => :unconfirmed
+  _    | _     | _     => :explained
 }
 
 pub fn summary(tender: Tender, award: Award, suggestion: Suggestion?) -> Text {

@@ -24,3 +24,14 @@ test "a remark that's only spaces doesn't explain a lot" {
   dossier.set_remark(north, "Quicker")
   expect entries(dossier)[0].status == :explained
 }
+
+test "a bidder doesn't inherit the cover of a removed one that had its number" {
+  var dossier = Dossier(small_tender()), without_ash = small_tender()
+  dossier.give(north, elm)
+  dossier.set_remark(north, "Ash is too slow")
+  without_ash.firms.retain((firm, _) => firm != ash)
+  dossier.revise(without_ash)
+  expect entries(dossier)[0].status == :explained
+  dossier.revise(small_tender())
+  expect entries(dossier)[0].status == :unconfirmed
+}

@@ -1,5 +1,7 @@
 // The buyer's whole file: the tender, and the award that she has made so far. It's what is saved.
 import json { Json }
+import ./cover { Unanswered, unanswered }
+import ./reasons { passed_over }
 import ./tender { Award, FirmId, LotId, Tender, is_valid, is_without_orphans }
 import ./writing { is_visible }
 
@@ -9,6 +11,8 @@ pub type Dossier {
   pub readonly award: Award,
   // The buyer's own words stay with the bid that they defend, so they never pass to another winner.
   remarks: Map<(LotId, FirmId), Text> = Map(),
+  // What was unanswered when each remark was last edited or confirmed. Older tenders have none.
+  covers: Map<(LotId, FirmId), List<Unanswered>> = Map(),
 }
   // No lot is ever held by a bid that's disqualified or missing.
   claim every lot, firm in @award { @tender.is_eligible(lot, firm) }
@@ -18,6 +22,9 @@ pub type Dossier {
     every lot, _ in firm.bids { @tender.lots.has(lot) }
   }
   claim every bid, _ in @remarks { @tender.bid(bid.0, bid.1) is not none }
+  claim every bid, cover in @covers {
+    @remarks.has(bid) and every rival in cover { @tender.bid(bid.0, rival.firm) is not none }
+  }
 
 pub Dossier is Json
 
@@ -28,7 +35,7 @@ pub fn Dossier.new(take tender: Tender) -> Dossier {
 
 // Returns false, and changes nothing, if the firm has no valid bid for the lot.
 pub fn Dossier.give(edit self, lot: LotId, firm: FirmId) -> ignorable Bool {
-  claim identical(@tender, old @tender) and identical(@remarks, old @remarks)
+  claim identical(self, Dossier { ..old self, award: @award })
   claim result == @tender.is_eligible(lot, firm)
   claim if result { @award.get(lot) == firm } else { identical(self, old self) }
   claim every other: LotId { other == lot or @award.get(other) == (old @award).get(other) }
@@ -39,7 +46,7 @@ pub fn Dossier.give(edit self, lot: LotId, firm: FirmId) -> ignorable Bool {
 }
 
 pub fn Dossier.reopen(edit self, lot: LotId) {
-  claim identical(@tender, old @tender) and identical(@remarks, old @remarks)
+  claim identical(self, Dossier { ..old self, award: @award })
   claim not @award.has(lot)
   claim every other: LotId { other == lot or @award.get(other) == (old @award).get(other) }
 
@@ -47,7 +54,7 @@ pub fn Dossier.reopen(edit self, lot: LotId) {
 }
 
 pub fn Dossier.replace_award(edit self, award: Award) {
-  claim identical(@tender, old @tender) and identical(@remarks, old @remarks)
+  claim identical(self, Dossier { ..old self, award: @award })
   claim if is_valid(@tender, award) {
     every lot: LotId { @award.get(lot) == award.get(lot) }
   }
@@ -62,6 +69,14 @@ pub fn Dossier.revise(edit self, take tender: Tender) {
     if @tender.bid(bid.0, bid.1) is not none { @remarks.get(bid) == text }
   }
 
+  // No edit makes a reason cover more, and it only stops covering a bid that has gone.
+  claim every bid, _ in @covers { (old @covers).has(bid) }
+  claim every bid, cover in old @covers {
+    if @remarks.has(bid) {
+      @covers.get(bid) is some(kept) and is_left_of(@tender, bid.0, cover, kept)
+    }
+  }
+
   claim every lot, firm in @award { (old @award).get(lot) == firm }
   claim every lot, firm in old @award {
     (@award.get(lot) == firm) == @tender.is_eligible(lot, firm)
@@ -70,6 +85,15 @@ pub fn Dossier.revise(edit self, take tender: Tender) {
   tender.drop_orphans()
   @award = valid_part(tender, @award)
   @remarks.retain(((lot, firm), _) => tender.bid(lot, firm) is not none)
+  @covers.retain((bid, _) => @remarks.has(bid))
+  for bid, edit cover in @covers {
+    invariant every done, kept in @covers {
+      _rest.has(done) or is_left_of(tender, done.0, (old @covers)[done], kept)
+    }
+
+    cover.retain(rival => tender.bid(bid.0, rival.firm) is not none)
+  }
+
   @tender = tender
 }
 
@@ -85,21 +109,44 @@ pub fn Dossier.remark(self, lot: LotId) -> Text {
   @remarks.get((lot, firm)) else ""
 }
 
+// The bids that this remark answers for, each up to its saving.
+pub fn Dossier.cover(self, lot: LotId) -> List<Unanswered> {
+  claim if @award.get(lot) is some(holder) and @covers.get((lot, holder)) is some(cover) {
+    result == cover
+  } else {
+    result.is_empty()
+  }
+
+  firm = @award.get(lot) else return []
+  @covers.get((lot, firm)) else []
+}
+
 // This counts those for bids that don't hold their lots just now.
 pub fn Dossier.remark_count(self) -> Int { @remarks.count((_, text) => is_visible(text)) }
 
+// Giving the same words again confirms them.
 pub fn Dossier.set_remark(edit self, lot: LotId, text: Str) {
-  claim identical(@tender, old @tender) and identical(@award, old @award)
+  claim identical(self, Dossier { ..old self, remarks: @remarks, covers: @covers })
   claim if @award.has(lot) { @remark(lot) == text }
+  claim if @award.has(lot) { @cover(lot) == unanswered(passed_over(@tender, @award, lot)) }
   claim every bid: (LotId, FirmId) {
-    (bid.0 == lot and @award.get(lot) == bid.1) or @remarks.get(bid) == (old @remarks).get(bid)
+    (bid.0 == lot and @award.get(lot) == bid.1)
+      or (@remarks.get(bid) == (old @remarks).get(bid)
+        and @covers.get(bid) == (old @covers).get(bid))
   }
 
   firm = @award.get(lot) else return
   @remarks[(lot, firm)] = text
+  @covers[(lot, firm)] = unanswered(passed_over(@tender, @award, lot))
 }
 
 fn valid_part(tender: Tender, take award: Award) -> Award {
   award.retain((lot, firm) => tender.is_eligible(lot, firm))
   award
+}
+
+spec fn is_left_of(tender: Tender, lot: LotId, cover: [Unanswered], kept: [Unanswered]) -> Bool {
+  every rival: Unanswered {
+    kept.has(rival) == (cover.has(rival) and tender.bid(lot, rival.firm) is not none)
+  }
 }

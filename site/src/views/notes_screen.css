@@ -10,6 +10,7 @@ header { display: flex; align-items: center; justify-content: space-between; gap
 .badge { flex: none }
 .link { justify-self: start; font-size: 0.8rem }
 textarea { width: 100%; max-width: none }
+.confirm small { flex: 1 1 12rem; color: var(--caution) }
 .printed-reason { display: none; white-space: pre-wrap }
 
 @media print {

@@ -44,9 +44,9 @@ pub view NotesScreen() {
 }
 
 table tone(status: Status) -> Literal {
-  :explained             => "success no-print"
-  :needs_reason or :open => "warning"
-  :over_limit            => "danger"
+  :explained                             => "success no-print"
+  :needs_reason or :unconfirmed or :open => "warning"
+  :over_limit                            => "danger"
 }
 
 view LotNote(entry: Entry) {
@@ -63,7 +63,7 @@ view LotNote(entry: Entry) {
       for i, point in entry.note.points key i { <li>{point}</li> }
     </ul>
     if entry.status == :open { return }
-    if @is_writing or entry.note.needs_reason or not entry.remark.is_empty() {
+    if @is_writing or entry.note.needs_reason() or not entry.remark.is_empty() {
       <label class="no-print">
         "Your reason"
         <textarea
@@ -76,12 +76,28 @@ view LotNote(entry: Entry) {
             desk.set_remark(entry.lot, value)
           }
         ></textarea>
-        if entry.note.needs_reason {
+        if entry.note.needs_reason() {
           <small>
             "No rule or price settles this lot. Say why you chose this bid, or change the award."
           </small>
         }
       </label>
+      if entry.status == :unconfirmed {
+        <div class="row confirm no-print">
+          <button
+            aria-label="Confirm your reason for {entry.heading}"
+            on.click={
+              desk.confirm_remark(entry.lot)
+              Window.focus("reason-{Int(entry.lot)}")
+            }
+          >
+            "Confirm"
+          </button>
+          <small>
+            "Your reason doesn't yet cover every bid and saving above. Edit it, or confirm that it still holds."
+          </small>
+        </div>
+      }
     } else {
       <button
         class="link no-print"

@@ -1,6 +1,6 @@
-import test_tabs { BrowserTab, css }
+import test_tabs { BrowserTab, css, open_tab }
 import ../rules/fixtures { ash, east, elm, north, oak, offer, small_tender, south, tender_of }
-import ./opening { correct, open_with }
+import ./opening { choose, correct, open, open_with }
 
 with test_tabs
 
@@ -110,6 +110,7 @@ test "Undo and Redo reach each reason that the buyer left in the field" {
   }
 }
 
+const confirm_north = "Confirm your reason for North, 10 units"
 const draw = "A tie, settled by a draw"
 
 fn statuses(tab: BrowserTab) -> List<Text> { tab.texts(css(".note .badge")) }
@@ -133,4 +134,76 @@ test "a reason written for a tie doesn't explain a bid that has since become che
   expect text.contains("\nNorth, 10 units [Confirm your reason]\n") and tab.copied() == text
   tab.set_printing(true)
   expect tab.is_visible("Confirm your reason") and tab.is_visible("Buyer's reason: {draw}")
+}
+
+test "a confirmation can be undone, and outlasts a reload and a saved file" {
+  set_time_limit(120s)
+  tab = tie_then_cheaper_bid()
+  tab.click(confirm_north)
+  expect statuses(tab) == ["Explained"] and tab.is_focused(north_reason)
+  tab.click("Undo")
+  expect statuses(tab) == ["Confirm your reason"]
+  tab.click(confirm_north)
+  tab.reload()
+  choose(tab, "Save to a file")
+  other = open_tab("/", browser: "other")
+  open(other, tab.downloads()[0].body)
+  for page in [tab, other] {
+    page.click("Notes")
+    expect statuses(page) == ["Explained"] and page.value(north_reason) == draw
+  }
+}
+
+test "a reason covers each bid up to what it would have saved, as of its last edit" {
+  set_time_limit(120s)
+  tab = tie_then_cheaper_bid()
+  tab.click(confirm_north)
+  for (firm, price, status) in [
+    ("Oak", "60", "Explained"),
+    ("Oak", "49.99", "Confirm your reason"),
+    ("Oak", "50", "Explained"),
+    ("Elm", "99.99", "Confirm your reason"),
+    ("Oak", "60", "Confirm your reason"),
+  ] {
+    correct(tab, "{firm}'s bid for North", price)
+    expect statuses(tab) == [status]
+  }
+
+  tab.type(north_reason, "Sturdier desks")
+  expect statuses(tab) == ["Explained"]
+  correct(tab, "Oak's bid for North", "50")
+  expect statuses(tab) == ["Confirm your reason"]
+}
+
+test "a reason doesn't cover a bid that a cap answered when it was written" {
+  var tender = tender_of([(north, ash, 100), (north, elm, 90), (south, elm, 50), (south, oak, 80)])
+  tender.caps.lots = 1
+  tab = open_with(tender, [ash, elm])
+  tab.click("Notes")
+  tab.click("Add your own reason for North, 10 units")
+  tab.type(north_reason, "Elm is at its cap")
+  expect statuses(tab)[0] == "Explained"
+  for label in ["Award", "Award South to Oak", "Notes"] { tab.click(label) }
+  expect statuses(tab)[0] == "Confirm your reason"
+}
+
+// As the page wrote it before a reason had a cover.
+const older_tender = `{"tender":{"title":"Desks","currency":"dollar",`
+  + `"lots":[[1,{"name":"North","units":10}]],"firms":[[1,{"name":"Ash","bids":[[1,{"price":10000}]]}],`
+  + `[2,{"name":"Elm","bids":[[1,{"price":ELM}]]}]],"bundles":[],"caps":{}},`
+  + `"award":[[1,1]],"remarks":[[[1,1],"A draw"]]}`
+
+test "an older tender opens with its reasons, which cover nothing" {
+  set_time_limit(120s)
+  (price, status) = each(("10000", "Confirm your reason"), ("11000", "Explained"))
+  (tab, saved) = (open_tab("/"), older_tender.replace("ELM", price))
+  if each(true, false) {
+    open(tab, saved)
+  } else {
+    tab.store(:local, "dossier", saved, is_heard: false)
+    tab.reload()
+  }
+
+  tab.click("Notes")
+  expect statuses(tab) == [status] and tab.value(north_reason) == "A draw"
 }

@@ -1,5 +1,5 @@
 import json
-import test_tabs { BrowserTab, open_blank_tab, wait }
+import test_tabs { BrowserTab, css, open_blank_tab, wait }
 import ../rules/dossier { Dossier }
 import ../rules/fixtures { award_to }
 import ../rules/tender { FirmId, Tender }
@@ -21,4 +21,14 @@ pub fn correct(tab: BrowserTab, bid: Str, price: Str) {
   tab.type(bid, price)
   tab.click("Notes")
   wait(1s)
+}
+
+pub fn choose(tab: BrowserTab, item: Str) {
+  tab.click("Tender")
+  tab.click(item)
+}
+
+pub fn open(tab: BrowserTab, contents: [u8]) {
+  tab.add_file("tender.json", "application/json", contents)
+  tab.type(css("input[type=file]"), "tender.json")
 }

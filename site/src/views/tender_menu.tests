@@ -1,18 +1,8 @@
-import test_tabs { BrowserTab, css, open_blank_tab, open_tab }
+import test_tabs { css, open_blank_tab, open_tab }
 import ../rules/fixtures { ash, elm, small_tender }
-import ./opening { open_with }
+import ./opening { choose, open, open_with }
 
 with test_tabs
-
-fn choose(tab: BrowserTab, item: Str) {
-  tab.click("Tender")
-  tab.click(item)
-}
-
-fn open(tab: BrowserTab, contents: [u8]) {
-  tab.add_file("tender.json", "application/json", contents)
-  tab.type(css("input[type=file]"), "tender.json")
-}
 
 test "a tender that's saved to a file opens in another browser" {
   tab = open_with(small_tender(), [ash, elm])

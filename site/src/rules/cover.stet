@@ -1,0 +1,26 @@
+// What one of the buyer's reasons answers for, which is just what she faced when she gave it.
+import json { Json }
+import ./reasons { PassedOver }
+import ./tender { FirmId }
+
+// A bid that no rule or price answers, and what moving the lot to it would save.
+pub data Unanswered is Json { firm: FirmId, saving: Int }
+
+pub fn unanswered(rivals: [PassedOver]) -> List<Unanswered> {
+  claim every bid: Unanswered {
+    result.has(bid) == any one in rivals {
+      one.firm == bid.firm
+        and one.reason is :unexplained(switching)
+        and bid.saving == -switching.change
+    }
+  }
+
+  rivals.filter_map(one => {
+    :unexplained(switching) = one.reason else return none
+    Unanswered { firm: one.firm, saving: -switching.change }
+  })
+}
+
+pub fn covers(cover: [Unanswered], bids: [Unanswered]) -> Bool {
+  bids.all(bid => cover.any(it => it.firm == bid.firm and bid.saving <= it.saving))
+}
