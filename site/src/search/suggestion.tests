@@ -1,4 +1,6 @@
 import random
+import ../notes/report { plain_text }
+import ../rules/dossier { Dossier }
 import ../rules/fixtures {
   ash, award_to, east, elm, north, oak, offer, random_tender, realistic_tender, small_tender, south,
 }
@@ -61,6 +63,31 @@ fn every_award(tender: Tender) -> List<Award> {
   }
 
   awards
+}
+
+test "however far the search has got, no report is silent about an award that costs less" {
+  set_time_limit(120s)
+  var dear_awards = 0
+  for seed in 0..400 {
+    tender = random_tender(u32(seed))
+    best = suggest(tender)
+    var dossier = Dossier(tender)
+    alike = every_award(tender)
+      .filter(it => it.size == best.award.size and breaches(tender, it).is_empty())
+    dossier.replace_award(alike[seed % alike.size])
+    is_dear = alike.any(it => total(tender, it) < total(tender, dossier.award))
+    dear_awards += Int(is_dear)
+    for found in [some(best), some(suggest(tender, max_steps: 3)), none] {
+      summary = copy plain_text(dossier, found).lines()[2]
+      (is_flagged, is_finished) =
+        (summary.ends_with("[Needs a reason]"), found?.is_cheapest else false)
+      expect is_flagged == summary.contains("Another award would")
+      expect summary.contains("a better award may exist") == not is_finished
+      if is_finished { expect is_flagged == is_dear }
+    }
+  }
+
+  expect dear_awards > 100
 }
 
 test "a tender of 20 lots and 8 firms is searched to the end" {
