@@ -17,7 +17,6 @@ The brief leaves these open. Check that the page's answers match your tender.
 
 These answers can do harm, so settle them before a real award.
 
-- **Is a lot Explained if only a swap would save?** Yes, since a note moves one lot at a time. Just the summary says that another award costs less, and not in a report that's taken before the search ends. The page could ask for a reason for the award as a whole.
 - **What if a price is corrected, and a fixed discount now exceeds its lots' bids?** They become free, though the dialog would refuse that discount. The page could set it aside until it's confirmed.
 - **Must the suggestion be the best award?** Not if the search is cut short (see below). It could offer to search for longer.
 
@@ -31,6 +30,8 @@ It opens on a made-up example. **Tender → Start a new tender** begins your own
 4. **Notes.** Read the drafts, and copy, download or print them. A note compares the award with moving that one lot. Where no rule or price explains your choice, it says so and asks for your reason.
 
 **A lot's reason covers the bids that no rule or price answered when you last edited or confirmed it,** each up to what moving the lot to it would then have saved. While there's any other such bid, or one that would save more, the lot shows "Confirm your reason", on screen and in every report, and isn't counted as explained. Edit your words, or press Confirm. A bid that's withdrawn and entered again is a new bid, and an older tender's reasons cover nothing until they're confirmed. "Breaks a limit" is shown ahead of any other status.
+
+**Whenever the summary says that another award costs less, it asks for your reason for the award as a whole,** and is flagged "Needs a reason" until you give one. It's flagged "Confirm your reason" if any lot's holder differs, or the saving is larger, than when you last edited or confirmed it. This changes no lot's status. While the search is running no saving is known, so the summary says just that a better award may exist, and an edit made then covers none. If the reason isn't needed and was written for other holders, your words stay in their field but are left out of the report.
 
 The browser keeps one tender, and saves each change, though a browser that's killed can lose the last minute's. To keep more, save them as files. Undo lasts until the page is reloaded, or another tab makes a change. A dialog won't save if another tab has changed the tender since it opened.
 
@@ -81,6 +82,7 @@ These hold for every tender, of calls that return. Each proof stops at the value
 - A winner is "the only bid" or "the lowest bid" exactly when it is. Disqualified bids count, and a tie isn't the lowest.
 - A lot is "Explained" exactly when its holder keeps its limits, and either a rule or price answers each of those bids or your reason covers it, for at least what it would save. So a lawful saving from moving that one lot always calls for your reason. Telling a reason from a blank is only tested.
 - Editing or confirming a lot's reason makes it cover just the bids that are then unanswered, at their savings. No award or edit of the tender makes it cover more.
+- The award as a whole is flagged exactly when it keeps every limit, the suggestion awards as many lots for less, and you have no reason that covers these holders and that much saving. That the page records the saving that it showed you is only tested.
 
 ### Checked on every call
 

@@ -13,8 +13,10 @@ var history = History<Dossier>.new(max_steps: 200)
 // The award as it was before the last step, if that step only moved lots.
 pub var previous_award: Award? = none
 
-// The lot whose remark the last step changed. More typing there joins that step.
-var remarking: LotId? = none
+type Subject = lot(LotId) | award
+
+// Whose remark the last step changed. More typing there joins that step.
+var remarking: Subject? = none
 
 pub live dossier = @store.value
 pub live tender = @dossier.tender
@@ -39,19 +41,24 @@ pub fn replace_award(next: Award) { change(it => it.replace_award(next)) }
 pub fn begin_remark() { @remarking = none }
 
 pub fn set_remark(lot: LotId, text: Str) {
-  // That would make no step for the rest of the typing to join.
-  if text == @dossier.remark(lot) { return }
+  if text != @dossier.remark(lot) { type_remark(:lot(lot), it => it.set_remark(lot, text)) }
+}
 
-  if @remarking == lot {
-    step(it => it.set_remark(lot, text))
-  } else {
-    change(it => it.set_remark(lot, text))
-  }
+pub fn set_award_remark(text: Str, saving: Int) {
+  if text != @dossier.award_remark { type_remark(:award, it => it.set_award_remark(text, saving)) }
+}
 
-  @remarking = lot
+// The words must have changed, or there would be no step for the rest of the typing to join.
+fn type_remark(subject: Subject, write: fn(edit Dossier)) {
+  if @remarking == subject { step(write) } else { change(write) }
+  @remarking = subject
 }
 
 pub fn confirm_remark(lot: LotId) { change(it => it.set_remark(lot, it.remark(lot))) }
+
+pub fn confirm_award_remark(saving: Int) {
+  change(it => it.set_award_remark(copy it.award_remark, saving))
+}
 
 // If the edit fails partway, none of it is kept.
 pub fn revise<E>(make_edit: fn(edit Tender) fails E) fails E {

@@ -11,6 +11,7 @@ fn random_file(seed: u32) -> Text {
   var dossier = Dossier(random_tender(seed))
   dossier.replace_award(random_award(dossier.tender, seed))
   for lot in dossier.award.keys() { dossier.set_remark(lot, "Good desks") }
+  dossier.set_award_remark("Depots", 7_00)
   json.encode(dossier)
 }
 
@@ -26,6 +27,7 @@ fn full_file() -> Text {
   var dossier = Dossier(tender)
   dossier.give(north, ash)
   dossier.set_remark(north, "Good desks")
+  dossier.set_award_remark("Depots", 7_00)
   json.encode(dossier)
 }
 
@@ -46,6 +48,9 @@ table Flaw            | sound: Str         | flawed: Str {
   holder_without_bid  | `"award":[[1,3]]`  | `"award":[[2,3]]`
   disqualified_holder | `"award":[[1,3]]`  | `"award":[[1,2]]`
   remark_on_no_bid    | `[[1,3],"Good`     | `[[2,3],"Good`
+  cover_of_no_bid     | `[[1,3],[]]`       | `[[1,3],[{"firm":4,"saving":1}]]`
+  cover_of_no_remark  | `[[1,3],[]]`       | `[[3,3],[]]`
+  cover_of_no_holder  | `3]],"saving"`     | `4]],"saving"`
   same_firm_name      | `"Elm"`            | `"OAK"`
   same_lot_name       | `"South"`          | `"north"`
   blank_name          | `"Elm"`            | `" "`

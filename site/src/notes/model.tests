@@ -175,6 +175,7 @@ fn Clerk.summary(self) -> Text {
   ]
 
   (opening + @tender.firms.keys().flat_map(firm => @admissions(firm))).join(" ")
+    + " The search for the cheapest award is still running, so a better award may exist."
 }
 
 fn Clerk.contracts(self) -> List<Text> {

@@ -9,7 +9,7 @@ import ../rules/reasons { has_unexplained, passed_over }
 import ../rules/tender { Award, LotId, Tender }
 import ../rules/writing { is_visible }
 import ../search/suggestion { Suggestion }
-import ../search/verdict { compare }
+import ../search/verdict { compare, known_saving }
 import ./note { Note, draft }
 
 pub table Status | label: Str {
@@ -21,6 +21,9 @@ pub table Status | label: Str {
 }
 
 pub data Entry { key lot: LotId, heading: Text, note: Note, remark: Text, status: Status }
+
+// `is_for_another` says that the buyer's reason isn't needed, and wasn't given for this award.
+pub data Whole { status: Status, needs_reason: Bool, is_for_another: Bool }
 
 pub fn is_a_reason(remark: Str) -> Bool { is_visible(remark) }
 
@@ -75,6 +78,29 @@ pub spec fn is_status(dossier: Dossier, lot: LotId, status: Status) -> Bool {
   }
 }
 
+// How the buyer's reason for the award as a whole stands.
+pub fn whole(dossier: Dossier, suggestion: Suggestion?) -> Whole {
+  spec at_stake = known_saving(dossier.tender, dossier.award, suggestion)
+  spec has_words = is_a_reason(dossier.award_remark)
+  spec was_weighed = dossier.award_cover is some(cover)
+    and at_stake <= cover.saving
+    and every lot: LotId { cover.award.get(lot) == dossier.award.get(lot) }
+  claim result.needs_reason == (at_stake > 0)
+  claim (result.status is :explained) == (at_stake == 0 or (has_words and was_weighed))
+  claim (result.status is :needs_reason) == (at_stake > 0 and not has_words)
+  claim (result.status is :unconfirmed) == (at_stake > 0 and has_words and not was_weighed)
+
+  saving = known_saving(dossier.tender, dossier.award, suggestion)
+  (needs_reason, is_given) = (saving > 0, is_a_reason(dossier.award_remark))
+  is_for_this = dossier.award_cover?.award == dossier.award
+  is_covered = is_for_this and dossier.award_cover is some(cover) and saving <= cover.saving
+  Whole {
+    status: reason_status(needs_reason, is_given, is_covered),
+    needs_reason,
+    is_for_another: is_given and not needs_reason and not is_for_this,
+  }
+}
+
 table reason_status(is_needed: Bool, is_given: Bool, is_covered: Bool) -> Status {
   true | false | _     => :needs_reason
   true | true  | false => :unconfirmed
@@ -93,7 +119,16 @@ pub fn summary(tender: Tender, award: Award, suggestion: Suggestion?) -> Text {
     sentences.push(text)
   }
 
+  if unfinished(suggestion) is some(state) {
+    sentences.push("The search for the cheapest award {state}, so a better award may exist.")
+  }
+
   sentences.join(" ")
+}
+
+fn unfinished(suggestion: Suggestion?) -> Text? {
+  found = suggestion else return "is still running"
+  if found.is_cheapest { none } else { "was cut short" }
 }
 
 fn comparison(tender: Tender, award: Award, found: Suggestion) -> Text? {
@@ -118,14 +153,23 @@ pub fn contracts(tender: Tender, award: Award) -> List<Text> {
 
 pub fn plain_text(dossier: Dossier, suggestion: Suggestion?) -> Text {
   (tender, award) = (dossier.tender, dossier.award)
-  var text = "Draft award notes: {tender.title}\n\n{summary(tender, award, suggestion)}\n"
+  overall = whole(dossier, suggestion)
+  var text = "Draft award notes: {tender.title}\n\n"
+  text.add("{summary(tender, award, suggestion)}{flag(overall.status)}\n")
   for line in contracts(tender, award) { text.add("- {line}\n") }
+  if is_a_reason(dossier.award_remark) and not overall.is_for_another {
+    text.add("Buyer's reason: {dossier.award_remark.trim()}\n")
+  }
+
   for entry in entries(dossier) {
-    flag = if entry.status == :explained { "" } else { " [{entry.status.label}]" }
-    text.add("\n{entry.heading}{flag}\n{entry.note.decision}\n")
+    text.add("\n{entry.heading}{flag(entry.status)}\n{entry.note.decision}\n")
     for point in entry.note.points { text.add("- {point}\n") }
     if is_a_reason(entry.remark) { text.add("Buyer's reason: {entry.remark.trim()}\n") }
   }
 
   text
+}
+
+fn flag(status: Status) -> Text {
+  if status == :explained { "" } else { " [{status.label}]" }
 }

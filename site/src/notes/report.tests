@@ -1,13 +1,15 @@
-import ../rules/fixtures { ash, award_to, elm, north, small_tender }
+import ../rules/fixtures { ash, award_to, elm, north, oak, small_tender }
+import ../search/suggestion { suggest }
 
 test "the summary says no more than the search has shown" {
   (tender, whole, partial) = (small_tender(), award_to([ash, elm, elm]), award_to([ash]))
   facts = "This award covers 3 of 3 lots. It costs $565.00, after $0.00 in discounts."
   expect summary(tender, whole, Suggestion { award: whole, is_cheapest: true })
     == "{facts} No award of as many lots keeps the rules and costs less."
-  expect summary(tender, whole, Suggestion { award: whole, is_cheapest: false }) == facts
-  expect summary(tender, whole, Suggestion { award: partial, is_cheapest: false }) == facts
-  expect summary(tender, whole, none) == facts
+  expect summary(tender, whole, Suggestion { award: each(whole, partial), is_cheapest: false })
+    == "{facts} The search for the cheapest award was cut short, so a better award may exist."
+  expect summary(tender, whole, none)
+    == "{facts} The search for the cheapest award is still running, so a better award may exist."
 }
 
 test "the summary says when more lots could be awarded" {
@@ -34,4 +36,48 @@ test "a bidder doesn't inherit the cover of a removed one that had its number" {
   expect entries(dossier)[0].status == :explained
   dossier.revise(small_tender())
   expect entries(dossier)[0].status == :unconfirmed
+}
+
+fn whole_status(dossier: Dossier) -> Status { whole(dossier, suggest(dossier.tender)).status }
+
+// Oak and Elm each bid $100 for North, which is $5 more than Ash. Oak has it.
+fn defended() -> Dossier {
+  var tender = small_tender()
+  tender.firms[elm].bids[north].price = 100_00
+  var dossier = Dossier(tender)
+  dossier.replace_award(award_to([oak, elm, elm]))
+  dossier.set_award_remark("Depots", 5_00)
+  expect whole_status(dossier) == :explained
+  dossier
+}
+
+test "the reason for the whole award covers its saving, and not a cent more" {
+  var dossier = defended(), tender = dossier.tender
+  for (price, status) in [(95_01, Status.explained), (94_99, :unconfirmed), (95_00, :explained)] {
+    tender.firms[ash].bids[north].price = price
+    dossier.revise(tender)
+    expect whole_status(dossier) == status
+  }
+
+  dossier.set_award_remark(" \u{200B}", 5_00)
+  expect whole_status(dossier) == :needs_reason
+}
+
+test "it covers no other holder, even at the same total, and explains no lot" {
+  var dossier = defended()
+  expect entries(dossier)[0].status == :needs_reason
+  dossier.give(north, elm)
+  expect whole_status(dossier) == :unconfirmed
+  dossier.reopen(north)
+  dossier.give(north, oak)
+  expect whole_status(dossier) == :explained
+}
+
+test "nor does it cover a new holder that has a removed one's number" {
+  var dossier = defended(), without_oak = dossier.tender
+  without_oak.firms.retain((firm, _) => firm != oak)
+  dossier.revise(without_oak)
+  dossier.revise(defended().tender)
+  dossier.give(north, oak)
+  expect whole_status(dossier) == :unconfirmed
 }

@@ -1,7 +1,7 @@
 // What one of the buyer's reasons answers for, which is just what she faced when she gave it.
 import json { Json }
 import ./reasons { PassedOver }
-import ./tender { FirmId }
+import ./tender { Award, FirmId, Tender }
 
 // A bid that no rule or price answers, and what moving the lot to it would save.
 pub data Unanswered is Json { firm: FirmId, saving: Int }
@@ -23,4 +23,13 @@ pub fn unanswered(rivals: [PassedOver]) -> List<Unanswered> {
 
 pub fn covers(cover: [Unanswered], bids: [Unanswered]) -> Bool {
   bids.all(bid => cover.any(it => it.firm == bid.firm and bid.saving <= it.saving))
+}
+
+// An award as a whole, and how much less the search had found that another would cost.
+pub data AwardCover is Json { award: Award, saving: Int }
+
+pub fn AwardCover.belongs_to(self, tender: Tender) -> Bool {
+  claim result == every lot, firm in @award { tender.lots.has(lot) and tender.firms.has(firm) }
+
+  @award.all((lot, firm) => tender.lots.has(lot) and tender.firms.has(firm))
 }

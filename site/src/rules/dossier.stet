@@ -1,6 +1,6 @@
 // The buyer's whole file: the tender, and the award that she has made so far. It's what is saved.
 import json { Json }
-import ./cover { Unanswered, unanswered }
+import ./cover { AwardCover, Unanswered, unanswered }
 import ./reasons { passed_over }
 import ./tender { Award, FirmId, LotId, Tender, is_valid, is_without_orphans }
 import ./writing { is_visible }
@@ -13,6 +13,9 @@ pub type Dossier {
   remarks: Map<(LotId, FirmId), Text> = Map(),
   // What was unanswered when each remark was last edited or confirmed. Older tenders have none.
   covers: Map<(LotId, FirmId), List<Unanswered>> = Map(),
+  // Her words for the award as a whole, and what she last edited or confirmed them for.
+  pub readonly award_remark: Text = "",
+  pub readonly award_cover: AwardCover? = none,
 }
   // No lot is ever held by a bid that's disqualified or missing.
   claim every lot, firm in @award { @tender.is_eligible(lot, firm) }
@@ -25,6 +28,7 @@ pub type Dossier {
   claim every bid, cover in @covers {
     @remarks.has(bid) and every rival in cover { @tender.bid(bid.0, rival.firm) is not none }
   }
+  claim if @award_cover is some(cover) { cover.belongs_to(@tender) }
 
 pub Dossier is Json
 
@@ -77,6 +81,13 @@ pub fn Dossier.revise(edit self, take tender: Tender) {
     }
   }
 
+  claim @award_remark == old @award_remark
+  claim if old @award_cover is some(cover) and cover.belongs_to(@tender) {
+    identical(@award_cover, old @award_cover)
+  } else {
+    @award_cover is none
+  }
+
   claim every lot, firm in @award { (old @award).get(lot) == firm }
   claim every lot, firm in old @award {
     (@award.get(lot) == firm) == @tender.is_eligible(lot, firm)
@@ -94,6 +105,7 @@ pub fn Dossier.revise(edit self, take tender: Tender) {
     cover.retain(rival => tender.bid(bid.0, rival.firm) is not none)
   }
 
+  if @award_cover is some(cover) and not cover.belongs_to(tender) { @award_cover = none }
   @tender = tender
 }
 
@@ -138,6 +150,19 @@ pub fn Dossier.set_remark(edit self, lot: LotId, text: Str) {
   firm = @award.get(lot) else return
   @remarks[(lot, firm)] = text
   @covers[(lot, firm)] = unanswered(passed_over(@tender, @award, lot))
+}
+
+pub fn Dossier.set_award_remark(edit self, text: Str, saving: Int) {
+  claim identical(self, Dossier {
+    ..old self,
+    award_remark: @award_remark,
+    award_cover: @award_cover,
+  })
+
+  claim @award_remark == text and @award_cover == AwardCover { award: @award, saving }
+
+  @award_remark = text
+  @award_cover = AwardCover { award: @award, saving }
 }
 
 fn valid_part(tender: Tender, take award: Award) -> Award {

@@ -30,3 +30,15 @@ pub fn compare(tender: Tender, award: Award, found: Suggestion) -> Verdict {
   if extra > 0 { return :costs_more(extra) }
   if extra == 0 and found.is_cheapest { :cheapest } else { :unbeaten }
 }
+
+// How much less another award is known to cost. While the search is running, that's nothing.
+pub fn known_saving(tender: Tender, award: Award, suggestion: Suggestion?) -> Int {
+  claim if suggestion is some(found) and compare(tender, award, found) is :costs_more(extra) {
+    result == extra and result > 0
+  } else {
+    result == 0
+  }
+
+  found = suggestion else return 0
+  if compare(tender, award, found) is :costs_more(extra) { extra } else { 0 }
+}

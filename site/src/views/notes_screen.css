@@ -5,6 +5,7 @@ h2 { font-size: 1.6rem }
 h3 { font-size: 1.15rem }
 .report :is(p, li) { font: 1.05rem/1.5 var(--font-heading); font-variant-numeric: lining-nums }
 ul { display: grid; gap: 0.25rem; margin: 0; padding-inline-start: 1.2rem }
+.whole { display: grid; gap: 0.6rem }
 .note { display: grid; gap: 0.4rem; margin-top: 0.6rem; padding-top: 1rem; border-top: 1px solid var(--border); break-inside: avoid }
 header { display: flex; align-items: center; justify-content: space-between; gap: 1rem }
 .badge { flex: none }

@@ -5,6 +5,7 @@ import widgets/toasts
 import ../advice
 import ../desk
 import ../notes/report { Entry, Status }
+import ../search/verdict { known_saving }
 
 live entries = report.entries(desk.dossier)
 
@@ -33,11 +34,7 @@ pub view NotesScreen() {
       <button on.click={Window.print()}><Icon name={icons.printer}/>"Print"</button>
     </div>
     <article class="panel report">
-      <h2>"Draft award notes"</h2>
-      <p class="summary">{report.summary(desk.tender, desk.award, advice.current)}</p>
-      <ul>
-        for i, line in report.contracts(desk.tender, desk.award) key i { <li>{line}</li> }
-      </ul>
+      <Summary/>
       for entry in @entries { <LotNote entry={entry}/> }
     </article>
   </div>
@@ -47,6 +44,50 @@ table tone(status: Status) -> Literal {
   :explained                             => "success no-print"
   :needs_reason or :unconfirmed or :open => "warning"
   :over_limit                            => "danger"
+}
+
+view Summary() {
+  var is_writing = false
+  live whole = report.whole(desk.dossier, advice.current)
+  live saving = known_saving(desk.tender, desk.award, advice.current)
+  live remark = desk.dossier.award_remark
+
+  <section class="whole">
+    <header>
+      <h2>"Draft award notes"</h2>
+      if @whole.status != :explained {
+        <span class="badge {tone(@whole.status)}">{@whole.status.label}</span>
+      }
+    </header>
+    <p class="summary">{report.summary(desk.tender, desk.award, advice.current)}</p>
+    <ul>
+      for i, line in report.contracts(desk.tender, desk.award) key i { <li>{line}</li> }
+    </ul>
+    if @is_writing or @whole.needs_reason or not @remark.is_empty() {
+      <ReasonField
+        id="reason-whole"
+        subject="the award as a whole"
+        remark={@remark}
+        status={@whole.status}
+        on.write={
+          @is_writing = true
+          desk.set_award_remark(value, @saving)
+        }
+        on.confirm={desk.confirm_award_remark(@saving)}
+      >
+        if @whole.needs_reason {
+          <small>
+            "Another award costs less. Say why you chose this award as a whole, or change it."
+          </small>
+        } else if @whole.is_for_another {
+          <small>"You wrote this for another award, so the report leaves it out."</small>
+        }
+      </ReasonField>
+    }
+    if report.is_a_reason(@remark) and not @whole.is_for_another {
+      <p class="printed-reason">"Buyer's reason: {@remark}"</p>
+    }
+  </section>
 }
 
 view LotNote(entry: Entry) {
@@ -64,40 +105,23 @@ view LotNote(entry: Entry) {
     </ul>
     if entry.status == :open { return }
     if @is_writing or entry.note.needs_reason() or not entry.remark.is_empty() {
-      <label class="no-print">
-        "Your reason"
-        <textarea
-          id="reason-{Int(entry.lot)}"
-          aria-label="Your reason for {entry.heading}"
-          value={entry.remark}
-          on.focus={desk.begin_remark()}
-          on.input={
-            @is_writing = true
-            desk.set_remark(entry.lot, value)
-          }
-        ></textarea>
+      <ReasonField
+        id="reason-{Int(entry.lot)}"
+        subject={entry.heading}
+        remark={entry.remark}
+        status={entry.status}
+        on.write={
+          @is_writing = true
+          desk.set_remark(entry.lot, value)
+        }
+        on.confirm={desk.confirm_remark(entry.lot)}
+      >
         if entry.note.needs_reason() {
           <small>
             "No rule or price settles this lot. Say why you chose this bid, or change the award."
           </small>
         }
-      </label>
-      if entry.status == :unconfirmed {
-        <div class="row confirm no-print">
-          <button
-            aria-label="Confirm your reason for {entry.heading}"
-            on.click={
-              desk.confirm_remark(entry.lot)
-              Window.focus("reason-{Int(entry.lot)}")
-            }
-          >
-            "Confirm"
-          </button>
-          <small>
-            "Your reason doesn't yet cover every bid and saving above. Edit it, or confirm that it still holds."
-          </small>
-        </div>
-      }
+      </ReasonField>
     } else {
       <button
         class="link no-print"
@@ -114,4 +138,43 @@ view LotNote(entry: Entry) {
       <p class="printed-reason">"Buyer's reason: {entry.remark}"</p>
     }
   </section>
+}
+
+// Its children are the field's hint.
+view ReasonField(
+  id: HtmlName,
+  subject: Str,
+  remark: Str,
+  status: Status,
+  on.write: Text,
+  on.confirm,
+  children: view(),
+) {
+  <label class="no-print">
+    "Your reason"
+    <textarea
+      id={id}
+      aria-label="Your reason for {subject}"
+      value={remark}
+      on.focus={desk.begin_remark()}
+      on.input={on.write(value)}
+    ></textarea>
+    children()
+  </label>
+  if status == :unconfirmed {
+    <div class="row confirm no-print">
+      <button
+        aria-label="Confirm your reason for {subject}"
+        on.click={
+          on.confirm()
+          Window.focus(id)
+        }
+      >
+        "Confirm"
+      </button>
+      <small>
+        "Your reason doesn't yet cover the facts above. Edit it, or confirm that it still holds."
+      </small>
+    </div>
+  }
 }

@@ -17,7 +17,7 @@ test "what's shown, copied and downloaded is the same report" {
   expected = """
     Draft award notes: Desks
 
-    This award covers 3 of 3 lots. It costs $550.00, after $20.00 in discounts. Another award would keep the rules and cost $5.00 less.
+    This award covers 3 of 3 lots. It costs $550.00, after $20.00 in discounts. Another award would keep the rules and cost $5.00 less. [Needs a reason]
     - Oak: $100.00 for North
     - Elm: $450.00 for South and East
 

@@ -58,4 +58,11 @@ test "an award isn't called the cheapest if the search didn't finish" {
     "No cheaper award was found.",
     "This tender is too large to search to the end, so a better award may exist.",
   ]
+  tab.click("Notes")
+  tab.click("Download")
+  summary = copy tab.downloads()[0].text().lines()[2]
+  expect summary.ends_with(
+    " in discounts. The search for the cheapest award was cut short, so a better award may exist."
+  )
+  expect tab.texts(css(".whole :is(.summary, .badge)")) == [summary]
 }

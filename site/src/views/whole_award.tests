@@ -1,8 +1,12 @@
-import test_tabs { BrowserTab, css }
+import test_tabs { BrowserTab, css, open_tab, wait }
 import ../rules/fixtures { ash, elm, north, south, tender_of }
-import ./opening { open_with }
+import ./opening { choose, correct, open, open_with }
 
 with test_tabs
+
+const field = "Your reason for the award as a whole"
+const confirm = "Confirm your reason for the award as a whole"
+const depots = "Each firm has its depot there"
 
 fn paying_double() -> BrowserTab {
   var tender =
@@ -41,4 +45,62 @@ test "a report that's taken during the search says that a better award may exist
   warning = "The search for the cheapest award is still running, so a better award may exist."
   expect download(tab).contains(" in discounts. {warning}\n")
   expect tab.has_text(css(".summary"), warning)
+}
+
+test "the reason lifts the flag until the saving grows, and doesn't pass to the suggested award" {
+  tab = paying_double()
+  tab.type(field, depots)
+  expect flags(tab) == [] and not download(tab).contains("[")
+  expect download(tab).contains(" for South\nBuyer's reason: {depots}\n\nNorth")
+  tab.set_printing(true)
+  expect tab.is_visible("Buyer's reason: {depots}")
+  tab.set_printing(false)
+
+  correct(tab, "Elm's bid for North", "90")
+  expect flags(tab) == ["Confirm your reason"]
+  expect download(tab).contains(" cost $210.00 less. [Confirm your reason]\n")
+
+  for label in ["Award", "Use this award", "Notes"] { tab.click(label) }
+  expect tab.has_text(css(".summary"), "It costs $190.00") and flags(tab) == []
+  expect tab.value(field) == depots and not download(tab).contains(depots)
+  tab.set_printing(true)
+  expect not tab.is_visible("Buyer's reason: {depots}")
+}
+
+test "the reason is undone, confirmed and saved as a lot's is" {
+  set_time_limit(120s)
+  tab = paying_double()
+  tab.type(field, "Each")
+  tab.type(field, depots)
+  tab.click("Undo")
+  expect tab.value(field) == "" and flags(tab) == ["Needs a reason"]
+  tab.click("Redo")
+  correct(tab, "Elm's bid for North", "90")
+  tab.click(confirm)
+  expect flags(tab) == []
+  tab.click("Undo")
+  expect flags(tab) == ["Confirm your reason"]
+  tab.click(confirm)
+  tab.reload()
+  choose(tab, "Save to a file")
+  other = open_tab("/", browser: "other")
+  open(other, tab.downloads()[0].body)
+  wait(1s)
+  for page in [tab, other] {
+    page.click("Notes")
+    expect page.has_text(css(".summary"), "$210.00 less")
+    expect flags(page) == [] and page.value(field) == depots
+  }
+}
+
+test "a reason that's edited during the search covers no saving that it goes on to find" {
+  tab = paying_double()
+  tab.type(field, "Each")
+  tab.click("Bids")
+  tab.type("Elm's bid for North", "90")
+  tab.click("Notes")
+  tab.type(field, depots)
+  expect flags(tab) == []
+  wait(1s)
+  expect flags(tab) == ["Confirm your reason"]
 }
