@@ -73,6 +73,12 @@ pub spec fn winning_bid(tender: Tender, award: Award, lot: LotId) -> Int {
 pub fn applied(tender: Tender, award: Award) -> List<Discount> {
   claim share_no_lot(result)
   claim every discount in result { is_due(tender, award, discount) }
+
+  // A fixed discount is taken off in full or not at all.
+  claim every discount in result {
+    if tender.bundles[discount.bundle].offer is :amount(cents) { discount.amount == cents }
+  }
+
   claim every firm, _ in tender.firms {
     contract(tender, award, firm) returns _
       and offered_by(tender, firm, result) == contract(tender, award, firm).discounts
