@@ -17,7 +17,6 @@ The brief leaves these open. Check that the page's answers match your tender.
 
 These answers can do harm, so settle them before a real award.
 
-- **What if a price is corrected, and a fixed discount now exceeds its lots' bids?** They become free, though the dialog would refuse that discount. The page could set it aside until it's confirmed.
 - **Must the suggestion be the best award?** Not if the search is cut short (see below). It could offer to search for longer.
 
 ## Using it
@@ -32,6 +31,8 @@ It opens on a made-up example. **Tender → Start a new tender** begins your own
 **A lot's reason covers the bids that no rule or price answered when you last edited or confirmed it,** each up to what moving the lot to it would then have saved. While there's any other such bid, or one that would save more, the lot shows "Confirm your reason", on screen and in every report, and isn't counted as explained. Edit your words, or press Confirm. A bid that's withdrawn and entered again is a new bid, and an older tender's reasons cover nothing until they're confirmed. "Breaks a limit" is shown ahead of any other status.
 
 **Whenever the summary says that another award costs less, it asks for your reason for the award as a whole,** and is flagged "Needs a reason" until you give one. It's flagged "Confirm your reason" if any lot's holder differs, or the saving is larger, than when you last edited or confirmed it. This changes no lot's status. While the search is running no saving is known, so the summary says just that a better award may exist, and an edit made then covers none. If the reason isn't needed and was written for other holders, your words stay in their field but are left out of the report.
+
+**A fixed discount that's more than its firm's bids for its lots is set aside,** whoever holds them, until the figures fit again. It counts in nothing and blocks no other discount, and the summary names it. A bundle that lacks a valid bid says that instead.
 
 The browser keeps one tender, and saves each change, though a browser that's killed can lose the last minute's. To keep more, save them as files. Undo lasts until the page is reloaded, or another tab makes a change. A dialog won't save if another tab has changed the tender since it opened.
 
@@ -60,10 +61,10 @@ These hold for every tender, of calls that return. Each proof stops at the value
 **Money**
 
 - The total is exactly the winning bids, each lot counted once, less the applied discounts. So is each firm's payment, for its own lots. Neither is ever negative.
-- A discount is applied only when the firm that offered it holds every lot in it. A percentage is rounded to the nearest cent, and a fixed amount is taken off in full, up to what its lots cost.
+- A discount is applied only when the firm that offered it holds every lot in it. A percentage is rounded to the nearest cent, and a fixed amount is taken off in full or not at all. It's set aside exactly when it's more than the firm's bids for its lots.
 - No lot is discounted twice, and no other choice among the earned discounts saves more.
 - The discounts that a move gains or loses are just the difference between those applied before and after.
-- A bundle is "Applied" exactly when it's in the total. Otherwise the reason is true: it needs just those lots, has no valid bid for them, or shares a lot with a discount that's applied.
+- A bundle is "Applied" exactly when it's in the total. Otherwise the reason is true: it needs just those lots, has no valid bid for them, is set aside with those two figures, or shares a lot with a discount that's applied.
 - A price or percentage that's accepted is digits, with commas only in the thousands' places and at most two decimals, and is read at exactly that value. A symbol and spaces may be around it.
 
 **The award**

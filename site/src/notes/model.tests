@@ -18,6 +18,7 @@ test "that holds for 3,000 tenders in a row, which reach every kind of sentence"
     "above its capacity", "lots, above the cap", "share cap allows", "of work, above the cap",
     "It has won", "Without this lot", "lose a discount of", "gain a discount of", "raise the total",
     "lower the total", "total unchanged", "could take this lot", "No bids", "applies, and saves",
+    "is set aside",
   ]
 
   for seed in 0..3_000 {
@@ -35,7 +36,7 @@ fn checked_sentences(seed: u32) -> List<Text> {
   expect summary(tender, award, none) == clerk.summary()
   expect contracts(tender, award) == clerk.contracts()
 
-  var sentences = List<Text>()
+  var sentences: List<Text> = [clerk.summary()]
   for lot, _ in tender.lots {
     drafted = draft(tender, award, lot)
     lines = [drafted.decision] + drafted.points
@@ -116,7 +117,7 @@ fn Clerk.best_cuts(self, ids: [BundleId], taken: [LotId]) -> List<Cut> {
   price = bundle.lots.sum(lot => @price(lot, bundle.firm))
   cents = match bundle.offer {
     :percent(rate) => price * rate / 10_000 + Int(price * rate % 10_000 >= 5_000)
-    :amount(most) => min(price, most)
+    :amount(fixed) => if fixed > price { return without } else { fixed }
   }
 
   using = [Cut { id, bundle, cents }] + @best_cuts(ids[1..], taken + bundle.lots)
@@ -174,8 +175,25 @@ fn Clerk.summary(self) -> Text {
     "It costs {dollars(@cost())}, after {dollars(@saving())} in discounts.",
   ]
 
-  (opening + @tender.firms.keys().flat_map(firm => @admissions(firm))).join(" ")
-    + " The search for the cheapest award is still running, so a better award may exist."
+  (
+    opening
+      + @tender.bundles.values().filter_map(bundle => @aside(bundle))
+      + @tender.firms.keys().flat_map(firm => @admissions(firm))
+  ).join(" ") + " The search for the cheapest award is still running, so a better award may exist."
+}
+
+fn Clerk.aside(self, bundle: Bundle) -> Text? {
+  :amount(fixed) = bundle.offer else return none
+  for lot in bundle.lots {
+    if not @tender.firms[bundle.firm].bids.has(lot) or @exclusion(lot, bundle.firm) is not none {
+      return none
+    }
+  }
+
+  price = bundle.lots.sum(lot => @price(lot, bundle.firm))
+  if fixed <= price { return none }
+  "{@name(bundle.firm)}'s offer of {dollars(fixed)} off {@names(bundle.lots)} is set aside, "
+    + "since it bid only {dollars(price)} for those lots."
 }
 
 fn Clerk.contracts(self) -> List<Text> {

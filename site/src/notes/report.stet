@@ -3,10 +3,11 @@ import ../rules/cover { covers }
 import ../rules/discounts { amount }
 import ../rules/dossier { Dossier }
 import ../rules/limits { breaches, keeps_limits }
-import ../rules/phrases { breach_sentence, lot_names }
+import ../rules/phrases { breach_sentence, lot_names, offer_phrase }
 import ../rules/pricing { applied, contract, total }
 import ../rules/reasons { has_unexplained, passed_over }
-import ../rules/tender { Award, LotId, Tender }
+import ../rules/standing { obstacle }
+import ../rules/tender { Award, Bundle, LotId, Tender }
 import ../rules/writing { is_visible }
 import ../search/suggestion { Suggestion }
 import ../search/verdict { compare, known_saving }
@@ -114,6 +115,7 @@ pub fn summary(tender: Tender, award: Award, suggestion: Suggestion?) -> Text {
     "It costs {tender.currency.show(cost)}, after {tender.currency.show(saving)} in discounts.",
   ]
 
+  sentences.append(tender.bundles.values().filter_map(bundle => set_aside(tender, bundle)))
   sentences.append(breaches(tender, award).map(load => breach_sentence(tender, load)))
   if suggestion is some(found) and comparison(tender, award, found) is some(text) {
     sentences.push(text)
@@ -124,6 +126,12 @@ pub fn summary(tender: Tender, award: Award, suggestion: Suggestion?) -> Text {
   }
 
   sentences.join(" ")
+}
+
+fn set_aside(tender: Tender, bundle: Bundle) -> Text? {
+  some(:set_aside(_, bids)) = obstacle(tender, bundle) else return none
+  (name, offer) = (tender.firms[bundle.firm].name, offer_phrase(tender, bundle))
+  "{name}'s offer of {offer} is set aside, since it bid only {tender.currency.show(bids)} for those lots."
 }
 
 fn unfinished(suggestion: Suggestion?) -> Text? {

@@ -31,6 +31,7 @@ pub fn standing_phrase(tender: Tender, standing: Standing) -> Text {
     :overlapped => "Not used, since no lot is discounted twice"
     :needs(lots) => "Needs {lot_names(tender, lots)}"
     :no_valid_bid(lots) => "No valid bid for {lot_names(tender, lots)}"
+    :set_aside(discount, bids) => "Set aside, since {tender.currency.show(discount)} is more than the {tender.currency.show(bids)} bid for these lots"
   }
 }
 

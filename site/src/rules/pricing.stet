@@ -114,9 +114,10 @@ pub fn applied(tender: Tender, award: Award) -> List<Discount> {
   found
 }
 
-// If a firm holds all of a bundle's lots, some discount of its contract covers one of them.
+// If a firm holds all of a bundle's lots, and it isn't set aside, some discount of its contract
+// covers one of them.
 pub proof fn held_bundle_is_discounted(tender: Tender, award: Award, id: BundleId, bundle: Bundle) {
-  require tender.bundles.get(id) == bundle
+  require tender.bundles.get(id) == bundle and not is_set_aside(tender, bundle)
   require every lot in bundle.lots { award.get(lot) == bundle.firm }
   claim if contract(tender, award, bundle.firm) returns won {
     any it in won.discounts {
@@ -167,7 +168,7 @@ pub spec fn is_earned(tender: Tender, award: Award, firm: FirmId, discount: Disc
   tender.bundles.get(discount.bundle) is some(bundle)
     and bundle.firm == firm
     and discount.lots == bundle.lots
-    and discount.amount == worth(tender, bundle)
+    and worth(tender, bundle) == discount.amount
     and discount.amount <= bids_among(tender, firm, tender.lots.keys(), discount.lots)
     and every lot in bundle.lots { award.get(lot) == firm }
 }
@@ -175,7 +176,9 @@ pub spec fn is_earned(tender: Tender, award: Award, firm: FirmId, discount: Disc
 fn earned(tender: Tender, award: Award, firm: FirmId) -> List<Discount> {
   claim every discount in result { is_earned(tender, award, firm, discount) }
   claim every id, bundle in tender.bundles {
-    if bundle.firm == firm and (every lot in bundle.lots { award.get(lot) == firm }) {
+    if bundle.firm == firm
+        and not is_set_aside(tender, bundle)
+        and (every lot in bundle.lots { award.get(lot) == firm }) {
       any discount in result { discount.bundle == id }
     }
   }
@@ -183,27 +186,35 @@ fn earned(tender: Tender, award: Award, firm: FirmId) -> List<Discount> {
   var found = List<Discount>()
   for id, bundle in tender.bundles {
     if bundle.firm == firm and bundle.lots.all(lot => award.get(lot) == firm) {
-      found.push(Discount { bundle: id, lots: bundle.lots, amount: worth(tender, bundle) })
+      cents = worth(tender, bundle) else continue
+      found.push(Discount { bundle: id, lots: bundle.lots, amount: cents })
     }
   }
 
   found
 }
 
-// What a bundle takes off. A percentage is rounded once, on the sum of its lots.
-pub fn worth(tender: Tender, bundle: Bundle) -> Cents {
-  claim result <= list_price(tender, bundle)
+// What a bundle takes off, unless it's set aside. A percentage is rounded once, on its lots' sum.
+pub fn worth(tender: Tender, bundle: Bundle) -> Cents? {
+  claim (result is none) == is_set_aside(tender, bundle)
+  claim if result is some(off) { off <= list_price(tender, bundle) }
   claim if bundle.offer is :percent(percent) {
-    -5_000 < result * 10_000 - list_price(tender, bundle) * percent <= 5_000
+    result is some(off) and -5_000 < off * 10_000 - list_price(tender, bundle) * percent <= 5_000
   }
 
-  claim if bundle.offer is :amount(cents) { result == min(cents, list_price(tender, bundle)) }
+  claim if bundle.offer is :amount(cents) { result is none or result == cents }
 
   price = list_price(tender, bundle)
   match bundle.offer {
     :percent(percent) => percent_of(price, percent)
-    :amount(cents) => min(cents, price)
+    :amount(cents) => if cents <= price { Cents(cents) } else { none }
   }
+}
+
+// It's a fixed discount that's more than its firm's bids for its lots.
+pub spec fn is_set_aside(tender: Tender, bundle: Bundle) -> Bool {
+  bundle.offer is :amount(cents)
+    and cents > bids_among(tender, bundle.firm, tender.lots.keys(), bundle.lots)
 }
 
 // What a bundle's lots cost before its discount.

@@ -35,9 +35,11 @@ test "a percentage is rounded once, and not for each lot" {
   expect total(tender, award_to([oak, oak])) == 300_10 - 30_01
 }
 
-test "a fixed discount never takes off more than its own lots cost" {
+test "a fixed discount is set aside if it's a cent more than its own lots cost" {
   var tender = small_tender()
-  offer(edit tender, oak, [north, south], :amount(5_000_00))
+  offer(edit tender, oak, [north, south], :amount(each(5_000_00, 300_01)))
+  expect total(tender, award_to([oak, oak, oak])) == 600_00
+  offer(edit tender, oak, [north, south], :amount(300_00))
   expect total(tender, award_to([oak, oak, oak])) == 300_00
 }
 
@@ -67,7 +69,7 @@ fn most_saved(tender: Tender, award: Award, bundles: [Bundle], discounted: [LotI
   price = bundle.lots.sum(lot => Int(tender.firms[bundle.firm].bids[lot].price))
   saved = match bundle.offer {
     :percent(percent) => price * percent / 10_000 + Int(price * percent % 10_000 >= 5_000)
-    :amount(cents) => min(price, cents)
+    :amount(cents) => if cents > price { return without } else { cents }
   }
 
   max(without, saved + most_saved(tender, award, bundles[1..], discounted + bundle.lots))

@@ -1,6 +1,9 @@
 // How near a bundle is to being applied.
-import ./pricing { applied, contract, held_bundle_is_discounted, offered_by, worth }
-import ./tender { Award, BundleId, LotId, Tender, is_valid }
+import ./money { Cents, Price }
+import ./pricing {
+  applied, contract, held_bundle_is_discounted, is_set_aside, list_price, offered_by, worth,
+}
+import ./tender { Award, Bundle, BundleId, LotId, Tender, is_valid }
 
 pub type Standing =
   | applied
@@ -8,6 +11,7 @@ pub type Standing =
   | overlapped
   | needs(List<LotId>)
   | no_valid_bid(List<LotId>)
+  | set_aside(discount: Price, bids: Cents)
 
 pub fn standing(tender: Tender, award: Award, id: BundleId) -> Standing {
   require tender.bundles.has(id)
@@ -19,8 +23,7 @@ pub fn standing(tender: Tender, award: Award, id: BundleId) -> Standing {
   }
 
   bundle = tender.bundles[id]
-  barred = bundle.lots.filter(lot => not tender.is_eligible(lot, bundle.firm))
-  if not barred.is_empty() { return :no_valid_bid(barred) }
+  if obstacle(tender, bundle) is some(found) { return found }
   missing = bundle.lots.filter(lot => award.get(lot) != bundle.firm)
   if not missing.is_empty() { return :needs(missing) }
   used = contract(tender, award, bundle.firm).discounts
@@ -31,18 +34,37 @@ pub fn standing(tender: Tender, award: Award, id: BundleId) -> Standing {
   if used.any(discount => discount.bundle == id) { :applied } else { :overlapped }
 }
 
+// Why no award could earn this bundle, if none could.
+pub fn obstacle(tender: Tender, bundle: Bundle) -> Standing? {
+  spec is_bid = every lot in bundle.lots { tender.is_eligible(lot, bundle.firm) }
+  claim (result is none) == (is_bid and not is_set_aside(tender, bundle))
+  claim (result is some(:set_aside(_, _))) == (is_bid and is_set_aside(tender, bundle))
+
+  barred = bundle.lots.filter(lot => not tender.is_eligible(lot, bundle.firm))
+  if not barred.is_empty() { return :no_valid_bid(barred) }
+  bids = list_price(tender, bundle)
+  if bundle.offer is :amount(cents) and cents > bids { :set_aside(cents, bids) } else { none }
+}
+
 pub spec fn stands(tender: Tender, award: Award, id: BundleId, found: Standing) -> Bool {
   bundle = tender.bundles.get(id) else return false
   used = applied(tender, award)
   match found {
-    :applied => any it in used { it.bundle == id and it.amount == worth(tender, bundle) }
-    :overlapped => (every lot in bundle.lots { award.get(lot) == bundle.firm }) and any it in used {
-      it.bundle != id and any lot in it.lots { bundle.lots.has(lot) }
-    }
+    :applied => any it in used { it.bundle == id and worth(tender, bundle) == it.amount }
+    :overlapped => not is_set_aside(tender, bundle)
+      and (every lot in bundle.lots { award.get(lot) == bundle.firm })
+      and any it in used {
+        it.bundle != id and any lot in it.lots { bundle.lots.has(lot) }
+      }
     :needs(lots) => lots.size > 0
+      and not is_set_aside(tender, bundle)
       and lots == bundle.lots.filter(lot => award.get(lot) != bundle.firm)
       and every lot in bundle.lots { tender.is_eligible(lot, bundle.firm) }
     :no_valid_bid(lots) =>
       lots.size > 0 and lots == bundle.lots.filter(lot => not tender.is_eligible(lot, bundle.firm))
+    :set_aside(discount, bids) => bundle.offer == :amount(discount)
+      and bids == list_price(tender, bundle)
+      and discount > bids
+      and every lot in bundle.lots { tender.is_eligible(lot, bundle.firm) }
   }
 }

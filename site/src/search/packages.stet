@@ -66,8 +66,9 @@ fn offers(tender: Tender, firm: FirmId) -> List<(List<LotId>, Int)> {
   for lot, bid in tender.firms[firm].bids { found.push(([lot], Int(bid.price))) }
   for _, bundle in tender.bundles {
     if bundle.firm != firm { continue }
+    saving = worth(tender, bundle) else continue
     lots = tender.lots.keys().filter(lot => bundle.lots.has(lot))
-    found.push((lots, list_price(tender, bundle) - worth(tender, bundle)))
+    found.push((lots, list_price(tender, bundle) - saving))
   }
 
   found.filter(((lots, _)) => lots.all(lot => tender.is_eligible(lot, firm)))

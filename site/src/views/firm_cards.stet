@@ -59,9 +59,9 @@ view BundleStanding(id: BundleId) {
     <span>{offer_phrase(desk.tender, bundle)}</span>
     <span class="standing muted" class.saves={stands is :applied}>
       {standing_phrase(desk.tender, stands)}
-      match stands {
-        :applied => ", saving {desk.currency.show(worth(desk.tender, bundle))}"
-        :needs(_) => ". Worth {desk.currency.show(worth(desk.tender, bundle))}"
+      match (stands, worth(desk.tender, bundle)) {
+        (:applied, some(cents)) => ", saving {desk.currency.show(cents)}"
+        (:needs(_), some(cents)) => ". Worth {desk.currency.show(cents)}"
         else => {}
       }
     </span>

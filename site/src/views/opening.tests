@@ -1,5 +1,5 @@
 import json
-import test_tabs { BrowserTab, css, open_blank_tab, wait }
+import test_tabs { BrowserTab, css, open_blank_tab, role, wait }
 import ../rules/dossier { Dossier }
 import ../rules/fixtures { award_to }
 import ../rules/tender { FirmId, Tender }
@@ -31,4 +31,11 @@ pub fn choose(tab: BrowserTab, item: Str) {
 pub fn open(tab: BrowserTab, contents: [u8]) {
   tab.add_file("tender.json", "application/json", contents)
   tab.type(css("input[type=file]"), "tender.json")
+}
+
+// Adds a lot to the discount whose dialog is open.
+pub fn pick(tab: BrowserTab, lot: Str) {
+  tab.type("If it wins all of", lot)
+  tab.click(role(:option, lot))
+  tab.focus("Kind of discount")
 }

@@ -4,6 +4,7 @@ import ../desk
 import ../rules/money { percent_digits }
 import ../rules/phrases { offer_phrase, standing_phrase }
 import ../rules/pricing { list_price, worth }
+import ../rules/standing { obstacle }
 import ../rules/tender { Bundle, BundleId }
 import ./marks { BundleTag, FirmName, firm_color }
 import ./term_dialogs { BundleDialog, CapsDialog }
@@ -51,9 +52,9 @@ view Offer(id: BundleId, bundle: Bundle, on.open) {
 }
 
 fn arithmetic(bundle: Bundle) -> Text {
-  barred = bundle.lots.filter(lot => not desk.tender.is_eligible(lot, bundle.firm))
-  if not barred.is_empty() { return standing_phrase(desk.tender, :no_valid_bid(barred)) }
-  (price, saving) = (list_price(desk.tender, bundle), worth(desk.tender, bundle))
+  if obstacle(desk.tender, bundle) is some(found) { return standing_phrase(desk.tender, found) }
+  price = list_price(desk.tender, bundle)
+  saving = worth(desk.tender, bundle) else panic("being set aside is an obstacle")
   currency = desk.currency
   "{currency.show(price)} − {currency.show(saving)} = {currency.show(price - saving)}"
 }

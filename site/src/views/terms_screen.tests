@@ -1,14 +1,8 @@
-import test_tabs { BrowserTab, css, role }
+import test_tabs { BrowserTab, css }
 import ../rules/fixtures { north, oak, offer, small_tender, south }
-import ./opening { open_with }
+import ./opening { open_with, pick }
 
 with test_tabs
-
-fn pick(tab: BrowserTab, lot: Str) {
-  tab.type("If it wins all of", lot)
-  tab.click(role(:option, lot))
-  tab.focus("Kind of discount")
-}
 
 fn refusal(tab: BrowserTab) -> Text {
   tab.click("Save")
