@@ -168,3 +168,16 @@ pub fn paired_tender(lot_count: Int, pairs: [(Int, Int)]) -> Tender {
 
   tender
 }
+
+pub fn row_pairs(lot_count: Int) -> List<(Int, Int)> {
+  List.filled_by(lot_count - 1, at => (at + 1, at + 2))
+}
+
+pub fn every_pair(lot_count: Int) -> List<(Int, Int)> {
+  var pairs = List<(Int, Int)>()
+  for second in 2..=lot_count {
+    for first in 1..second { pairs.push((first, second)) }
+  }
+
+  pairs
+}
