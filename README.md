@@ -34,6 +34,8 @@ It opens on a made-up example. **Tender → Start a new tender** begins your own
 
 **A fixed discount that's more than its firm's bids for its lots is set aside,** whoever holds them, until the figures fit again. It counts in nothing and blocks no other discount, and the summary names it. A bundle that lacks a valid bid says that instead.
 
+**A firm's overlapping discounts may list at most 100 lots between them,** counting a lot once for each discount that it's in. That's 50 pairs: every pair of 8 lots lists 56, and each neighboring pair in a row of 50 lists 98. A discount that shares no lot with another of its firm's isn't counted, and one that's set aside is. The dialog refuses a discount beyond the limit, and such a file isn't opened. A tender that the browser already keeps loses nothing, and takes any edit that doesn't raise the count. Its file won't open until it's within the limit, and the page warns of that when you save or replace it.
+
 The browser keeps one tender, and saves each change, though a browser that's killed can lose the last minute's. To keep more, save them as files. Undo lasts until the page is reloaded, or another tab makes a change. A dialog won't save if another tab has changed the tender since it opened.
 
 Disqualifying or withdrawing a winning bid opens its lot again. A bid that was itself disqualified has to be reinstated before it's withdrawn. Removing a lot removes every bundle that it's in. Amounts are written as 1,250.50, and a price is above zero and under ten billion. Typed or pasted names that differ only in case, in the kind or number of spaces or in hidden characters are the same name. "Oak Ltd" and "Oak Ltd." are two firms, with a cap each.

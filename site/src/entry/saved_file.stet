@@ -3,10 +3,22 @@ import json
 import unicode
 import ../rules/dossier { Dossier }
 import ../rules/tender { Firm }
+import ./overlap { first_excess }
+import ./typed { refusal }
+
+pub fn open_dossier(text: Str) -> Dossier {
+  dossier =
+    read_dossier(text) else fail refusal("That file isn't a tender that this page can read.")
+  if first_excess(dossier.tender) is some(excess) {
+    fail refusal("That file wasn't opened. {excess}")
+  }
+
+  dossier
+}
 
 // A Dossier's own claims are tested as it's read. The tests of names here are looser than the
 // dialogs', since tightening one would lock the buyer out of a file that she has already saved.
-pub fn read_dossier(text: Str) -> Dossier? {
+fn read_dossier(text: Str) -> Dossier? {
   // If an unknown name were skipped, a misspelling could lift a cap or a disqualification.
   dossier = json.decode_strict<Dossier>(text) catch _ { return none }
   (lots, firms) = (dossier.tender.lots.values(), dossier.tender.firms.values())

@@ -4,6 +4,7 @@ import ../rules/phrases { lot_names }
 import ../rules/pricing { list_price }
 import ../rules/tender { Bundle, BundleId, Caps, FirmId, LotId, Offer, Tender, has_repeats }
 import ./bids { next_number }
+import ./overlap { excess_of, overlap }
 import ./typed { refusal }
 
 pub type OfferKind = percent | amount
@@ -43,7 +44,15 @@ pub fn save_bundle(edit tender: Tender, id: BundleId?, entered: BundleForm) {
   }
 
   place = id else BundleId(next_number(tender.bundles.keys().map(it => Int(it))))
-  tender.bundles[place] = bundle
+  var edited = copy tender
+  edited.bundles[place] = bundle
+
+  // An older tender may already be beyond the limit, and its discounts can still be corrected.
+  if excess_of(edited, firm) is some(excess) and overlap(edited, firm) > overlap(tender, firm) {
+    fail refusal("With this one, {excess}")
+  }
+
+  tender = edited
 }
 
 fn read_offer(tender: Tender, entered: BundleForm) -> Offer {

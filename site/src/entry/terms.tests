@@ -1,5 +1,8 @@
+import json
 import random
+import ../rules/dossier { Dossier }
 import ../rules/fixtures { elm, oak, paired_tender }
+import ./saved_file { open_dossier }
 
 // A plain model, which shares no code with the limit that it checks.
 fn listed_by_overlapping(tender: Tender, firm: FirmId) -> Int {
@@ -15,7 +18,12 @@ fn listed_by_overlapping(tender: Tender, firm: FirmId) -> Int {
   listed
 }
 
-test "a discount is added or edited just if no firm's overlapping ones would list over 100 lots" (
+fn opens(tender: Tender) -> Bool {
+  _ = open_dossier(json.encode(Dossier(tender))) catch _ { return false }
+  true
+}
+
+test "a discount is saved, and its file opens, just if every firm stays within the limit" (
   seed: u32,
 ) {
   set_time_limit(120s)
@@ -34,5 +42,6 @@ test "a discount is added or edited just if no firm's overlapping ones would lis
     }
 
     expect tender.bundles == expected.bundles
+    if turn % 10 == 0 { expect opens(wanted) == is_within and opens(tender) }
   }
 }

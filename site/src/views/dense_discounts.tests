@@ -1,8 +1,8 @@
 import json
-import test_tabs { BrowserTab, css }
+import test_tabs { BrowserTab, css, open_tab }
 import ../rules/dossier { Dossier }
-import ../rules/fixtures { ash, every_pair, paired_tender, row_pairs, small_tender }
-import ./opening { open, open_with, pick }
+import ../rules/fixtures { ash, every_pair, oak, paired_tender, row_pairs, small_tender }
+import ./opening { choose, open, open_with, pick }
 
 with test_tabs
 
@@ -37,4 +37,37 @@ test "the dialog takes a discount that reaches the limit, and refuses the next" 
   expect tab.texts(css("dialog .alert")) == ["With this one, {too_many(102)}"]
   tab.click("Cancel")
   expect tab.count(css(".discounts .line")) == 50
+}
+
+test "every pair of 8 lots opens from a file, and so does each neighboring pair of 50" {
+  set_time_limit(120s)
+  (count, pairs, total) = each((8, every_pair(8), "$760.00"), (50, row_pairs(50), "$4,750.00"))
+  var tender = paired_tender(count, pairs)
+  for _, edit bundle in tender.bundles { bundle.offer = :amount(10_00) }
+  var dossier = Dossier(tender)
+  for lot, _ in tender.lots { dossier.give(lot, oak) }
+  tab = open_tab("/")
+  open(tab, json.encode(dossier))
+  expect tab.texts(css("#total")) == [total]
+}
+
+test "a tender that the browser keeps may be beyond the limit, and loses nothing" {
+  set_time_limit(120s)
+  tab = open_with(paired_tender(11, every_pair(11)), List.filled(11, some(oak)))
+  expect tab.texts(css("#total")) == ["$1,080.00"]
+  tab.click("Discounts and caps")
+  tab.click("Edit 2% off Lot 1 and Lot 2")
+  tab.type("Percent off", "3")
+  tab.click("Save")
+  add_discount(tab, "Elm", [2, 3])
+  add_discount(tab, "Oak", [2, 3, 4])
+  expect tab.texts(css("dialog .alert")) == ["With this one, {too_many(113)}"]
+  tab.reload()
+  expect tab.texts(css("#total")) == ["$1,078.00"] and tab.count(css(".standing")) == 56
+
+  choose(tab, "Save to a file")
+  expect json.decode<Dossier>(tab.downloads()[0].body).tender.bundles.size == 56
+  expect tab.is_visible("The file was saved, but this page won't open it. {too_many(110)}")
+  choose(tab, "Start a new tender")
+  expect tab.has_text(css("dialog"), "A file of this one won't open again.")
 }

@@ -7,7 +7,8 @@ import widgets/dialog
 import widgets/menus
 import widgets/toasts
 import ../desk
-import ../entry/saved_file { read_dossier }
+import ../entry/overlap { first_excess }
+import ../entry/saved_file { open_dossier }
 import ../entry/typed
 import ../example { example }
 import ../rules/dossier { Dossier }
@@ -40,17 +41,25 @@ pub view TenderMenu() {
 
 fn save_file() {
   Files.download(File([json.encode(desk.dossier)], "{desk.tender.title}.json"))
+  if first_excess(desk.tender) is some(excess) {
+    toasts.show(
+      "The file was saved, but this page won't open it. {excess}",
+      kind: :error,
+      duration: 15s,
+    )
+  }
 }
 
 action open_file(file: File) {
   queue if running
 
   text = await Files.read_text(file) else ""
-  if read_dossier(text) is some(opened) {
-    switch_to(opened)
-  } else {
-    toasts.show("That file isn't a tender that this page can read.", kind: :error)
+  opened = open_dossier(text) catch refused {
+    toasts.show(refused.message, kind: :error, duration: 15s)
+    return
   }
+
+  switch_to(opened)
 }
 
 // Undo doesn't outlast a reload, so this asks before it puts away anything of the buyer's own.
@@ -58,9 +67,15 @@ action switch_to(next: Dossier) {
   skip if running
 
   if desk.dossier != example() and desk.tender != Tender {} {
+    advice = if first_excess(desk.tender) is some(excess) {
+      "A file of this one won't open again. {excess}"
+    } else {
+      "To keep this one, save it to a file first."
+    }
+
     is_sure = await dialog.confirm(
       "Replace “{desk.tender.title}”?",
-      detail: "This browser keeps one tender at a time. To keep this one, save it to a file first.",
+      detail: "This browser keeps one tender at a time. {advice}",
       accept: "Replace",
       is_destructive: true,
     )
