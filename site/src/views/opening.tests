@@ -30,6 +30,7 @@ pub fn choose(tab: BrowserTab, item: Str) {
 
 pub fn open(tab: BrowserTab, contents: [u8]) {
   tab.add_file("tender.json", "application/json", contents)
+  tab.click("Open")
   tab.type(css("input[type=file]"), "tender.json")
 }
 

@@ -53,3 +53,14 @@ test "a file may number its bidders as it likes" {
   tab.click("Award North to Oak")
   expect tab.texts(css("#total")) == ["$5.00"]
 }
+
+test "a file opens over the buyer's own tender, once she agrees" {
+  tab = open_with(small_tender(), [ash])
+  choose(tab, "Save to a file")
+  tab.click("Award South to Elm")
+  for (answer, total) in [("Cancel", "$285.00"), ("Replace", "$95.00")] {
+    open(tab, tab.downloads()[0].body)
+    tab.click(answer)
+    expect tab.texts(css("#total")) == [total]
+  }
+}
