@@ -2,6 +2,7 @@ import json
 import test_tabs { BrowserTab, css, open_tab }
 import ../rules/dossier { Dossier }
 import ../rules/fixtures { ash, every_pair, oak, paired_tender, row_pairs, small_tender }
+import ../rules/tender { Firm, FirmId }
 import ./opening { choose, open, open_with, pick }
 
 with test_tabs
@@ -70,4 +71,19 @@ test "a tender that the browser keeps may be beyond the limit, and loses nothing
   expect tab.is_visible("The file was saved, but this page won't open it. {too_many(110)}")
   choose(tab, "Start a new tender")
   expect tab.has_text(css("dialog"), "A file of this one won't open again.")
+}
+
+// The pairs make 16 rows of four lots, which all begin at Lot 1.
+test "the page keeps up with discounts that branch out from one lot" {
+  set_time_limit(60s)
+  pairs = List.filled_by(48, at => (if at % 3 == 0 { 1 } else { at + 1 }, at + 2))
+  var tender = paired_tender(49, pairs)
+  for n in 3..=10 {
+    tender.firms[FirmId(n)] = Firm { ..tender.firms[oak], name: "Firm {n}" }
+  }
+
+  tab = open_with(tender, List.filled(49, some(oak)))
+  expect tab.texts(css("#total")) == ["$4,832.00"]
+  tab.click("Notes")
+  expect tab.is_visible("Lots explained: 17 of 49")
 }
