@@ -140,20 +140,28 @@ fn apart_from_first(earned: [Discount], pick: [Size]) -> List<Size> {
   pick[1..].filter(at => are_apart(earned[pick[0]], earned[at]))
 }
 
-// Numbers the discounts from 1, breadth first by lot, so that those which overlap come together.
+// Numbers the discounts from 1, a lot at a time. Each lot that's begun and not finished can double
+// the picks that come up, so the next to be finished is the one that begins the fewest.
 fn sweep(earned: [Discount]) -> List<Int> {
   claim result.size == earned.size
 
-  var places = List.filled(earned.size, 0), placed = 0, waiting = Deque<LotId>()
-  for start in earned {
-    waiting.push_back(start.lots[0])
-    while waiting.pop_front() is some(lot) {
-      for at, discount in earned {
-        if places[at] > 0 or not discount.lots.has(lot) { continue }
-        placed += 1
-        places[at] = placed
-        for neighbor in discount.lots { waiting.push_back(neighbor) }
-      }
+  // For each unfinished lot, the lots that finishing it would begin.
+  var begins = Map<LotId, List<LotId>>()
+  for discount in earned {
+    for lot in discount.lots {
+      edit lots = begins.get_or_insert(lot, [])
+      lots.append(discount.lots.filter(it => not lots.has(it)))
+    }
+  }
+
+  var places = List.filled(earned.size, 0), placed = 0
+  while begins.keys().min_by(it => begins[it].size) is some(lot) {
+    begun = begins.swap_remove(lot) else panic("it's one of the keys")
+    for _, edit lots in begins { lots.retain(it => not begun.has(it)) }
+    for at, discount in earned {
+      if places[at] > 0 or not discount.lots.has(lot) { continue }
+      placed += 1
+      places[at] = placed
     }
   }
 

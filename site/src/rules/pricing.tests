@@ -90,3 +90,11 @@ test "neighbors on a map of up to 48 lots are paired off, in whatever order they
   expect total(paired_tender(count, pairs), award_to(List.filled(count, some(oak))))
     == count * 100_00 - count / 2 * 4_00
 }
+
+test "rows of lots that branch out from one are paired off, however many there are" {
+  (rows, length) = (each(2, 16, 40), each(2..=5))
+  pairs = List.filled_by(rows * length, at => (if at % length == 0 { 1 } else { at + 1 }, at + 2))
+  count = pairs.size + 1
+  expect total(paired_tender(count, pairs), award_to(List.filled(count, some(oak))))
+    == count * 100_00 - (rows * (length / 2) + length % 2) * 4_00
+}
