@@ -3,8 +3,8 @@ import storage
 import extra/undo { History }
 import ./example { example }
 import ./rules/dossier { Dossier }
+import ./rules/ledger { Ledger }
 import ./rules/limits
-import ./rules/pricing
 import ./rules/tender { Award, FirmId, LotId, Tender }
 
 live store = storage.slot("dossier", example(), on.outside_change: forget_history())
@@ -22,8 +22,9 @@ pub live dossier = @store.value
 pub live tender = @dossier.tender
 pub live award = @dossier.award
 pub live currency = @tender.currency
-pub live total = pricing.total(@tender, @award)
-pub live discounts = pricing.applied(@tender, @award)
+pub live ledger = Ledger(@tender, @award)
+pub live total = @ledger.total()
+pub live discounts = @ledger.applied()
 pub live breaches = limits.breaches(@tender, @award)
 pub live is_unreadable = @store.is_unreadable
 pub live can_undo = @history.can_undo()

@@ -3,6 +3,7 @@
 import random
 import ../rules/dossier { Dossier }
 import ../rules/fixtures { disturb, random_award, random_tender }
+import ../rules/ledger { Ledger }
 import ../rules/tender { Award, Bundle, BundleId, FirmId, LotId, Tender }
 import ./note { draft }
 import ./report { contracts, entries, summary }
@@ -38,7 +39,7 @@ fn checked_sentences(seed: u32) -> List<Text> {
 
   var sentences: List<Text> = [clerk.summary()]
   for lot, _ in tender.lots {
-    drafted = draft(tender, award, lot)
+    drafted = draft(Ledger(tender, award), lot)
     lines = [drafted.decision] + drafted.points
     expect lines == clerk.note(lot)
     expect drafted.needs_reason() == lines.any(line => line.contains("No limit stands"))

@@ -2,13 +2,14 @@
 import ../rules/cover { Unanswered, unanswered }
 import ../rules/discounts { Discount }
 import ../rules/field { OpenBid, open_bids, rank }
+import ../rules/ledger { Ledger }
 import ../rules/limits { Load, breaches_by, keeps_limits }
 import ../rules/money { Price }
 import ../rules/moves { Effect }
 import ../rules/phrases { breach_phrase, breach_sentence, lot_names, offer_phrase }
 import ../rules/pricing { contract }
 import ../rules/reasons { PassedOver, has_unexplained, passed_over }
-import ../rules/tender { Award, FirmId, LotId, Tender }
+import ../rules/tender { FirmId, LotId, Tender }
 
 pub data Note {
   decision: Text,
@@ -20,21 +21,24 @@ pub data Note {
 // Some bid was passed over with no rule or price against it.
 pub fn Note.needs_reason(self) -> Bool { not @unanswered.is_empty() }
 
-pub fn draft(tender: Tender, award: Award, lot: LotId) -> Note {
+pub fn draft(ledger: Ledger, lot: LotId) -> Note {
   claim result.is_over_limit
-    == (award.get(lot) is some(holder)
-      and not keeps_limits(tender, holder, contract(tender, award, holder)))
-  claim if award.has(lot) {
-    result.unanswered == unanswered(passed_over(tender, award, lot))
-  }
+    == (ledger.award.get(lot) is some(holder)
+      and not keeps_limits(
+        ledger.tender(),
+        holder,
+        contract(ledger.tender(), ledger.award, holder),
+      ))
+  claim if ledger.award.has(lot) { result.unanswered == unanswered(passed_over(ledger, lot)) }
 
   claim result.needs_reason()
-    == (award.has(lot) and has_unexplained(passed_over(tender, award, lot)))
+    == (ledger.award.has(lot) and has_unexplained(passed_over(ledger, lot)))
 
-  winner = award.get(lot) else return open_note(tender, award, lot)
+  tender = ledger.tender()
+  winner = ledger.award.get(lot) else return open_note(ledger, lot)
   price = tender.bid(lot, winner)?.price else panic("a lot is only awarded to a bid")
-  rivals = passed_over(tender, award, lot)
-  breaches = breaches_by(tender, award, winner)
+  rivals = passed_over(ledger, lot)
+  breaches = breaches_by(ledger, winner)
 
   var points = breaches.map(load => breach_sentence(tender, load))
   match rank(tender, lot, winner) {
@@ -44,37 +48,39 @@ pub fn draft(tender: Tender, award: Award, lot: LotId) -> Note {
   }
 
   for rival in rivals {
-    points.push("{comparison(tender, rival)} {why_not(tender, award, rival)}")
+    points.push("{comparison(tender, rival)} {why_not(ledger, rival)}")
   }
 
   Note {
-    decision: decision(tender, award, lot, winner, price),
+    decision: decision(ledger, lot, winner, price),
     points,
     unanswered: unanswered(rivals),
     is_over_limit: not breaches.is_empty(),
   }
 }
 
-fn open_note(tender: Tender, award: Award, lot: LotId) -> Note {
-  var points = open_bids(tender, award, lot).map(bid => {
-    "{tender.firms[bid.firm].name} bid {tender.currency.show(bid.price)}. {availability(tender, award, bid)}"
+fn open_note(ledger: Ledger, lot: LotId) -> Note {
+  tender = ledger.tender()
+  var points = open_bids(ledger, lot).map(bid => {
+    "{tender.firms[bid.firm].name} bid {tender.currency.show(bid.price)}. {availability(ledger, bid)}"
   })
 
   if points.is_empty() { points.push("No bids were received.") }
   Note { decision: "Not awarded.", points }
 }
 
-fn availability(tender: Tender, award: Award, bid: OpenBid) -> Text {
+fn availability(ledger: Ledger, bid: OpenBid) -> Text {
   match bid.prospect {
     :disqualified(why) => disqualified(why)
-    :over_limit(loads) => over_limit(tender, award, bid.firm, loads)
+    :over_limit(loads) => over_limit(ledger, bid.firm, loads)
     :could_take => "It could take this lot."
   }
 }
 
-fn decision(tender: Tender, award: Award, lot: LotId, winner: FirmId, price: Price) -> Text {
+fn decision(ledger: Ledger, lot: LotId, winner: FirmId, price: Price) -> Text {
+  tender = ledger.tender()
   awarded = "Awarded to {tender.firms[winner].name}, which bid {tender.currency.show(price)}."
-  discounts = contract(tender, award, winner).discounts
+  discounts = ledger.won(winner).discounts
   discount = discounts.first_where(it => it.lots.has(lot)) else return awarded
   offer = offer_phrase(tender, tender.bundles[discount.bundle])
   "{awarded} Its offer of {offer} applies, and saves {tender.currency.show(discount.amount)} across those lots."
@@ -91,10 +97,11 @@ fn comparison(tender: Tender, rival: PassedOver) -> Text {
   }
 }
 
-fn why_not(tender: Tender, award: Award, rival: PassedOver) -> Text {
+fn why_not(ledger: Ledger, rival: PassedOver) -> Text {
+  tender = ledger.tender()
   match rival.reason {
     :disqualified(why) => disqualified(why)
-    :over_limit(loads) => over_limit(tender, award, rival.firm, loads)
+    :over_limit(loads) => over_limit(ledger, rival.firm, loads)
     :raises_total(effect) => switching(tender, effect)
     :unexplained(effect) => "{switching(tender, effect)} No limit stands in its way."
   }
@@ -104,9 +111,10 @@ fn disqualified(why: Str) -> Text {
   "That bid was disqualified: {why.strip_suffix(".") else why}."
 }
 
-fn over_limit(tender: Tender, award: Award, firm: FirmId, loads: [Load]) -> Text {
+fn over_limit(ledger: Ledger, firm: FirmId, loads: [Load]) -> Text {
+  tender = ledger.tender()
   var sentences = List<Text>()
-  held = contract(tender, award, firm).lots
+  held = ledger.won(firm).lots
   own = loads.filter(load => load.firm == firm).map(load => breach_phrase(tender, load))
   if not own.is_empty() {
     if not held.is_empty() { sentences.push("It has won {lot_names(tender, held)}.") }

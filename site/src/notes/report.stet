@@ -1,7 +1,8 @@
 // The award report: a summary, and then every lot's note.
-import ../rules/cover { covers }
+import ../rules/cover { answers_for, covers, covers_just_those }
 import ../rules/discounts { amount }
 import ../rules/dossier { Dossier }
+import ../rules/ledger { Ledger }
 import ../rules/limits { breaches, keeps_limits }
 import ../rules/phrases { breach_sentence, lot_names, offer_phrase }
 import ../rules/pricing { applied, contract, total }
@@ -33,21 +34,25 @@ pub fn entries(dossier: Dossier) -> List<Entry> {
   claim every at, entry in result { entry.lot == dossier.tender.lots.keys()[at] }
   claim every entry in result { is_status(dossier, entry.lot, entry.status) }
 
+  ledger = Ledger(dossier.tender, dossier.award)
   var found = List<Entry>()
-  for lot in dossier.tender.lots.keys() { found.push(entry_for(dossier, lot)) }
+  for lot in dossier.tender.lots.keys() { found.push(entry_for(dossier, ledger, lot)) }
   found
 }
 
-fn entry_for(dossier: Dossier, id: LotId) -> Entry {
+fn entry_for(dossier: Dossier, ledger: Ledger, id: LotId) -> Entry {
+  proved require Ledger(dossier.tender, dossier.award) returns _
+    and identical(ledger, Ledger(dossier.tender, dossier.award))
   claim result.lot == id and is_status(dossier, id, result.status)
 
   lot = dossier.tender.lots[id]
-  (note, remark) = (draft(dossier.tender, dossier.award, id), dossier.remark(id))
+  (note, remark) = (draft(ledger, id), dossier.remark(id))
   status: Status = if not dossier.award.has(id) {
     :open
   } else if note.is_over_limit {
     :over_limit
   } else {
+    proof covers_just_those(dossier.cover(id), passed_over(ledger, id))
     reason_status(
       note.needs_reason(),
       is_a_reason(remark),
@@ -63,13 +68,8 @@ pub spec fn is_status(dossier: Dossier, lot: LotId, status: Status) -> Bool {
   (tender, award) = (dossier.tender, dossier.award)
   holder = award.get(lot) else return status is :open
   is_lawful = keeps_limits(tender, holder, contract(tender, award, holder))
-  (rivals, is_given) = (passed_over(tender, award, lot), is_a_reason(dossier.remark(lot)))
-  is_covered = every one in rivals {
-    if one.reason is :unexplained(switching) {
-      any it in dossier.cover(lot) { it.firm == one.firm and switching.change + it.saving >= 0 }
-    }
-  }
-
+  (rivals, is_given) = (passed_over(Ledger(tender, award), lot), is_a_reason(dossier.remark(lot)))
+  is_covered = answers_for(dossier.cover(lot), rivals)
   match status {
     :explained => is_lawful and (not has_unexplained(rivals) or (is_given and is_covered))
     :needs_reason => is_lawful and has_unexplained(rivals) and not is_given

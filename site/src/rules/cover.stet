@@ -33,3 +33,16 @@ pub fn AwardCover.belongs_to(self, tender: Tender) -> Bool {
 
   @award.all((lot, firm) => tender.lots.has(lot) and tender.firms.has(firm))
 }
+
+// No rival that's unexplained is missing from the cover, or would save more than it says.
+pub spec fn answers_for(cover: [Unanswered], rivals: [PassedOver]) -> Bool {
+  every one in rivals {
+    if one.reason is :unexplained(switching) {
+      any it in cover { it.firm == one.firm and switching.change + it.saving >= 0 }
+    }
+  }
+}
+
+pub proof fn covers_just_those(cover: [Unanswered], rivals: [PassedOver]) {
+  claim if unanswered(rivals) returns bids { covers(cover, bids) == answers_for(cover, rivals) }
+}

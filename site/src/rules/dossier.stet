@@ -1,6 +1,7 @@
 // The buyer's whole file: the tender, and the award that she has made so far. It's what is saved.
 import json { Json }
 import ./cover { AwardCover, Unanswered, unanswered }
+import ./ledger { Ledger }
 import ./reasons { passed_over }
 import ./tender { Award, FirmId, LotId, Tender, is_valid, is_without_orphans }
 import ./writing { is_visible }
@@ -140,7 +141,10 @@ pub fn Dossier.remark_count(self) -> Int { @remarks.count((_, text) => is_visibl
 pub fn Dossier.set_remark(edit self, lot: LotId, text: Str) {
   claim identical(self, Dossier { ..old self, remarks: @remarks, covers: @covers })
   claim if @award.has(lot) { @remark(lot) == text }
-  claim if @award.has(lot) { @cover(lot) == unanswered(passed_over(@tender, @award, lot)) }
+  claim if @award.has(lot) {
+    @cover(lot) == unanswered(passed_over(Ledger(@tender, @award), lot))
+  }
+
   claim every bid: (LotId, FirmId) {
     (bid.0 == lot and @award.get(lot) == bid.1)
       or (@remarks.get(bid) == (old @remarks).get(bid)
@@ -149,7 +153,7 @@ pub fn Dossier.set_remark(edit self, lot: LotId, text: Str) {
 
   firm = @award.get(lot) else return
   @remarks[(lot, firm)] = text
-  @covers[(lot, firm)] = unanswered(passed_over(@tender, @award, lot))
+  @covers[(lot, firm)] = unanswered(passed_over(Ledger(@tender, @award), lot))
 }
 
 pub fn Dossier.set_award_remark(edit self, text: Str, saving: Int) {

@@ -1,7 +1,8 @@
 // The whole field of bids for one lot: where the winner ranks, and who could take it if it's open.
+import ./ledger { Ledger }
 import ./limits { Load }
 import ./money { Price }
-import ./moves { is_free_to_move, is_in_the_way, limits_in_the_way }
+import ./moves { Move, is_free_to_move, is_in_the_way, is_move, moves_of }
 import ./tender { Award, FirmId, LotId, Tender }
 
 pub type Rank = only | lowest | tied_or_undercut
@@ -28,7 +29,10 @@ pub fn rank(tender: Tender, lot: LotId, firm: FirmId) -> Rank {
 }
 
 // Every bid for an open lot, lowest first.
-pub fn open_bids(tender: Tender, award: Award, lot: LotId) -> List<OpenBid> {
+pub fn open_bids(ledger: Ledger, lot: LotId) -> List<OpenBid> {
+  spec tender = ledger.tender()
+  spec award = ledger.award
+  require not ledger.award.has(lot)
   claim every one in result {
     tender.bid(lot, one.firm)?.price == one.price
       and is_prospect(tender, award, lot, one.firm, one.prospect)
@@ -40,9 +44,10 @@ pub fn open_bids(tender: Tender, award: Award, lot: LotId) -> List<OpenBid> {
     }
   }
 
+  moves = moves_of(ledger, lot)
   var found = List<OpenBid>()
-  for (price, firm) in bids_for(tender, lot) {
-    found.push(OpenBid { firm, price, prospect: prospect(tender, award, lot, firm) })
+  for (price, firm) in bids_for(ledger.tender(), lot) {
+    found.push(OpenBid { firm, price, prospect: prospect(ledger, lot, firm, moves[firm]) })
   }
 
   found
@@ -59,12 +64,13 @@ fn bids_for(tender: Tender, lot: LotId) -> List<(Price, FirmId)> {
     .sorted_by(bid => bid.0)
 }
 
-fn prospect(tender: Tender, award: Award, lot: LotId, firm: FirmId) -> Prospect {
-  claim is_prospect(tender, award, lot, firm, result)
+fn prospect(ledger: Ledger, lot: LotId, firm: FirmId, move: Move) -> Prospect {
+  claim if is_move(ledger.tender(), ledger.award, lot, firm, move) {
+    is_prospect(ledger.tender(), ledger.award, lot, firm, result)
+  }
 
-  if tender.disqualification(lot, firm) is some(why) { return :disqualified(why) }
-  loads = limits_in_the_way(tender, award, lot, firm)
-  if loads.is_empty() { :could_take } else { :over_limit(loads) }
+  if ledger.tender().disqualification(lot, firm) is some(why) { return :disqualified(why) }
+  if move.in_the_way.is_empty() { :could_take } else { :over_limit(move.in_the_way) }
 }
 
 pub spec fn is_prospect(

@@ -1,4 +1,5 @@
 // How much one firm may take: its own capacity, and the tender's three caps.
+import ./ledger { Ledger }
 import ./pricing { Contract, contract }
 import ./tender { Award, FirmId, Tender }
 
@@ -33,29 +34,43 @@ pub fn usage(won: Contract, limit: Limit) -> Int {
 }
 
 // A firm's load for each limit that's set.
-pub fn loads(tender: Tender, award: Award, firm: FirmId) -> List<Load> {
-  won = contract(tender, award, firm)
+pub fn loads(ledger: Ledger, firm: FirmId) -> List<Load> {
+  tender = ledger.tender()
+  won = ledger.won(firm)
   Limit.all.filter_map(limit => {
     Load { firm, limit, used: usage(won, limit), most: try allowance(tender, firm, limit) }
   })
 }
 
-pub fn breaches_by(tender: Tender, award: Award, firm: FirmId) -> List<Load> {
+pub fn breaches_by(ledger: Ledger, firm: FirmId) -> List<Load> {
+  spec tender = ledger.tender()
+  spec award = ledger.award
+  claim can_be_weighed(tender, award, firm)
   claim every load in result { load.firm == firm and is_breach(tender, award, load) }
   claim result.is_empty() == keeps_limits(tender, firm, contract(tender, award, firm))
   claim every limit: Limit {
     is_over(tender, award, firm, limit) == any load in result { load.limit == limit }
   }
 
-  loads(tender, award, firm).filter(load => load.is_over())
+  loads(ledger, firm).filter(load => load.is_over())
 }
 
 pub fn breaches(tender: Tender, award: Award) -> List<Load> {
   claim result.is_empty() == all_keep_limits(tender, award)
 
+  ledger = Ledger(tender, award)
   var found = List<Load>()
-  for firm, _ in tender.firms { found.append(breaches_by(tender, award, firm)) }
+  for firm, _ in tender.firms { found.append(breaches_by(ledger, firm)) }
   found
+}
+
+// The firm's loads can be worked out. A ledger skips some of these calls, so proofs have to be
+// told.
+pub spec fn can_be_weighed(tender: Tender, award: Award, firm: FirmId) -> Bool {
+  contract(tender, award, firm) returns _ and every limit: Limit {
+    allowance(tender, firm, limit) returns _
+      and usage(contract(tender, award, firm), limit) returns _
+  }
 }
 
 // The limit is set, its figures are right, and the firm is over it.

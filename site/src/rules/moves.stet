@@ -1,11 +1,16 @@
 // What would happen if a lot changed hands.
 import ./discounts { Discount }
-import ./limits { Limit, Load, breaches_by, is_breach, is_over, keeps_limits, usage }
+import ./ledger { Ledger }
+import ./limits {
+  Limit, Load, breaches_by, can_be_weighed, is_breach, is_over, keeps_limits, usage,
+}
 import ./pricing { applied, contract, shrinks_without, total }
 import ./tender { Award, FirmId, LotId, Tender }
 
 // How one award differs from another. `change` is what the total rises by.
 pub data Effect { change: Int, gained: List<Discount>, lost: List<Discount> }
+
+pub data Move { in_the_way: List<Load>, effect: Effect }
 
 pub fn moved(take award: Award, lot: LotId, firm: FirmId) -> Award {
   claim result.get(lot) == firm
@@ -15,18 +20,78 @@ pub fn moved(take award: Award, lot: LotId, firm: FirmId) -> Award {
   award
 }
 
-pub fn effect(tender: Tender, before: Award, after: Award) -> Effect {
-  claim is_effect(tender, before, after, result)
+// What giving the lot to each of its other bidders would do, if no other lot moved.
+pub fn moves_of(ledger: Ledger, lot: LotId) -> Map<FirmId, Move> {
+  claim every firm: FirmId {
+    result.has(firm)
+      == (ledger.tender().bid(lot, firm) is not none and ledger.award.get(lot) != firm)
+  }
 
-  (had, has) = (applied(tender, before), applied(tender, after))
+  claim every firm, move in result { is_move(ledger.tender(), ledger.award, lot, firm, move) }
+
+  opened = reopened(ledger, lot)
+  var found = Map<FirmId, Move>()
+  for firm, bidder in ledger.tender().firms {
+    invariant every done, move in found { is_move(ledger.tender(), ledger.award, lot, done, move) }
+
+    if bidder.bids.has(lot) and ledger.award.get(lot) != firm {
+      found[firm] = move_to(ledger, opened, lot, firm)
+    }
+  }
+
+  found
+}
+
+// Starting from the opened lot means that its holder's discounts are only chosen again once.
+fn move_to(before: Ledger, opened: Ledger, lot: LotId, firm: FirmId) -> Move {
+  proved require identical(opened.tender(), before.tender())
+  claim is_move(before.tender(), before.award, lot, firm, result)
+
+  after = opened.under(moved(before.award, lot, firm))
+  Move { in_the_way: limits_in_the_way(before, after, lot, firm), effect: effect(before, after) }
+}
+
+pub spec fn is_move(tender: Tender, award: Award, lot: LotId, firm: FirmId, move: Move) -> Bool {
+  is_effect_of_move(tender, award, lot, firm, move.effect)
+    and (every load in move.in_the_way { is_in_the_way(tender, award, lot, firm, load) })
+    and if move.in_the_way.is_empty() { is_free_to_move(tender, award, lot, firm) }
+}
+
+fn reopened(ledger: Ledger, lot: LotId) -> Ledger {
+  var award = copy ledger.award
+  award.retain((held, _) => held != lot)
+  ledger.under(award)
+}
+
+pub fn effect(before: Ledger, after: Ledger) -> Effect {
+  claim if identical(before.tender(), after.tender()) {
+    is_effect(before.tender(), before.award, after.award, result)
+  }
+
+  (had, has) = (before.applied(), after.applied())
   Effect {
-    change: total(tender, after) - total(tender, before),
+    change: after.total() - before.total(),
     gained: has.filter(discount => not had.has(discount)),
     lost: had.filter(discount => not has.has(discount)),
   }
 }
 
+pub spec fn is_effect_of_move(
+  tender: Tender,
+  award: Award,
+  lot: LotId,
+  firm: FirmId,
+  found: Effect,
+) -> Bool {
+  moved(award, lot, firm) returns _ and is_effect(tender, award, moved(award, lot, firm), found)
+}
+
+spec fn can_be_priced(tender: Tender, award: Award) -> Bool {
+  total(tender, award) returns _ and applied(tender, award) returns _
+}
+
 pub spec fn is_effect(tender: Tender, before: Award, after: Award, found: Effect) -> Bool {
+  if not can_be_priced(tender, before) or not can_be_priced(tender, after) { return false }
   (had, has) = (applied(tender, before), applied(tender, after))
   total(tender, before) + found.change == total(tender, after) and every discount: Discount {
     found.gained.has(discount) == (has.has(discount) and not had.has(discount))
@@ -35,18 +100,22 @@ pub spec fn is_effect(tender: Tender, before: Award, after: Award, found: Effect
 }
 
 // The limits that would be broken if this firm got the lot, and no other lot moved.
-pub fn limits_in_the_way(tender: Tender, award: Award, lot: LotId, firm: FirmId) -> List<Load> {
+fn limits_in_the_way(before: Ledger, after: Ledger, lot: LotId, firm: FirmId) -> List<Load> {
+  spec tender = before.tender()
+  spec award = before.award
+  proved require identical(after.tender(), tender)
+    and moved(award, lot, firm) returns _
+    and identical(after.award, moved(award, lot, firm))
   claim every load in result { is_in_the_way(tender, award, lot, firm, load) }
   claim if result.is_empty() { is_free_to_move(tender, award, lot, firm) }
 
-  after = moved(award, lot, firm)
-  var found = breaches_by(tender, after, firm)
+  var found = breaches_by(after, firm)
 
   // Losing a lot can cost its holder so large a discount that the rest goes over the value cap.
-  if award.get(lot) is some(holder) and holder != firm {
-    already = breaches_by(tender, award, holder)
+  if before.award.get(lot) is some(holder) and holder != firm {
+    already = breaches_by(before, holder)
     found.append(
-      breaches_by(tender, after, holder).filter(load => already.all(it => it.limit != load.limit))
+      breaches_by(after, holder).filter(load => already.all(it => it.limit != load.limit))
     )
   }
 
@@ -61,19 +130,27 @@ pub spec fn is_in_the_way(
   firm: FirmId,
   load: Load,
 ) -> Bool {
-  is_breach(tender, moved(award, lot, firm), load)
+  moved(award, lot, firm) returns _
+    and can_be_weighed(tender, moved(award, lot, firm), load.firm)
+    and is_breach(tender, moved(award, lot, firm), load)
     and (load.firm == firm
-      or (award.get(lot) == load.firm and not is_over(tender, award, load.firm, load.limit)))
+      or (award.get(lot) == load.firm
+        and can_be_weighed(tender, award, load.firm)
+        and not is_over(tender, award, load.firm, load.limit)))
 }
 
 // The firm would keep its limits, and the lot's holder wouldn't go over one that it now keeps.
 pub spec fn is_free_to_move(tender: Tender, award: Award, lot: LotId, firm: FirmId) -> Bool {
+  if not (moved(award, lot, firm) returns _) { return false }
   after = moved(award, lot, firm)
-  keeps_limits(tender, firm, contract(tender, after, firm))
+  can_be_weighed(tender, after, firm)
+    and keeps_limits(tender, firm, contract(tender, after, firm))
     and if award.get(lot) is some(holder) and holder != firm {
-      every limit: Limit {
-        is_over(tender, award, holder, limit) or not is_over(tender, after, holder, limit)
-      }
+      can_be_weighed(tender, award, holder)
+        and can_be_weighed(tender, after, holder)
+        and every limit: Limit {
+          is_over(tender, award, holder, limit) or not is_over(tender, after, holder, limit)
+        }
     }
 }
 

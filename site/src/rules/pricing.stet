@@ -32,11 +32,38 @@ pub fn contract(tender: Tender, award: Award, firm: FirmId) -> Contract {
     result.lots.has(lot) == (tender.lots.has(lot) and award.get(lot) == firm)
   }
 
+  discounts = best_combination(earned(tender, award, firm))
+  proof within_the_bids(tender, award, firm, discounts)
+  contract_with(tender, award, firm, discounts)
+}
+
+// The contract under a changed award, which is quick if the firm has earned just what it had.
+pub fn contract_after(
+  tender: Tender,
+  before: Award,
+  had: Contract,
+  after: Award,
+  firm: FirmId,
+) -> Contract {
+  proved require contract(tender, before, firm) returns _ and had == contract(tender, before, firm)
+  claim contract(tender, after, firm) returns _ and result == contract(tender, after, firm)
+
+  if completed(tender, after, firm) != completed(tender, before, firm) {
+    return contract(tender, after, firm)
+  }
+
+  contract_with(tender, after, firm, had.discounts)
+}
+
+fn contract_with(
+  tender: Tender,
+  award: Award,
+  firm: FirmId,
+  take discounts: List<Discount>,
+) -> Contract {
   lots = tender.lots.keys().filter(lot => award.get(lot) == firm)
   units = lots.sum(lot => Int(tender.lots[lot].units))
   gross = lots.sum(lot => cents_bid(tender, firm, lot))
-  discounts = best_combination(earned(tender, award, firm))
-  proof within_the_bids(tender, award, firm, discounts)
   Contract { lots, units, gross, discounts }
 }
 
@@ -45,18 +72,21 @@ pub fn total(tender: Tender, award: Award) -> Int {
   claim 0 <= result <= winning_bids(tender, award)
 
   proof add_up_by_firm(tender, award)
-  firms = tender.firms.keys()
-  var cents = 0
-  for at, firm in firms {
-    invariant cents + firms[..at].sum(it => contract(tender, award, it).discounts.sum(amount))
-      == firms[..at].sum(it => bids_won(tender, award, it))
-    invariant 0 <= cents <= firms[..at].sum(it => bids_won(tender, award, it))
-
-    cents += contract(tender, award, firm).net()
-  }
-
+  won = contracts(tender, award)
+  cents = total_of(won)
+  proof add_up_contracts(tender, award, tender.firms.keys(), won)
   cents
 }
+
+// One for each firm, in the tender's order. With `map`, a ledger can't prove that this returns.
+pub fn contracts(tender: Tender, award: Award) -> List<Contract> {
+  var won = List<Contract>()
+  for firm in tender.firms.keys() { won.push(contract(tender, award, firm)) }
+  won
+}
+
+pub fn total_of(won: [Contract]) -> Int { won.sum(it => it.net()) }
+pub fn applied_in(won: [Contract]) -> List<Discount> { won.flat_map(it => it.discounts) }
 
 // Each lot counts once, at the price that its holder bid.
 pub spec fn winning_bids(tender: Tender, award: Award) -> Int {
@@ -87,31 +117,9 @@ pub fn applied(tender: Tender, award: Award) -> List<Discount> {
   claim result.sum(amount)
     == tender.firms.keys().sum(firm => contract(tender, award, firm).discounts.sum(amount))
 
-  var found = List<Discount>()
-  for firm, _ in tender.firms {
-    invariant share_no_lot(found)
-    invariant every discount in found {
-      every lot in discount.lots { award.get(lot) is some(holder) and not _rest.has(holder) }
-    }
-
-    invariant every other, _ in tender.firms {
-      if _rest.has(other) {
-        offered_by(tender, other, found).is_empty()
-      } else {
-        contract(tender, award, other) returns _
-          and offered_by(tender, other, found) == contract(tender, award, other).discounts
-      }
-    }
-
-    invariant found.sum(amount) == tender.firms.keys()[..tender.firms.size - _rest.size()]
-      .sum(it => contract(tender, award, it).discounts.sum(amount))
-
-    discounts = contract(tender, award, firm).discounts
-    proof adds_to_one_firm(tender, firm, found, discounts)
-    found.append(discounts)
-  }
-
-  found
+  won = contracts(tender, award)
+  proof gather_discounts(tender, award, tender.firms.keys(), won)
+  applied_in(won)
 }
 
 // If a firm holds all of a bundle's lots, and it isn't set aside, some discount of its contract
@@ -183,12 +191,44 @@ fn earned(tender: Tender, award: Award, firm: FirmId) -> List<Discount> {
     }
   }
 
-  var found = List<Discount>()
+  valued(tender, completed(tender, award, firm))
+}
+
+// The firm's bundles of which it holds every lot.
+fn completed(tender: Tender, award: Award, firm: FirmId) -> List<BundleId> {
+  claim every id: BundleId {
+    result.has(id)
+      == (tender.bundles.get(id) is some(bundle)
+        and bundle.firm == firm
+        and every lot in bundle.lots { award.get(lot) == firm })
+  }
+
+  var found = List<BundleId>()
   for id, bundle in tender.bundles {
-    if bundle.firm == firm and bundle.lots.all(lot => award.get(lot) == firm) {
-      cents = worth(tender, bundle) else continue
-      found.push(Discount { bundle: id, lots: bundle.lots, amount: cents })
-    }
+    if bundle.firm == firm and bundle.lots.all(lot => award.get(lot) == firm) { found.push(id) }
+  }
+
+  found
+}
+
+fn valued(tender: Tender, ids: [BundleId]) -> List<Discount> {
+  claim every it in result {
+    ids.has(it.bundle)
+      and tender.bundles.get(it.bundle) is some(bundle)
+      and it.lots == bundle.lots
+      and worth(tender, bundle) == it.amount
+  }
+
+  claim every id in ids {
+    tender.bundles.get(id) is some(bundle)
+      and (is_set_aside(tender, bundle) or any it in result { it.bundle == id })
+  }
+
+  var found = List<Discount>()
+  for id in ids {
+    bundle = tender.bundles[id]
+    cents = worth(tender, bundle) else continue
+    found.push(Discount { bundle: id, lots: bundle.lots, amount: cents })
   }
 
   found

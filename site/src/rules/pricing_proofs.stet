@@ -71,6 +71,49 @@ proof fn add_up_by_firm(tender: Tender, award: Award) {
   )
 }
 
+spec fn are_contracts(tender: Tender, award: Award, firms: [FirmId], won: [Contract]) -> Bool {
+  won.size == firms.size and every at, firm in firms {
+    contract(tender, award, firm) returns _ and won[at] == contract(tender, award, firm)
+  }
+}
+
+proof fn add_up_contracts(tender: Tender, award: Award, firms: [FirmId], won: [Contract]) {
+  require are_contracts(tender, award, firms, won)
+  require every firm in firms { contract(tender, award, firm) returns _ }
+  require every it in won { it.net() returns _ }
+  claim won.sum(it => it.net()) + firms.sum(it => contract(tender, award, it).discounts.sum(amount))
+    == firms.sum(it => bids_won(tender, award, it))
+  claim 0 <= won.sum(it => it.net()) <= firms.sum(it => bids_won(tender, award, it))
+
+  if not firms.is_empty() { add_up_contracts(tender, award, firms[1..], won[1..]) }
+}
+
+// Why the applied discounts are just each firm's: no two firms hold the same lot.
+
+proof fn gather_discounts(tender: Tender, award: Award, firms: [FirmId], won: [Contract]) {
+  require are_contracts(tender, award, firms, won)
+  require every j in 0..firms.size {
+    every i in 0..j { firms[i] != firms[j] }
+  }
+
+  spec all = won.flat_map(it => it.discounts)
+  claim share_no_lot(all)
+  claim every discount in all {
+    any firm in firms { is_earned(tender, award, firm, discount) }
+  }
+
+  claim every at, firm in firms { offered_by(tender, firm, all) == won[at].discounts }
+  claim all.sum(amount) == firms.sum(firm => contract(tender, award, firm).discounts.sum(amount))
+
+  if firms.is_empty() { return }
+  last = firms.size - 1
+  gather_discounts(tender, award, firms[..last], won[..last])
+  found = won[..last].flat_map(it => it.discounts)
+  prove all == found + won[last].discounts
+  prove offered_by(tender, firms[last], found).is_empty()
+  adds_to_one_firm(tender, firms[last], found, won[last].discounts)
+}
+
 // Why the applied discounts save most: any other choice splits up by firm, and no part beats its
 // firm's contract.
 

@@ -1,8 +1,9 @@
 // Why a bid that looks as good as the winner's, or better, didn't win. A note is worded from these.
+import ./ledger { Ledger }
 import ./limits { Load, all_keep_limits }
 import ./money { Cents, Price }
 import ./moves {
-  Effect, effect, is_effect, is_free_to_move, is_in_the_way, limits_in_the_way, moved,
+  Effect, Move, is_effect_of_move, is_free_to_move, is_in_the_way, is_move, moved, moves_of,
 }
 import ./pricing { applied, applied_saves_most, total, winning_bid }
 import ./tender { Award, FirmId, LotId, Tender }
@@ -20,7 +21,9 @@ pub type Gap = less(Cents) | same | more_with_discount(Cents)
 pub data PassedOver { firm: FirmId, price: Price, gap: Gap, reason: Reason }
 
 // The bids that a lot's note has to account for, lowest first. An open lot has none.
-pub fn passed_over(tender: Tender, award: Award, lot: LotId) -> List<PassedOver> {
+pub fn passed_over(ledger: Ledger, lot: LotId) -> List<PassedOver> {
+  spec tender = ledger.tender()
+  spec award = ledger.award
   claim every one in result { is_true(tender, award, lot, one) }
   claim every one in result { is_rival(tender, award, lot, one.firm) }
   claim every firm, _ in tender.firms {
@@ -29,18 +32,27 @@ pub fn passed_over(tender: Tender, award: Award, lot: LotId) -> List<PassedOver>
     }
   }
 
+  winner = ledger.award.get(lot) else return []
+  winning = ledger.tender().bid(lot, winner) else return []
+  moves = moves_of(ledger, lot)
   var found = List<PassedOver>()
-  for firm, _ in tender.firms {
+  for firm, move in moves {
     invariant every one in found { is_true(tender, award, lot, one) }
     invariant every one in found { is_rival(tender, award, lot, one.firm) }
+    invariant every done, _ in moves {
+      if not _rest.has(done) and is_rival(tender, award, lot, done) {
+        any one in found { one.firm == done }
+      }
+    }
 
-    bid = tender.bid(lot, firm) else continue
-    if is_rival(tender, award, lot, firm) {
+    bid = ledger.tender().firms[firm].bids[lot]
+    if bid.price <= winning.price
+        or (ledger.tender().is_eligible(lot, firm) and move.effect.change < 0) {
       found.push(PassedOver {
         firm,
         price: bid.price,
-        gap: gap_between(bid.price, tender.firms[award[lot]].bids[lot].price),
-        reason: reason_against(tender, award, lot, firm),
+        gap: gap_between(bid.price, winning.price),
+        reason: reason_against(ledger, lot, firm, move),
       })
     }
   }
@@ -49,7 +61,7 @@ pub fn passed_over(tender: Tender, award: Award, lot: LotId) -> List<PassedOver>
 }
 
 // A higher bid is a rival too, if a discount means that it would lower the total.
-pub fn is_rival(tender: Tender, award: Award, lot: LotId, firm: FirmId) -> Bool {
+pub spec fn is_rival(tender: Tender, award: Award, lot: LotId, firm: FirmId) -> Bool {
   // No cheaper bid goes unmentioned, even one that's disqualified.
   claim if award.get(lot) is some(holder)
       and tender.bid(lot, holder) is some(won)
@@ -83,14 +95,14 @@ fn gap_between(price: Price, winning: Price) -> Gap {
   if price < winning { :less(winning - price) } else { :more_with_discount(price - winning) }
 }
 
-fn reason_against(tender: Tender, award: Award, lot: LotId, firm: FirmId) -> Reason {
-  claim really_applies(tender, award, lot, firm, result)
+fn reason_against(ledger: Ledger, lot: LotId, firm: FirmId, move: Move) -> Reason {
+  claim if is_move(ledger.tender(), ledger.award, lot, firm, move) {
+    really_applies(ledger.tender(), ledger.award, lot, firm, result)
+  }
 
-  if tender.disqualification(lot, firm) is some(why) { return :disqualified(why) }
-  in_the_way = limits_in_the_way(tender, award, lot, firm)
-  if not in_the_way.is_empty() { return :over_limit(in_the_way) }
-  switching = effect(tender, award, moved(award, lot, firm))
-  if switching.change > 0 { :raises_total(switching) } else { :unexplained(switching) }
+  if ledger.tender().disqualification(lot, firm) is some(why) { return :disqualified(why) }
+  if not move.in_the_way.is_empty() { return :over_limit(move.in_the_way) }
+  if move.effect.change > 0 { :raises_total(move.effect) } else { :unexplained(move.effect) }
 }
 
 pub spec fn is_true(tender: Tender, award: Award, lot: LotId, one: PassedOver) -> Bool {
@@ -114,13 +126,13 @@ pub spec fn really_applies(
   firm: FirmId,
   reason: Reason,
 ) -> Bool {
-  after = moved(award, lot, firm)
   match reason {
     :disqualified(why) => tender.disqualification(lot, firm) == why
     :over_limit(loads) => loads.size > 0
       and every load in loads { is_in_the_way(tender, award, lot, firm, load) }
-    :raises_total(switching) => is_effect(tender, award, after, switching) and switching.change > 0
-    :unexplained(switching) => is_effect(tender, award, after, switching)
+    :raises_total(switching) =>
+      is_effect_of_move(tender, award, lot, firm, switching) and switching.change > 0
+    :unexplained(switching) => is_effect_of_move(tender, award, lot, firm, switching)
       and switching.change <= 0
       and tender.disqualification(lot, firm) is none
       and is_free_to_move(tender, award, lot, firm)
@@ -130,10 +142,12 @@ pub spec fn really_applies(
 // A rival that bid more than the winner would earn a discount on that very lot.
 pub proof fn dearer_rival_earns_a_discount(tender: Tender, award: Award, lot: LotId, firm: FirmId) {
   require tender.bid(lot, firm) is some(bid) and bid.price > winning_bid(tender, award, lot)
-  claim if is_rival(tender, award, lot, firm) returns true
+  claim if total(tender, award) returns _
       and applied(tender, award) returns _
       and moved(award, lot, firm) returns after
-      and applied(tender, after) returns used {
+      and total(tender, after) returns _
+      and applied(tender, after) returns used
+      and is_rival(tender, award, lot, firm) {
     any discount in used { discount.lots.has(lot) }
   }
 
@@ -157,15 +171,19 @@ pub spec fn has_unexplained(rivals: [PassedOver]) -> Bool {
 
 // No saving is hidden: if some lawful move of this lot would lower the total, a reason is asked
 // for.
-pub proof fn a_saving_is_unexplained(tender: Tender, award: Award, lot: LotId, firm: FirmId) {
+pub proof fn a_saving_is_unexplained(ledger: Ledger, lot: LotId, firm: FirmId) {
+  spec tender = ledger.tender()
+  spec award = ledger.award
+
   require award.get(lot) is some(holder) and holder != firm and tender.is_eligible(lot, holder)
-  claim if passed_over(tender, award, lot) returns rivals
+
+  claim if passed_over(ledger, lot) returns rivals
       and would_save(tender, award, lot, firm)
       and all_keep_limits(tender, moved(award, lot, firm)) {
     has_unexplained(rivals)
   }
 
-  if passed_over(tender, award, lot) returns rivals
+  if passed_over(ledger, lot) returns rivals
       and would_save(tender, award, lot, firm)
       and all_keep_limits(tender, moved(award, lot, firm)) {
     prove tender.firms.has(firm) and is_rival(tender, award, lot, firm)

@@ -1,7 +1,7 @@
 import ./fixtures { ash, award_to, east, elm, north, oak, offer, small_tender, south }
 
 fn summary(tender: Tender, holders: [FirmId?], lot: LotId) -> List<Text> {
-  passed_over(tender, award_to(holders), lot).map(one => {
+  passed_over(Ledger(tender, award_to(holders)), lot).map(one => {
     why = match one.reason {
       :disqualified(text) => "disqualified: {text}"
       :over_limit(loads) => loads

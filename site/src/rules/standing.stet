@@ -1,8 +1,7 @@
 // How near a bundle is to being applied.
+import ./ledger { Ledger }
 import ./money { Cents, Price }
-import ./pricing {
-  applied, contract, held_bundle_is_discounted, is_set_aside, list_price, offered_by, worth,
-}
+import ./pricing { applied, held_bundle_is_discounted, is_set_aside, list_price, offered_by, worth }
 import ./tender { Award, Bundle, BundleId, LotId, Tender, is_valid }
 
 pub type Standing =
@@ -13,20 +12,23 @@ pub type Standing =
   | no_valid_bid(List<LotId>)
   | set_aside(discount: Price, bids: Cents)
 
-pub fn standing(tender: Tender, award: Award, id: BundleId) -> Standing {
-  require tender.bundles.has(id)
-  claim stands(tender, award, id, result)
+pub fn standing(ledger: Ledger, id: BundleId) -> Standing {
+  require ledger.tender().bundles.has(id)
+  claim stands(ledger.tender(), ledger.award, id, result)
 
   // A discount that's in the total is never shown as anything but applied.
-  claim if is_valid(tender, award) and (any it in applied(tender, award) { it.bundle == id }) {
+  claim if is_valid(ledger.tender(), ledger.award)
+      and (any it in applied(ledger.tender(), ledger.award) { it.bundle == id }) {
     result is :applied
   }
 
+  tender = ledger.tender()
+  award = ledger.award
   bundle = tender.bundles[id]
   if obstacle(tender, bundle) is some(found) { return found }
   missing = bundle.lots.filter(lot => award.get(lot) != bundle.firm)
   if not missing.is_empty() { return :needs(missing) }
-  used = contract(tender, award, bundle.firm).discounts
+  used = ledger.won(bundle.firm).discounts
   prove tender.is_eligible(bundle.lots[0], bundle.firm)
   prove used == offered_by(tender, bundle.firm, applied(tender, award))
   prove every it in used { applied(tender, award).has(it) }

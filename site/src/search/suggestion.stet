@@ -1,7 +1,7 @@
 // The award that the page suggests: as many lots as the rules allow, at the lowest total.
+import ../rules/ledger { Ledger }
 import ../rules/limits { all_keep_limits, breaches }
-import ../rules/moves { limits_in_the_way, moved }
-import ../rules/pricing { total }
+import ../rules/moves { moved, moves_of }
 import ../rules/tender { Award, Tender }
 import ./packages { Puzzle }
 import ./solve { solve }
@@ -44,12 +44,11 @@ fn search(tender: Tender, max_steps: Int) -> Suggestion {
 }
 
 fn one_move_better(tender: Tender, award: Award) -> Award? {
-  cost = total(tender, award)
+  ledger = Ledger(tender, award)
   for lot, _ in tender.lots {
-    for firm in tender.firms.keys().filter(it => tender.is_eligible(lot, it)) {
-      if not limits_in_the_way(tender, award, lot, firm).is_empty() { continue }
-      after = moved(award, lot, firm)
-      if after.size > award.size or total(tender, after) < cost { return after }
+    for firm, move in moves_of(ledger, lot) {
+      if not tender.is_eligible(lot, firm) or not move.in_the_way.is_empty() { continue }
+      if not award.has(lot) or move.effect.change < 0 { return moved(award, lot, firm) }
     }
   }
 

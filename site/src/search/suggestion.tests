@@ -105,7 +105,7 @@ test "so is one of 20 lots whose share cap leaves some open" {
 test "however short the search, only a tie in its award goes unexplained" (seed: u32) {
   tender = random_tender(seed)
   award = suggest(tender, max_steps: each(1, 6, 1_000)).award
-  for rival in tender.lots.keys().flat_map(lot => passed_over(tender, award, lot)) {
+  for rival in tender.lots.keys().flat_map(lot => passed_over(Ledger(tender, award), lot)) {
     if rival.reason is :unexplained(switching) { expect switching.change == 0 }
   }
 }
@@ -176,7 +176,7 @@ fn lawful_contracts(tender: Tender, firm: tender.FirmId) -> List<(Int, Int)> {
     }
 
     if award.all((lot, _) => tender.is_eligible(lot, firm))
-        and breaches_by(tender, award, firm).is_empty() {
+        and breaches_by(Ledger(tender, award), firm).is_empty() {
       found.push((set, contract(tender, award, firm).net()))
     }
   }

@@ -1,11 +1,12 @@
 // The award table, where a click on a bid awards its lot.
 import icons { Icon }
 import ../desk
-import ../rules/moves { limits_in_the_way, moved }
-import ../rules/pricing
+import ../rules/moves { moves_of }
 import ../rules/tender { FirmId, LotId }
 import ./marks { BundleTag, FirmName, LotName, firm_color }
 import ./matrix { Matrix }
+
+live moves = Map.of(desk.tender.lots.keys(), lot => (lot, moves_of(desk.ledger, lot)))
 
 pub view AwardTable() {
   <Matrix label="Award table">
@@ -67,12 +68,13 @@ view BidButton(lot: LotId, firm: FirmId) {
 
 // What a click would do: break a limit, or else change the total, counting every discount.
 view Outlook(lot: LotId, firm: FirmId) {
-  live in_the_way = limits_in_the_way(desk.tender, desk.award, lot, firm)
-  live change = pricing.total(desk.tender, moved(desk.award, lot, firm)) - desk.total
+  move = @moves.get(lot)?.get(firm) else return
 
-  if @in_the_way.first() is some(load) {
+  if move.in_the_way.first() is some(load) {
     <span class="blocked">"Over {load.limit.label}"</span>
   } else {
-    <span class.saves={@change < 0}>{desk.currency.show_change(@change)}</span>
+    <span class.saves={move.effect.change < 0}>
+      {desk.currency.show_change(move.effect.change)}
+    </span>
   }
 }

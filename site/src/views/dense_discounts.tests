@@ -87,3 +87,17 @@ test "the page keeps up with discounts that branch out from one lot" {
   tab.click("Notes")
   expect tab.is_visible("Lots explained: 17 of 49")
 }
+
+test "it keeps up with 50 tangled pairs, though 29 rivals tie for each lot" {
+  set_time_limit(60s)
+  pairs = List.filled_by(50, at => (at / 2 + 1, (at / 2 + 1 + at % 2 * 6) % 25 + 1))
+  var tender = paired_tender(25, pairs)
+  for n in 2..=30 {
+    tender.firms[FirmId(n)] = Firm { ..tender.firms[oak], name: "Firm {n}" }
+  }
+
+  tab = open_with(tender, List.filled(25, some(oak)))
+  expect tab.texts(css("#total")) == ["$2,452.00"]
+  tab.click("Notes")
+  expect tab.is_visible("Lots explained: 0 of 25") and tab.count(css(".note li")) == 25 * 29
+}

@@ -2,7 +2,7 @@
 import ../desk
 import ../rules/limits { Load, loads }
 import ../rules/phrases { lot_names, offer_phrase, standing_phrase }
-import ../rules/pricing { contract, worth }
+import ../rules/pricing { worth }
 import ../rules/standing { standing }
 import ../rules/tender { BundleId, FirmId }
 import ./marks { BundleTag, FirmName, firm_color }
@@ -14,7 +14,7 @@ pub view FirmCards() {
 }
 
 view FirmCard(firm: FirmId) {
-  live won = contract(desk.tender, desk.award, firm)
+  live won = desk.ledger.won(firm)
 
   <article class="panel firm-card firm-{firm_color(firm)}">
     <header>
@@ -24,7 +24,7 @@ view FirmCard(firm: FirmId) {
         if @won.lots.is_empty() { "No lots" } else { {lot_names(desk.tender, @won.lots)} }
       </p>
     </header>
-    for load in loads(desk.tender, desk.award, firm) key load.limit { <Gauge load={load}/> }
+    for load in loads(desk.ledger, firm) key load.limit { <Gauge load={load}/> }
     for id, bundle in desk.tender.bundles {
       if bundle.firm == firm { <BundleStanding id={id}/> }
     }
@@ -52,7 +52,7 @@ fn reading(load: Load) -> Text {
 
 view BundleStanding(id: BundleId) {
   bundle = desk.tender.bundles.get(id) else return
-  stands = standing(desk.tender, desk.award, id)
+  stands = standing(desk.ledger, id)
 
   <div class="bundle">
     <BundleTag id={id}/>

@@ -2,6 +2,7 @@
 import icons { Icon }
 import ../desk
 import ../rules/discounts { Discount }
+import ../rules/ledger { Ledger }
 import ../rules/moves { effect }
 import ../rules/phrases { offer_phrase }
 import ../rules/tender { Award }
@@ -14,7 +15,7 @@ pub view LastChange() {
   >
     <h2>"Last change"</h2>
     if desk.previous_award is some(before) {
-      outcome = effect(desk.tender, before, desk.award)
+      outcome = effect(Ledger(desk.tender, before), desk.ledger)
       <p class="headline">
         <span>{what_moved(before)}</span>
         <b class.saves={outcome.change < 0}>{desk.currency.show_change(outcome.change)}</b>
