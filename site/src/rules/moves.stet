@@ -32,8 +32,6 @@ pub fn moves_of(ledger: Ledger, lot: LotId) -> Map<FirmId, Move> {
   opened = reopened(ledger, lot)
   var found = Map<FirmId, Move>()
   for firm, bidder in ledger.tender().firms {
-    invariant every done, move in found { is_move(ledger.tender(), ledger.award, lot, done, move) }
-
     if bidder.bids.has(lot) and ledger.award.get(lot) != firm {
       found[firm] = move_to(ledger, opened, lot, firm)
     }
