@@ -4,21 +4,6 @@ An award table for a public purchase that's split into lots. It applies bundle d
 
 It runs in the browser, with no server. It's written in Stet, whose pages are experimental, and has only been tried in Chromium.
 
-## Open questions
-
-The brief leaves these open. Check that the page's answers match your tender.
-
-- **Which discount counts when two overlap?** The combination that saves the buyer most.
-- **How is a percentage rounded?** Once for each bundle, to the nearest cent, with half a cent going to the buyer.
-- **What can be capped?** A firm's number of lots, its share of all units, and its value *after* discounts. Capacity is in units too.
-- **May an award by hand break a limit?** Yes, since swapping two lots may have to. The table and the notes flag it until it's mended.
-- **What if not every lot can be awarded?** The suggestion awards as many lots as it can, and then costs as little as it can.
-- **Who wins a tie?** The suggestion picks either, and the note asks the buyer for her reason.
-
-These answers can do harm, so settle them before a real award.
-
-- **Must the suggestion be the best award?** Not if the search is cut short (see below). It could offer to search for longer.
-
 ## Using it
 
 It opens on a made-up example. **Tender → Start a new tender** begins your own.
@@ -28,6 +13,20 @@ It opens on a made-up example. **Tender → Start a new tender** begins your own
 3. **Award.** Click a bid to award its lot. Under each price is what that would do to the total, and beside the table are the discounts that you just gained or lost, and the suggested award.
 4. **Notes.** Read the drafts, and copy, download or print them. A note compares the award with moving that one lot. Where no rule or price explains your choice, it says so and asks for your reason.
 
+The browser keeps one tender, and saves each change, though a browser that's killed can lose the last minute's. To keep more, save them as files. Undo lasts until the page is reloaded, or another tab makes a change. A dialog won't save if another tab has changed the tender since it opened.
+
+Disqualifying or withdrawing a winning bid opens its lot again. A bid that was itself disqualified has to be reinstated before it's withdrawn. Removing a lot removes every bundle that it's in. Amounts are written as 1,250.50, and a price is above zero and under ten billion. Typed or pasted names that differ only in case, in the kind or number of spaces or in hidden characters are the same name. "Oak Ltd" and "Oak Ltd." are two firms, with a cap each.
+
+A file isn't opened if it's damaged, has a field that the page doesn't know, or has a blank or repeated name, or a disqualification with no reason. The browser's own copy is read leniently, so that another version of the page can read it: unknown fields are skipped, and names and blank reasons aren't checked.
+
+## The rules
+
+- Where discounts overlap, the combination that saves the buyer most counts.
+- A percentage is rounded once for each bundle, to the nearest cent, with half a cent going to the buyer.
+- A tender may cap a firm's number of lots, its share of all units, and its value *after* discounts. Capacity is in units too.
+- An award by hand may break a limit, since swapping two lots may have to. The table and the notes flag it until it's mended.
+- The suggestion awards as many lots as it can, and then costs as little as it can. In a tie it picks either bid, and the note asks for your reason.
+
 **A lot's reason covers the bids that no rule or price answered when you last edited or confirmed it,** each up to what moving the lot to it would then have saved. While there's any other such bid, or one that would save more, the lot shows "Confirm your reason", on screen and in every report, and isn't counted as explained. Edit your words, or press Confirm. A bid that's withdrawn and entered again is a new bid, and an older tender's reasons cover nothing until they're confirmed. "Breaks a limit" is shown ahead of any other status.
 
 **Whenever the summary says that another award costs less, it asks for your reason for the award as a whole,** and is flagged "Needs a reason" until you give one. It's flagged "Confirm your reason" if any lot's holder differs, or the saving is larger, than when you last edited or confirmed it. This changes no lot's status. While the search is running no saving is known, so the summary says just that a better award may exist, and an edit made then covers none. If the reason isn't needed and was written for other holders, your words stay in their field but are left out of the report.
@@ -36,13 +35,7 @@ It opens on a made-up example. **Tender → Start a new tender** begins your own
 
 **A firm's overlapping discounts may list at most 100 lots between them,** counting a lot once for each discount that it's in. That's 50 pairs: every pair of 8 lots lists 56, and each neighboring pair in a row of 50 lists 98. A discount that shares no lot with another of its firm's isn't counted, and one that's set aside is. The dialog refuses a discount beyond the limit, and such a file isn't opened. A tender that the browser already keeps loses nothing, and takes any edit that doesn't raise the count. Its file won't open until it's within the limit, and the page warns of that when you save or replace it.
 
-The browser keeps one tender, and saves each change, though a browser that's killed can lose the last minute's. To keep more, save them as files. Undo lasts until the page is reloaded, or another tab makes a change. A dialog won't save if another tab has changed the tender since it opened.
-
-Disqualifying or withdrawing a winning bid opens its lot again. A bid that was itself disqualified has to be reinstated before it's withdrawn. Removing a lot removes every bundle that it's in. Amounts are written as 1,250.50, and a price is above zero and under ten billion. Typed or pasted names that differ only in case, in the kind or number of spaces or in hidden characters are the same name. "Oak Ltd" and "Oak Ltd." are two firms, with a cap each.
-
-A file isn't opened if it's damaged, has a field that the page doesn't know, or has a blank or repeated name, or a disqualification with no reason.
-
-**The search for a suggestion stops after a million steps, and that can happen with as few as 10 lots.** The page then says that a better award may exist, and calls nothing the cheapest. There's no bound on how much better. In trials of 14 to 20 lots with tight caps, it sometimes left open a lot that could be awarded, or cost up to 1.5% more than a longer search's answer. This is how many of six made-up tenders it finished:
+**The search for a suggestion stops after a million steps, and that can happen with as few as 10 lots.** The page and every report then say that a better award may exist, and call nothing the cheapest. There's no bound on how much better. In trials of 14 to 20 lots with tight caps, it sometimes left open a lot that could be awarded, or cost up to 1.5% more than a longer search's answer. This is how many of six made-up tenders it finished:
 
 | Lots, and firms | 12, 4 | 16, 6 | 20, 6 | 30, 8 | 50, 10 |
 |-|-|-|-|-|-|
@@ -52,9 +45,9 @@ A file isn't opened if it's damaged, has a field that the page doesn't know, or 
 | The share cap leaves lots open | 6 | 5 | 6 | 4 | 0 |
 | The value cap leaves lots open | 6 | 4 | 2 | 2 | 0 |
 
-**Densely overlapping discounts can still stall the page.** If one firm has earned a discount on every pair of 12 lots, or on each neighboring pair in a row of 50, a click takes under a second. On a map of 30 lots it takes about two. For every pair of 16 lots, which is 120 discounts, a click or a reload takes over 15 seconds, and each further lot multiplies that.
+**Speed.** Fifty lots and 10 firms, with a discount on each neighboring pair, take about 0.3 seconds a click. The worst tenders found within the limit on overlaps came from a search for slow shapes, amounts and orders. They take up to 2 seconds for a click, a reload or a key typed in a reason. Lots and firms have no limit, and the time grows with them, to 5 seconds for 99 lots and 30 firms. An older tender beyond the limit can still stall: with two firms, every pair of 16 lots takes 2 seconds, and of 20 lots 10 or more.
 
-## The rules, and how they're kept
+## How they're kept
 
 ### Proved
 
@@ -90,14 +83,15 @@ These hold for every tender, of calls that return. Each proof stops at the value
 ### Checked on every call
 
 - A suggestion has no disqualified bid, and breaks no limit. The search itself isn't proved, but it's proved that no answer gets past the check otherwise.
-- A saved tender is checked as it's read, against the first rule under "The award" and each number's range. Names, blank reasons and unknown fields are checked in a file, but not in what the browser keeps, so that another version of the page can read it.
+- A saved tender is checked as it's read, against the first rule under "The award" and each number's range. Names, blank reasons, unknown fields and the limit on overlaps are checked only in a file.
 
 ### Only tested
 
 - That a search that finishes has found the best award. It's compared with trying every award for up to 5 lots, with a second model for up to 10 lots and 6 firms under each kind of limit, and with that model on six tenders of 16 lots. Both models use the proved prices and limits.
 - The notes' words, names and figures, and the order of their points. A model that shares no code with them writes the same notes for thousands of generated tenders.
 - That a well-formed amount is accepted, and one such as 0,500 or ,500 isn't. A model judges every text of up to six characters from seven keys, and generated prices with one slip.
-- That a file that the page saved opens again, and that a malformed one doesn't. Generated files are cut at every byte, and have each name misspelled and each number changed.
+- The limit on overlaps, against a model on generated runs of edits, and that the summary owns up to an unfinished search.
+- That a file that the page saved within that limit opens again, and that a malformed one doesn't. Generated files are cut at every byte, and have each name misspelled and each number changed.
 - Telling whether two names are the same firm, which every cap relies on.
 - Pasting from a spreadsheet, undo, and everything that the screens show or do.
 
