@@ -31,6 +31,14 @@ A file isn't opened if it's damaged, has a field that the page doesn't know, or 
 
 **Whenever the summary says that another award costs less, it asks for your reason for the award as a whole,** and is flagged "Needs a reason" until you give one. It's flagged "Confirm your reason" if any lot's holder differs, or the saving is larger, than when you last edited or confirmed it. This changes no lot's status. While the search is running no saving is known, so the summary says just that a better award may exist, and an edit made then covers none. If the reason isn't needed and was written for other holders, your words stay in their field but are left out of the report.
 
+**A lot can be locked, to its present holder or open if it has none.** Clicking a bid, "Clear the award" and "Use this award" leave it alone, and its prices can still be corrected. If its winning bid is disqualified or goes, the lot opens, the lock ends and the page says so. Reinstating the bid restores neither. Locks are undone and saved like any other change, and an older tender has none.
+
+**The suggestion keeps every lock.** Locked lots count toward limits and discounts, and one that's locked open still counts in the share cap's "all units". Whether the locks can be kept is judged by whole awards, since another lot's discount can bring a firm back under the value cap. If they can't, nothing is offered. Once both searches have finished, the panel says what your locks to firms cost, against the best award without them: how many lots fewer, or else how much more, or nothing.
+
+**A lock to a firm is your choice, and no rule of the tender,** so the report ignores it. **A lot that's locked open is one that you aren't buying.** It stays open in every award that's compared with yours, and its note and the summary say so.
+
+**Each valid bid that an awarded lot's note answers gets a figure: the best award that gives it the lot,** with the other lots free to move. With as many lots as yours, that's its total and the difference from yours. Otherwise it's just the number of lots. Up to four other lots that would change are named, and more are counted. The figures change no status, and nothing that a reason covers. They're worked out one by one, and until then each says so, on screen and in every report. They start again when the tender, a holder or the lots kept open change, but not for a reason or a lock to a firm. A search that was cut short gives only the best found, or none found.
+
 **A fixed discount that's more than its firm's bids for its lots is set aside,** whoever holds them, until the figures fit again. It counts in nothing and blocks no other discount, and the summary names it. A bundle that lacks a valid bid says that instead.
 
 **A firm's overlapping discounts may list at most 100 lots between them,** counting a lot once for each discount that it's in. That's 50 pairs: every pair of 8 lots lists 56, and each neighboring pair in a row of 50 lists 98. A discount that shares no lot with another of its firm's isn't counted, and one that's set aside is. The dialog refuses a discount beyond the limit, and such a file isn't opened. A tender that the browser already keeps loses nothing, and takes any edit that doesn't raise the count. Its file won't open until it's within the limit, and the page warns of that when you save or replace it.
