@@ -12,6 +12,7 @@ fn random_file(seed: u32) -> Text {
   dossier.replace_award(random_award(dossier.tender, seed))
   for lot in dossier.award.keys() { dossier.set_remark(lot, "Good desks") }
   dossier.set_award_remark("Depots", 7_00)
+  for lot in [north, south] { dossier.toggle_lock(lot) }
   json.encode(dossier)
 }
 
@@ -28,6 +29,7 @@ fn full_file() -> Text {
   dossier.give(north, ash)
   dossier.set_remark(north, "Good desks")
   dossier.set_award_remark("Depots", 7_00)
+  for lot in [north, south] { dossier.toggle_lock(lot) }
   json.encode(dossier)
 }
 
@@ -51,6 +53,10 @@ table Flaw            | sound: Str         | flawed: Str {
   cover_of_no_bid     | `[[1,3],[]]`       | `[[1,3],[{"firm":4,"saving":1}]]`
   cover_of_no_remark  | `[[1,3],[]]`       | `[[3,3],[]]`
   cover_of_no_holder  | `3]],"saving"`     | `4]],"saving"`
+  lock_of_no_lot      | `[2,null]`         | `[4,null]`
+  lock_to_no_holder   | `[2,null]`         | `[2,1]`
+  lock_to_a_rival     | `"locks":[[1,3]`   | `"locks":[[1,1]`
+  held_but_kept_open  | `"locks":[[1,3]`   | `"locks":[[1,null]`
   same_firm_name      | `"Elm"`            | `"OAK"`
   same_lot_name       | `"South"`          | `"north"`
   blank_name          | `"Elm"`            | `" "`
@@ -140,6 +146,7 @@ type Step =
   | remove_lot(Few)
   | remove_firm(Few)
   | give(Few, Few, Word)
+  | lock(Few)
 
 test "whatever the buyer enters, the file that she saves opens again" (steps: List<Step>) {
   var dossier = Dossier(small_tender())
@@ -172,6 +179,7 @@ fn take_step(edit dossier: Dossier, step: Step) {
       dossier.give(LotId(lot), FirmId(firm))
       dossier.set_remark(LotId(lot), remark.typed)
     }
+    :lock(lot) => dossier.toggle_lock(LotId(lot))
   }
 
   dossier.revise(tender)

@@ -2,6 +2,7 @@
 import json { Json }
 import ./cover { AwardCover, Unanswered, unanswered }
 import ./ledger { Ledger }
+import ./locks { Locks, with_locks }
 import ./reasons { passed_over }
 import ./tender { Award, FirmId, LotId, Tender, is_valid, is_without_orphans }
 import ./writing { is_visible }
@@ -17,6 +18,7 @@ pub type Dossier {
   // Her words for the award as a whole, and what she last edited or confirmed them for.
   pub readonly award_remark: Text = "",
   pub readonly award_cover: AwardCover? = none,
+  pub readonly locks: Locks = Map(),
 }
   // No lot is ever held by a bid that's disqualified or missing.
   claim every lot, firm in @award { @tender.is_eligible(lot, firm) }
@@ -30,6 +32,8 @@ pub type Dossier {
     @remarks.has(bid) and every rival in cover { @tender.bid(bid.0, rival.firm) is not none }
   }
   claim if @award_cover is some(cover) { cover.belongs_to(@tender) }
+  // A locked lot never passes to another firm, and one that's locked open never passes to any.
+  claim every lot, holder in @locks { @tender.lots.has(lot) and @award.get(lot) == holder }
 
 pub Dossier is Json
 
@@ -38,33 +42,56 @@ pub fn Dossier.new(take tender: Tender) -> Dossier {
   Dossier { tender, award: Award() }
 }
 
-// Returns false, and changes nothing, if the firm has no valid bid for the lot.
+// Returns false, and changes nothing, if the lot is locked or the firm has no valid bid for it.
 pub fn Dossier.give(edit self, lot: LotId, firm: FirmId) -> ignorable Bool {
   claim identical(self, Dossier { ..old self, award: @award })
-  claim result == @tender.is_eligible(lot, firm)
+  claim result == (@tender.is_eligible(lot, firm) and not @locks.has(lot))
   claim if result { @award.get(lot) == firm } else { identical(self, old self) }
   claim every other: LotId { other == lot or @award.get(other) == (old @award).get(other) }
 
-  if not @tender.is_eligible(lot, firm) { return false }
+  if @locks.has(lot) or not @tender.is_eligible(lot, firm) { return false }
   @award[lot] = firm
   true
 }
 
 pub fn Dossier.reopen(edit self, lot: LotId) {
   claim identical(self, Dossier { ..old self, award: @award })
-  claim not @award.has(lot)
+  claim if @locks.has(lot) { identical(self, old self) } else { not @award.has(lot) }
   claim every other: LotId { other == lot or @award.get(other) == (old @award).get(other) }
 
-  @award.retain((held, _) => held != lot)
+  if not @locks.has(lot) { @award.retain((held, _) => held != lot) }
 }
 
 pub fn Dossier.replace_award(edit self, award: Award) {
   claim identical(self, Dossier { ..old self, award: @award })
   claim if is_valid(@tender, award) {
-    every lot: LotId { @award.get(lot) == award.get(lot) }
+    every lot: LotId { @locks.has(lot) or @award.get(lot) == award.get(lot) }
   }
 
-  @award = valid_part(@tender, award)
+  @award = with_locks(valid_part(@tender, award), @locks)
+}
+
+// Locks a lot to its present holder, or open if it has none. If it's locked already, unlocks it.
+pub fn Dossier.toggle_lock(edit self, lot: LotId) {
+  claim identical(self, Dossier { ..old self, locks: @locks })
+  claim @locks.has(lot) == (@tender.lots.has(lot) and not (old @locks).has(lot))
+  claim every other: LotId { other == lot or @locks.has(other) == (old @locks).has(other) }
+
+  // This is all that the report is told of the locks.
+  claim if @award.has(lot) { @kept_open() == (old self).kept_open() }
+
+  if @locks.has(lot) {
+    @locks.retain((other, _) => other != lot)
+  } else if @tender.lots.has(lot) {
+    @locks[lot] = @award.get(lot)
+  }
+}
+
+// The lots that the buyer isn't buying, in the tender's order.
+pub fn Dossier.kept_open(self) -> List<LotId> {
+  claim every lot: LotId { result.has(lot) == (@locks.has(lot) and not @award.has(lot)) }
+
+  @tender.lots.keys().filter(lot => @locks.has(lot) and not @award.has(lot))
 }
 
 // Takes an edited tender. A lot is open again just if its winning bid has gone or is disqualified.
@@ -94,8 +121,17 @@ pub fn Dossier.revise(edit self, take tender: Tender) {
     (@award.get(lot) == firm) == @tender.is_eligible(lot, firm)
   }
 
+  // A lock ends just if its lot has gone, or has lost its holder.
+  claim every lot: LotId {
+    @locks.has(lot)
+      == ((old @locks).has(lot)
+        and @tender.lots.has(lot)
+        and @award.get(lot) == (old @award).get(lot))
+  }
+
   tender.drop_orphans()
   @award = valid_part(tender, @award)
+  @locks.retain((lot, holder) => tender.lots.has(lot) and @award.get(lot) == holder)
   @remarks.retain(((lot, firm), _) => tender.bid(lot, firm) is not none)
   @covers.retain((bid, _) => @remarks.has(bid))
   for bid, edit cover in @covers {

@@ -52,3 +52,48 @@ test "a remark goes with its bid, and isn't inherited by a later one" {
   expect dossier.give(north, ash)
   expect dossier.remark(north) == ""
 }
+
+// North is locked to Oak and South is locked open. Elm has East, which isn't locked.
+fn settled() -> Dossier {
+  var dossier = awarded(small_tender(), [oak, none, elm])
+  for lot in [north, south] { dossier.toggle_lock(lot) }
+  dossier
+}
+
+test "nothing moves a locked lot until it's unlocked" {
+  var dossier = settled()
+  expect not dossier.give(north, ash) and not dossier.give(south, elm)
+  dossier.reopen(north)
+  expect dossier == settled() and dossier.kept_open() == [south]
+  dossier.replace_award(award_to([ash, elm, oak]))
+  expect dossier.award == award_to([oak, none, oak])
+  dossier.replace_award(Award())
+  expect dossier.award == award_to([oak])
+  dossier.toggle_lock(north)
+  expect dossier.give(north, ash)
+}
+
+test "a lock outlasts a corrected price, but not its bid, and doesn't come back with it" {
+  var dossier = settled(), tender = small_tender()
+  tender.firms[oak].bids[north].price = 1
+  dossier.revise(tender)
+  expect dossier.locks == settled().locks
+  match each(0..4) {
+    0 => tender.firms[oak].bids[north].disqualified = "Late"
+    1 => tender.firms[oak].bids.retain((lot, _) => lot != north)
+    2 => tender.firms.retain((firm, _) => firm != oak)
+    else => tender.lots.retain((lot, _) => lot != north)
+  }
+
+  dossier.revise(tender)
+  dossier.revise(small_tender())
+  expect dossier.locks.keys() == [south] and not dossier.award.has(north)
+}
+
+test "a new lot doesn't inherit the lock of a removed one that had its number" {
+  var dossier = settled(), without_south = small_tender()
+  without_south.lots.retain((lot, _) => lot != south)
+  dossier.revise(without_south)
+  dossier.revise(small_tender())
+  expect dossier.kept_open() == []
+}
