@@ -6,6 +6,7 @@
 //   East     300   280   310     30 units
 import random
 import ./dossier { Dossier }
+import ./locks { Locks }
 import ./tender { Award, Bid, Bundle, BundleId, Firm, FirmId, Lot, LotId, Offer, Tender }
 
 pub const north = LotId(1)
@@ -36,6 +37,25 @@ pub fn tender_of(bids: [(LotId, FirmId, Int)]) -> Tender {
     entered.bids[lot] = Bid { price: dollars * 100 }
   }
 
+  tender
+}
+
+// The cap is one lot. North has Ash $100, Elm $90 and Oak $130, and South has $120, $50 and $80.
+pub fn capped_tender() -> Tender {
+  var tender = tender_of([
+    (north, ash, 100), (north, elm, 90), (north, oak, 130),
+    (south, ash, 120), (south, elm, 50), (south, oak, 80),
+  ])
+
+  tender.caps.lots = 1
+  tender
+}
+
+// Ash's bid for North is over the value cap, unless it wins South too and takes $60 off.
+pub fn rescued_tender() -> Tender {
+  var tender = tender_of([(north, ash, 120), (south, ash, 30), (north, elm, 40), (south, elm, 20)])
+  offer(edit tender, ash, [north, south], :amount(60_00))
+  tender.caps.value = 100_00
   tender
 }
 
@@ -108,6 +128,12 @@ pub fn random_award(tender: Tender, seed: u32) -> Award {
   }
 
   award
+}
+
+// Locks about a third of the lots, as they stand in this award.
+pub fn random_locks(tender: Tender, award: Award, seed: u32) -> Locks {
+  var dice = random.new(seed ^ 0x5555)
+  Map.of(tender.lots.keys().filter(_ => dice.below(3) == 0), lot => (lot, award.get(lot)))
 }
 
 // Changes one price, discount, limit, disqualification or holder in a random tender.

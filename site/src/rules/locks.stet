@@ -4,6 +4,15 @@ import ./tender { Award, FirmId, LotId }
 // Who has to hold each locked lot. With no firm, it has to stay open.
 pub type Locks = Map<LotId, FirmId?>
 
+pub fn left_open(lots: [LotId]) -> Locks {
+  claim every lot: LotId { result.has(lot) == lots.has(lot) }
+  claim every _, holder in result { holder is none }
+
+  var locks = Locks()
+  for lot in lots { locks[lot] = none }
+  locks
+}
+
 pub fn keeps_locks(locks: Locks, award: Award) -> Bool {
   claim result == every lot, holder in locks { award.get(lot) == holder }
 

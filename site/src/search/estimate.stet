@@ -68,7 +68,7 @@ fn best_prices(puzzle: Puzzle, packages: [Basket]) -> List<F64> {
 
   baskets = packages + unused_room
   var market = Market {
-    prices: List.filled_by(goods, good => if good < puzzle.lot_count { open_cost } else { 0.0 }),
+    prices: List.filled_by(goods, good => first_price(puzzle, good)),
     // These differ a little, so that ties don't send the trades round in a circle.
     taken: List.filled_by(goods, good => 1.0 + F64(good + 1).sqrt() * 1e-6),
     displaced: List.filled_by(goods, row => List.filled_by(goods, good => F64(Int(good == row)))),
@@ -85,6 +85,12 @@ fn best_prices(puzzle: Puzzle, packages: [Basket]) -> List<F64> {
   }
 
   market.prices
+}
+
+// A promised lot starts open too, but at more than all the rest cost, so it's soon traded away.
+fn first_price(puzzle: Puzzle, good: Size) -> F64 {
+  is_promised = puzzle.is_promised.get(good) else return 0.0
+  F64(puzzle.open_cost) * if is_promised { F64(puzzle.lot_count + 1) } else { 1.0 }
 }
 
 // The basket takes the place of the one that it would use up first.

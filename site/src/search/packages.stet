@@ -1,6 +1,7 @@
 // A tender, restated as a puzzle: cover each lot with exactly one package, at the least cost, and
 // without running out of any firm's room. Lots and limits are known here by their positions.
 import ../rules/limits { Limit, allowance }
+import ../rules/locks { Locks }
 import ../rules/pricing { list_price, worth }
 import ../rules/tender { FirmId, LotId, Tender }
 
@@ -14,17 +15,25 @@ pub data Need { limit: Size, amount: Int }
 pub data Puzzle {
   lot_count: Size,
   open_cost: Int,
+  // Whether each lot is locked to a firm. Such a lot has no package that leaves it open.
+  is_promised: List<Bool>,
   packages: List<Package> = [],
   room: List<Int> = [],
 }
 
-pub fn Puzzle.new(tender: Tender) -> Puzzle {
-  open_cost = 1 + tender.lots.keys().sum(lot => highest_bid(tender, lot))
-  var puzzle = Puzzle { lot_count: tender.lots.size, open_cost }
+pub fn Puzzle.new(tender: Tender, locks: Locks) -> Puzzle {
+  lots = tender.lots.keys()
+  open_cost = 1 + lots.sum(lot => highest_bid(tender, lot))
+  is_promised = lots.map(lot => locks.get(lot) is some(some(_)))
+  var puzzle = Puzzle { lot_count: lots.size, open_cost, is_promised }
   for firm, _ in tender.firms { puzzle.add_firm(tender, firm) }
   for lot in 0..tender.lots.size {
     puzzle.packages.push(Package { firm: none, lots: [lot], cost: open_cost })
   }
+
+  puzzle.packages.retain(package => {
+    package.lots.all(at => not locks.has(lots[at]) or locks[lots[at]] == package.firm)
+  })
 
   puzzle
 }

@@ -3,7 +3,8 @@
 import ./estimate { Estimate, most_lots }
 import ./packages { Package, Puzzle }
 
-// If the search ran out of steps, this is only the best that it had found.
+// If the search ran out of steps, this is only the best that it had found. It has no packages if
+// none was found that awards a lot.
 pub data Solution { packages: List<Package>, is_finished: Bool }
 
 // A way to cover a lot. `excess` is the lot's even share of that package's.
@@ -24,6 +25,7 @@ type Search {
 pub fn solve(take puzzle: Puzzle, max_steps: Int) -> Solution {
   // Without this, the estimate would count on fitting part of a lot into what room is left over.
   most = most_lots(puzzle)
+  if most < puzzle.is_promised.count(it => it) { return Solution { packages: [], is_finished: true } }
   if most < puzzle.lot_count { puzzle.limit_lots(most) }
 
   estimate = Estimate(puzzle)
@@ -60,7 +62,7 @@ fn Search.explore(edit self, spent: Int, floor: F64) {
   @steps_left -= 1
   if spent >= @best_cost { return }
 
-  (least_excess, most_urgent) = @survey()
+  (least_excess, most_urgent) = @survey() else return
   lot = most_urgent else return @keep_as_best(spent)
   for rank in 0..@options[lot].size {
     if floor + least_excess > F64(@best_cost - 1) { return }
@@ -73,16 +75,19 @@ fn Search.explore(edit self, spent: Int, floor: F64) {
 }
 
 // Returns the least excess that the uncovered lots will add, and the one that has most to lose by
-// missing its first option.
-fn Search.survey(self) -> (F64, Size?) {
-  var least = 0.0, most_urgent: Size? = none, most_to_lose = -1.0
+// missing its first option, or none if a promised lot no longer fits. Those lots come first, since
+// only they can lead to a dead end.
+fn Search.survey(self) -> (F64, Size?)? {
+  var least = 0.0, most_urgent: Size? = none, most_to_lose = -1.0, has_promised = false
   for lot, options in @options {
     if @is_covered[lot] { continue }
-    rank = options.find_where(it => @fits(it.package)) else panic("a lot can always be left open")
+    rank = try options.find_where(it => @fits(it.package))
     (first, second) = (options[rank], options[rank + 1..].first_where(it => @fits(it.package)))
     least += first.excess
     to_lose = if second is some(next) { next.excess - first.excess } else { F64(@puzzle.open_cost) }
-    if to_lose > most_to_lose { (most_urgent, most_to_lose) = (lot, to_lose) }
+    is_promised = @puzzle.is_promised[lot]
+    is_more_urgent = if is_promised == has_promised { to_lose > most_to_lose } else { is_promised }
+    if is_more_urgent { (most_urgent, most_to_lose, has_promised) = (lot, to_lose, is_promised) }
   }
 
   (least, most_urgent)

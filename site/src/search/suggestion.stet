@@ -1,35 +1,74 @@
 // The award that the page suggests: as many lots as the rules allow, at the lowest total.
 import ../rules/ledger { Ledger }
 import ../rules/limits { all_keep_limits, breaches }
+import ../rules/locks { Locks, keeps_locks, left_open, with_locks }
 import ../rules/moves { moved, moves_of }
-import ../rules/tender { Award, Tender }
+import ../rules/tender { Award, LotId, Tender, is_valid }
 import ./packages { Puzzle }
 import ./solve { solve }
 
 // In a browser, that's a second or two for a tender of 50 lots.
-const usual_steps = 1_000_000
+pub const usual_steps = 1_000_000
 
 // `is_cheapest` is false if the search stopped before it had ruled out every other award.
 pub data Suggestion { award: Award, is_cheapest: Bool }
 
-// The search isn't proved, so its answer is checked against the rules on every call.
-pub fn suggest(tender: Tender, max_steps: Int = usual_steps) -> Suggestion {
+// With no award, none keeps the locks, or else none was found before the search was cut short.
+pub data Outcome { award: Award?, is_finished: Bool }
+
+// The best award that leaves these lots open. There's always one, since it may leave them all.
+pub fn suggest(
+  tender: Tender,
+  kept_open: [LotId] = [],
+  max_steps: Int = usual_steps,
+) -> Suggestion {
   claim every lot, firm in result.award { tender.is_eligible(lot, firm) }
   claim all_keep_limits(tender, result.award)
+  claim every lot in kept_open { not result.award.has(lot) }
 
-  found = search(tender, max_steps)
-  if not found.award.all((lot, firm) => tender.is_eligible(lot, firm)) {
-    panic("the search chose a bid that isn't valid")
+  found = best_keeping(tender, left_open(kept_open), max_steps: max_steps)
+  award = found.award else panic("an empty award keeps every rule")
+  Suggestion { award, is_cheapest: found.is_finished }
+}
+
+// The search isn't proved, so its answer is checked against the rules on every call.
+pub fn best_keeping(tender: Tender, locks: Locks, max_steps: Int = usual_steps) -> Outcome {
+  claim if result.award is some(award) {
+    is_valid(tender, award)
+      and all_keep_limits(tender, award)
+      and every lot, holder in locks { award.get(lot) == holder }
   }
 
-  if not breaches(tender, found.award).is_empty() { panic("the search broke a limit") }
+  found = search(tender, locks, max_steps)
+  if found.award is some(award) and not is_allowed(tender, locks, award) {
+    panic("the search broke a rule or a lock")
+  }
+
   found
 }
 
-fn search(tender: Tender, max_steps: Int) -> Suggestion {
-  solution = solve(Puzzle(tender), max_steps)
+pub fn is_allowed(tender: Tender, locks: Locks, award: Award) -> Bool {
+  claim result
+    == (is_valid(tender, award) and keeps_locks(locks, award) and all_keep_limits(tender, award))
+
+  award.all((lot, firm) => tender.is_eligible(lot, firm))
+    and keeps_locks(locks, award)
+    and breaches(tender, award).is_empty()
+}
+
+fn search(tender: Tender, locks: Locks, max_steps: Int) -> Outcome {
+  // More lots can bring a firm back under the value cap, by a discount, but under no other limit.
+  var award = with_locks(Award(), locks)
+  if breaches(tender, award).any(load => load.limit != :value) {
+    return Outcome { award: none, is_finished: true }
+  }
+
+  solution = solve(Puzzle(tender, locks), max_steps)
+  if solution.packages.is_empty() and not is_allowed(tender, locks, award) {
+    return Outcome { award: none, is_finished: solution.is_finished }
+  }
+
   lots = tender.lots.keys()
-  var award = Award()
   for package in solution.packages {
     firm = package.firm else continue
     for at in package.lots { award[lots[at]] = firm }
@@ -37,15 +76,16 @@ fn search(tender: Tender, max_steps: Int) -> Suggestion {
 
   // A search that was cut short may have missed a saving that anyone could see in the table.
   if not solution.is_finished {
-    while one_move_better(tender, award) is some(better) { award = better }
+    while one_move_better(tender, locks, award) is some(better) { award = better }
   }
 
-  Suggestion { award, is_cheapest: solution.is_finished }
+  Outcome { award, is_finished: solution.is_finished }
 }
 
-fn one_move_better(tender: Tender, award: Award) -> Award? {
+fn one_move_better(tender: Tender, locks: Locks, award: Award) -> Award? {
   ledger = Ledger(tender, award)
   for lot, _ in tender.lots {
+    if locks.has(lot) { continue }
     for firm, move in moves_of(ledger, lot) {
       if not tender.is_eligible(lot, firm) or not move.in_the_way.is_empty() { continue }
       if not award.has(lot) or move.effect.change < 0 { return moved(award, lot, firm) }

@@ -2,7 +2,8 @@ import random
 import ../notes/report { plain_text }
 import ../rules/dossier { Dossier }
 import ../rules/fixtures {
-  ash, award_to, east, elm, north, oak, offer, random_tender, realistic_tender, small_tender, south,
+  ash, award_to, east, elm, north, oak, offer, random_award, random_locks, random_tender,
+  realistic_tender, rescued_tender, small_tender, south,
 }
 import ../rules/limits { breaches_by }
 import ../rules/moves { moved }
@@ -52,7 +53,7 @@ fn expect_best(tender: Tender) {
   expect best == (-found.award.size, total(tender, found.award))
 }
 
-fn every_award(tender: Tender) -> List<Award> {
+pub fn every_award(tender: Tender) -> List<Award> {
   var awards: List<Award> = [Award()]
   for lot, _ in tender.lots {
     for award in copy awards {
@@ -63,6 +64,54 @@ fn every_award(tender: Tender) -> List<Award> {
   }
 
   awards
+}
+
+test "a lock that's over the value cap is kept, if another lot's discount mends that" {
+  var locks = Locks()
+  locks[north] = ash
+  expect best_keeping(rescued_tender(), locks).award == award_to([ash, ash])
+  expect best_keeping(rescued_tender(), locks, max_steps: 1)
+    == Outcome { award: none, is_finished: false }
+  locks[south] = none
+  expect best_keeping(rescued_tender(), locks) == Outcome { award: none, is_finished: true }
+}
+
+test "with locks, it's the best of all the awards that keep them, or none if none does" {
+  set_time_limit(120s)
+  var impossible = 0, rescued = 0
+  for seed in 0..6_000 {
+    var tender = random_tender(u32(seed))
+    mine = random_award(tender, u32(seed))
+    locks = random_locks(tender, mine, u32(seed))
+
+    // With a steep discount, the locked lots alone often break a cap that the whole award keeps.
+    if seed % 2 == 1 and mine.get(north) is some(firm) {
+      offer(edit tender, firm, [north, south], :percent(80_00))
+      tender.caps.value = max(contract(tender, mine, firm).net(), 1)
+    }
+
+    lawful = every_award(tender).filter(award => {
+      locks.all((lot, holder) => award.get(lot) == holder) and breaches(tender, award).is_empty()
+    })
+
+    found = best_keeping(tender, locks)
+    expect found.is_finished
+    expect (seed, found.award.map(it => (-it.size, total(tender, it))))
+      == (seed, lawful.map(it => (-it.size, total(tender, it))).min())
+    impossible += Int(lawful.is_empty())
+    rescued += Int(not lawful.is_empty() and not lawful.has(with_locks(Award(), locks)))
+
+    // However short the search, it offers only such an award, and only says truly that there's
+    // none.
+    hasty = best_keeping(tender, locks, max_steps: 1 + seed % 6)
+    if hasty.award is some(award) {
+      expect lawful.has(award)
+    } else {
+      expect lawful.is_empty() or not hasty.is_finished
+    }
+  }
+
+  expect impossible > 100 and rescued > 50
 }
 
 test "however far the search has got, no report is silent about an award that costs less" {
@@ -114,7 +163,7 @@ test "the suggestion is the best award of 16 lots among 6 firms that may take 2 
   set_time_limit(120s)
   var tender = realistic_tender(u32(each(1..=6)), 16, 6)
   tender.caps.lots = 2
-  expect_best_by_firm(tender)
+  expect_best_by_firm(tender, Locks())
 }
 
 type Squeeze = nothing | lots | share | value | capacity
@@ -140,15 +189,19 @@ test "it's the best award of up to 10 lots among up to 6 firms, whichever limit 
     }
   }
 
-  expect_best_by_firm(tender)
+  expect_best_by_firm(tender, Locks())
+  expect_best_by_firm(tender, random_locks(tender, random_award(tender, seed), seed))
 }
 
 // A model that reaches larger tenders than `every_award` can, and knows nothing of the search. It
 // brings in one firm at a time, and keeps the least that each set of lots can be had for.
-fn expect_best_by_firm(tender: Tender) {
+fn expect_best_by_firm(tender: Tender, locks: Locks) {
   var least = List.filled_by(1 << tender.lots.size, set => if set == 0 { some(0) } else { none })
   for firm, _ in tender.firms {
-    choices = lawful_contracts(tender, firm)
+    choices = lawful_contracts(tender, firm).filter(((set, _)) => {
+      locks.all((lot, holder) => holder == firm or not is_in(set, lot))
+    })
+
     for taken, spent in copy least {
       before = spent else continue
       for (set, net) in choices {
@@ -158,12 +211,19 @@ fn expect_best_by_firm(tender: Tender) {
     }
   }
 
-  var best = (0, 0)
-  for set, spent in least { best = min(best, (-set.count_ones(), spent else continue)) }
-  found = suggest(tender)
-  expect found.is_cheapest
-  expect best == (-found.award.size, total(tender, found.award))
+  var best: (Int, Int)? = none
+  for set, spent in least {
+    if locks.any((lot, holder) => holder is not none and not is_in(set, lot)) { continue }
+    score = (-set.count_ones(), spent else continue)
+    best = min(best else score, score)
+  }
+
+  found = best_keeping(tender, locks)
+  expect found.is_finished
+  expect best == found.award.map(award => (-award.size, total(tender, award)))
 }
+
+fn is_in(set: Int, lot: LotId) -> Bool { (set >> (Int(lot) - 1)) & 1 == 1 }
 
 // Each set of lots that the firm could hold, with a bit for each lot, and what it would be paid.
 fn lawful_contracts(tender: Tender, firm: tender.FirmId) -> List<(Int, Int)> {
