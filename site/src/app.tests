@@ -93,6 +93,9 @@ test "the bid that has the focus is never hidden behind the lots' names" {
   tab.focus(start)
   for _ in 0..8 {
     tab.press("shift+tab")
+
+    // A lot's lock is among the names, and isn't a bid.
+    if tab.count(css(".lock:focus")) == 1 { tab.press("shift+tab") }
     (bid, names) = (tab.bounding_box(css(":focus")), tab.bounding_box(css("th:first-child")))
     expect bid.x + bid.width > names.x + names.width
   }

@@ -21,6 +21,7 @@ var remarking: Subject? = none
 pub live dossier = @store.value
 pub live tender = @dossier.tender
 pub live award = @dossier.award
+pub live locks = @dossier.locks
 pub live currency = @tender.currency
 pub live ledger = Ledger(@tender, @award)
 pub live total = @ledger.total()
@@ -35,6 +36,7 @@ pub fn toggle(lot: LotId, firm: FirmId) {
   change(it => if it.award.get(lot) == firm { it.reopen(lot) } else { it.give(lot, firm) })
 }
 
+pub fn toggle_lock(lot: LotId) { change(it => it.toggle_lock(lot)) }
 pub fn replace_dossier(next: Dossier) { change(it => it = next) }
 pub fn replace_award(next: Award) { change(it => it.replace_award(next)) }
 

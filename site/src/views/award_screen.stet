@@ -19,11 +19,11 @@ pub view AwardScreen() {
       <AwardTable/>
       <footer>
         <p class="hint">
-          "Click a bid to award its lot, and again to take it back. Under each price is what that click would do to the total, counting every discount."
+          "Click a bid to award its lot, and again to take it back. Under each price is what that click would do to the total, counting every discount. Lock a lot to keep it as it is, awarded or open."
         </p>
         <button
           class="small"
-          disabled={desk.award.is_empty()}
+          disabled={desk.award.all((lot, _) => desk.locks.has(lot))}
           on.click={desk.replace_award(Award())}
         >
           "Clear the award"

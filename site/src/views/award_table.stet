@@ -10,13 +10,7 @@ live moves = Map.of(desk.tender.lots.keys(), lot => (lot, moves_of(desk.ledger, 
 
 pub view AwardTable() {
   <Matrix label="Award table">
-    view lot_cell(lot) {
-      <LotName lot={lot}/>
-      // The winning bid may be scrolled out of sight.
-      <span class="holder">
-        if desk.award.get(lot) is some(firm) { <FirmName firm={firm}/> } else { "Not awarded" }
-      </span>
-    }
+    view lot_cell(lot) { <LotCell lot={lot}/> }
     view firm_header(firm) {
       if desk.breaches.any(load => load.firm == firm) {
         <span class="over" role="img" aria-label="Over a limit">
@@ -29,7 +23,37 @@ pub view AwardTable() {
   </Matrix>
 }
 
+view LotCell(lot: LotId) {
+  live is_locked = desk.locks.has(lot)
+  name = desk.tender.lots.get(lot)?.name else return
+
+  <div class="lot" class.locked={@is_locked}>
+    <LotName lot={lot}/>
+    <button
+      class="plain lock"
+      aria-label="Lock {name}"
+      aria-describedby="holder-{Int(lot)}"
+      aria-pressed={@is_locked}
+      on.click={desk.toggle_lock(lot)}
+    >
+      <Icon name={if @is_locked { icons.lock } else { icons.lock_open }}/>
+    </button>
+    // The winning bid may be scrolled out of sight.
+    <span class="holder" id="holder-{Int(lot)}">
+      if desk.award.get(lot) is some(firm) {
+        if @is_locked { "Locked to " }
+        <FirmName firm={firm}/>
+      } else if @is_locked {
+        "Locked open"
+      } else {
+        "Not awarded"
+      }
+    </span>
+  </div>
+}
+
 view BidButton(lot: LotId, firm: FirmId) {
+  live is_locked = desk.locks.has(lot)
   live is_won = desk.award.get(lot) == firm
   live disqualification = desk.tender.disqualification(lot, firm)
   live id: HtmlName = "bid-{Int(lot)}-{Int(firm)}"
@@ -37,10 +61,11 @@ view BidButton(lot: LotId, firm: FirmId) {
   if desk.tender.bid(lot, firm) is some(bid) {
     <button
       class="plain bid firm-{firm_color(firm)}"
+      class.disqualified={@disqualification is not none}
       aria-label="Award {desk.tender.lots[lot].name} to {desk.tender.firms[firm].name}"
       aria-describedby="{@id}-price {@id}-outlook"
       aria-pressed={@is_won}
-      aria-disabled={@disqualification is not none}
+      aria-disabled={@is_locked or @disqualification is not none}
       data-tip={@disqualification}
       on.click={desk.toggle(lot, firm)}
     >
@@ -52,10 +77,12 @@ view BidButton(lot: LotId, firm: FirmId) {
       </span>
       <span class="outlook" id="{@id}-outlook">
         if @is_won {
-          <Icon name={icons.check}/>
+          <Icon name={if @is_locked { icons.lock } else { icons.check }}/>
           "Awarded"
         } else if @disqualification is not none {
           "Disqualified"
+        } else if @is_locked {
+          "Lot is locked"
         } else {
           <Outlook lot={lot} firm={firm}/>
         }

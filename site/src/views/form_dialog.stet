@@ -3,16 +3,23 @@ import widgets/dialog
 import widgets/toasts
 import ../desk
 import ../entry/typed { Refusal }
+import ../rules/phrases { lot_names }
 import ../rules/tender { Tender }
 
 // Edits the tender, and says what else went with the edit. Returns why it was refused, if it was.
 pub fn attempt(make_edit: fn(edit Tender) fails Refusal) -> Text? {
   (awarded, offered) = (desk.award.size, desk.tender.bundles.size)
-  written = desk.dossier.remark_count()
+  (written, locked) = (desk.dossier.remark_count(), desk.locks.keys())
   desk.revise(make_edit) catch refused { return refused.message }
   (reopened, removed) = (awarded - desk.award.size, offered - desk.tender.bundles.size)
   if reopened > 0 {
     toasts.show("{reopened.with_noun("lot is", "lots are")} no longer awarded.")
+  }
+
+  unlocked = locked.filter(lot => desk.tender.lots.has(lot) and not desk.locks.has(lot))
+  if not unlocked.is_empty() {
+    verb = if unlocked.size == 1 { "is" } else { "are" }
+    toasts.show("{lot_names(desk.tender, unlocked)} {verb} now open and unlocked.", duration: 15s)
   }
 
   if removed > 0 {

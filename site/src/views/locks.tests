@@ -1,0 +1,78 @@
+import test_tabs { BrowserTab, css, open_tab, wait }
+import ../rules/fixtures { ash, capped_tender, elm, oak }
+import ./opening { choose, open, open_with }
+
+with test_tabs
+
+fn holders(tab: BrowserTab) -> List<Text> { tab.texts(css(".holder")) }
+
+// Clicks each of these in turn, and then waits for the searches.
+fn take_steps(tab: BrowserTab, labels: [Str]) {
+  for label in labels { tab.click(label) }
+  wait(1s)
+}
+
+test "a locked lot is left alone by its bids and by Clear, though its price can be corrected" {
+  tab = open_with(capped_tender(), [oak, elm])
+  tab.press_in("Lock North", "enter")
+  expect tab.attribute("Lock North", "aria-pressed") == "true" and tab.is_focused("Lock North")
+  expect tab.texts(css("[id^=bid-1-].outlook")) == ["Lot is locked", "Lot is locked", "Awarded"]
+  for bid in ["Award North to Ash", "Award North to Oak"] {
+    expect tab.is_disabled(bid)
+    tab.press_in(bid, "enter")
+    expect holders(tab) == ["Locked to Oak", "Elm"]
+  }
+
+  tab.click("Clear the award")
+  expect tab.texts(css("#total, .holder")) == ["$130.00", "Locked to Oak", "Not awarded"]
+  tab.press_in("Lock South", "space")
+  tab.press_in("Award South to Elm", "enter")
+  tab.click("Bids")
+  tab.type("Oak's bid for North", "125")
+  tab.click("Award")
+  expect tab.texts(css("#total, .holder")) == ["$125.00", "Locked to Oak", "Locked open"]
+}
+
+test "locks outlast a reload and a saved file, and can be undone" {
+  set_time_limit(120s)
+  tab = open_with(capped_tender(), [oak])
+  take_steps(tab, ["Lock North", "Lock South"])
+  tab.reload()
+  choose(tab, "Save to a file")
+  other = open_tab("/", browser: "other")
+  open(other, tab.downloads()[0].body)
+  for page in [tab, other] {
+    expect holders(page) == ["Locked to Oak", "Locked open"]
+    page.click("Lock North")
+    expect holders(page) == ["Oak", "Locked open"]
+    page.click("Undo")
+    expect holders(page) == ["Locked to Oak", "Locked open"]
+  }
+}
+
+test "a lock made in one tab holds in another" {
+  (first, second) = (open_with(capped_tender(), [oak]), open_tab("/"))
+  first.click("Lock North")
+  second.press_in("Award North to Ash", "enter")
+  expect holders(first)[0] == "Locked to Oak" and holders(second) == holders(first)
+}
+
+test "withdrawing a locked lot's bid ends the lock, and the page says so" {
+  tab = open_with(capped_tender(), [ash, elm])
+  take_steps(tab, ["Lock North", "Lock South", "Bids"])
+  tab.type("Ash's bid for North", "")
+  tab.click("Award")
+  expect tab.is_visible("North is now open and unlocked.")
+  expect holders(tab) == ["Not awarded", "Locked to Elm"]
+}
+
+test "on a phone, a lot's lock stays in sight, and locking it moves no bid" {
+  tab = open_tab("/")
+  tab.resize(390, 800)
+  rows = tab.bounding_boxes(css("tbody tr")).map(box => box.height)
+  tab.click("Lock North Coast")
+  expect tab.bounding_boxes(css("tbody tr")).map(box => box.height) == rows
+  tab.focus("Award North Coast to Elmstead")
+  lock = tab.bounding_box("Lock North Coast")
+  expect lock.x > 0.0 and lock.x + lock.width < 170.0 and lock.height >= 24.0
+}
