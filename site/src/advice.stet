@@ -1,22 +1,25 @@
-// The suggestion for the tender on the desk, which is worked out off the page's own thread.
+// The searches for the tender on the desk, which are worked out off the page's own thread. Each
+// answer is kept with its question, so an outdated one is never offered.
 import worker
 import ./desk
-import ./rules/tender { Tender }
+import ./rules/tender { LotId, Tender }
 import ./search/suggestion { Suggestion, suggest }
 
-var latest: (Tender, Suggestion)? = none
+var latest_benchmark: (Tender, List<LotId>, Suggestion)? = none
 
-// It's none from the moment that the tender changes, so an outdated one is never offered.
-pub live current: Suggestion? = if @latest is some((tender, found)) and tender == desk.tender {
+// The best award that leaves open what the buyer keeps open. The report compares hers with this.
+pub live benchmark: Suggestion? = if @latest_benchmark is some((tender, kept_open, found))
+    and tender == desk.tender
+    and kept_open == desk.kept_open {
   found
 } else {
   none
 }
 
-task keep_current {
-  restart on desk.tender
+task keep_benchmark {
+  restart on desk.tender, desk.kept_open
 
-  tender = copy desk.tender
-  found = await worker.run(() => suggest(tender)) else suggest(tender)
-  @latest = (tender, found)
+  (tender, kept_open) = (copy desk.tender, copy desk.kept_open)
+  found = await worker.run(() => suggest(tender, kept_open)) else suggest(tender, kept_open)
+  @latest_benchmark = (tender, kept_open, found)
 }

@@ -22,6 +22,7 @@ pub live dossier = @store.value
 pub live tender = @dossier.tender
 pub live award = @dossier.award
 pub live locks = @dossier.locks
+pub live kept_open = @dossier.kept_open()
 pub live currency = @tender.currency
 pub live ledger = Ledger(@tender, @award)
 pub live total = @ledger.total()

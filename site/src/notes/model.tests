@@ -2,7 +2,7 @@
 // or the notes, so a wrong name or figure in a sentence shows up as a difference.
 import random
 import ../rules/dossier { Dossier }
-import ../rules/fixtures { disturb, random_award, random_tender }
+import ../rules/fixtures { disturb, random_award, random_locks, random_tender }
 import ../rules/ledger { Ledger }
 import ../rules/tender { Award, Bundle, BundleId, FirmId, LotId, Tender }
 import ./note { draft }
@@ -19,7 +19,7 @@ test "that holds for 3,000 tenders in a row, which reach every kind of sentence"
     "above its capacity", "lots, above the cap", "share cap allows", "of work, above the cap",
     "It has won", "Without this lot", "lose a discount of", "gain a discount of", "raise the total",
     "lower the total", "total unchanged", "could take this lot", "No bids", "applies, and saves",
-    "is set aside",
+    "is set aside", "keeps this lot open", "leaves it open", "leaves them open",
   ]
 
   for seed in 0..3_000 {
@@ -33,13 +33,15 @@ test "that holds for 3,000 tenders in a row, which reach every kind of sentence"
 fn checked_sentences(seed: u32) -> List<Text> {
   tender = random_tender(seed)
   award = random_award(tender, seed)
-  clerk = Clerk { tender, award }
-  expect summary(tender, award, none) == clerk.summary()
+  locks = random_locks(tender, award, seed)
+  kept_open = locks.keys().filter(lot => not award.has(lot))
+  clerk = Clerk { tender, award, kept_open }
+  expect summary(tender, award, none, kept_open) == clerk.summary()
   expect contracts(tender, award) == clerk.contracts()
 
   var sentences: List<Text> = [clerk.summary()]
   for lot, _ in tender.lots {
-    drafted = draft(Ledger(tender, award), lot)
+    drafted = draft(Ledger(tender, award), lot, is_kept_open: kept_open.has(lot))
     lines = [drafted.decision] + drafted.points
     expect lines == clerk.note(lot)
     expect drafted.needs_reason() == lines.any(line => line.contains("No limit stands"))
@@ -74,7 +76,7 @@ test "whatever changes, a reason counts for just the bids and savings that it wa
   expect seen.size == 4
 }
 
-pub data Clerk { tender: Tender, award: Award }
+pub data Clerk { tender: Tender, award: Award, kept_open: List<LotId> = [] }
 
 data Cut { id: BundleId, bundle: Bundle, cents: Int }
 
@@ -180,7 +182,17 @@ fn Clerk.summary(self) -> Text {
     opening
       + @tender.bundles.values().filter_map(bundle => @aside(bundle))
       + @tender.firms.keys().flat_map(firm => @admissions(firm))
+      + @not_buying()
   ).join(" ") + " The search for the cheapest award is still running, so a better award may exist."
+}
+
+fn Clerk.not_buying(self) -> List<Text> {
+  start = "The buyer keeps {@names(@kept_open)} open, and every comparison with another award"
+  match @kept_open.size {
+    0 => []
+    1 => ["{start} leaves it open."]
+    else => ["{start} leaves them open."]
+  }
 }
 
 fn Clerk.aside(self, bundle: Bundle) -> Text? {
@@ -221,6 +233,7 @@ fn Clerk.note(self, lot: LotId) -> List<Text> {
 
 fn Clerk.open_note(self, lot: LotId, bidders: [FirmId]) -> List<Text> {
   var lines: List<Text> = ["Not awarded."]
+  if @kept_open.has(lot) { lines[0].add(" The buyer keeps this lot open.") }
   if bidders.is_empty() { lines.push("No bids were received.") }
   for firm in bidders {
     why = @exclusion(lot, firm) else @limits(lot, firm) else "It could take this lot."

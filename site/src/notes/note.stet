@@ -21,7 +21,7 @@ pub data Note {
 // Some bid was passed over with no rule or price against it.
 pub fn Note.needs_reason(self) -> Bool { not @unanswered.is_empty() }
 
-pub fn draft(ledger: Ledger, lot: LotId) -> Note {
+pub fn draft(ledger: Ledger, lot: LotId, is_kept_open: Bool = false) -> Note {
   claim result.is_over_limit
     == (ledger.award.get(lot) is some(holder)
       and not keeps_limits(
@@ -35,7 +35,7 @@ pub fn draft(ledger: Ledger, lot: LotId) -> Note {
     == (ledger.award.has(lot) and has_unexplained(passed_over(ledger, lot)))
 
   tender = ledger.tender()
-  winner = ledger.award.get(lot) else return open_note(ledger, lot)
+  winner = ledger.award.get(lot) else return open_note(ledger, lot, is_kept_open)
   price = tender.bid(lot, winner)?.price else panic("a lot is only awarded to a bid")
   rivals = passed_over(ledger, lot)
   breaches = breaches_by(ledger, winner)
@@ -59,14 +59,15 @@ pub fn draft(ledger: Ledger, lot: LotId) -> Note {
   }
 }
 
-fn open_note(ledger: Ledger, lot: LotId) -> Note {
+fn open_note(ledger: Ledger, lot: LotId, is_kept_open: Bool) -> Note {
   tender = ledger.tender()
   var points = open_bids(ledger, lot).map(bid => {
     "{tender.firms[bid.firm].name} bid {tender.currency.show(bid.price)}. {availability(ledger, bid)}"
   })
 
   if points.is_empty() { points.push("No bids were received.") }
-  Note { decision: "Not awarded.", points }
+  why = if is_kept_open { " The buyer keeps this lot open." } else { "" }
+  Note { decision: "Not awarded.{why}", points }
 }
 
 fn availability(ledger: Ledger, bid: OpenBid) -> Text {

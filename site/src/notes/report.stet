@@ -46,7 +46,8 @@ fn entry_for(dossier: Dossier, ledger: Ledger, id: LotId) -> Entry {
   claim result.lot == id and is_status(dossier, id, result.status)
 
   lot = dossier.tender.lots[id]
-  (note, remark) = (draft(ledger, id), dossier.remark(id))
+  note = draft(ledger, id, is_kept_open: dossier.kept_open().has(id))
+  remark = dossier.remark(id)
   status: Status = if not dossier.award.has(id) {
     :open
   } else if note.is_over_limit {
@@ -108,7 +109,13 @@ table reason_status(is_needed: Bool, is_given: Bool, is_covered: Bool) -> Status
   _    | _     | _     => :explained
 }
 
-pub fn summary(tender: Tender, award: Award, suggestion: Suggestion?) -> Text {
+// The suggestion is one that leaves open the lots that are kept open.
+pub fn summary(
+  tender: Tender,
+  award: Award,
+  suggestion: Suggestion?,
+  kept_open: [LotId] = [],
+) -> Text {
   (cost, saving) = (total(tender, award), applied(tender, award).sum(amount))
   var sentences: List<Text> = [
     "This award covers {award.size} of {tender.lots.size.with_noun("lot", "lots")}.",
@@ -117,7 +124,14 @@ pub fn summary(tender: Tender, award: Award, suggestion: Suggestion?) -> Text {
 
   sentences.append(tender.bundles.values().filter_map(bundle => set_aside(tender, bundle)))
   sentences.append(breaches(tender, award).map(load => breach_sentence(tender, load)))
-  if suggestion is some(found) and comparison(tender, award, found) is some(text) {
+  if not kept_open.is_empty() {
+    (names, them) = (lot_names(tender, kept_open), if kept_open.size == 1 { "it" } else { "them" })
+    sentences.push(
+      "The buyer keeps {names} open, and every comparison with another award leaves {them} open."
+    )
+  }
+
+  if suggestion is some(found) and comparison(tender, award, found, kept_open) is some(text) {
     sentences.push(text)
   }
 
@@ -139,8 +153,9 @@ fn unfinished(suggestion: Suggestion?) -> Text? {
   if found.is_cheapest { none } else { "was cut short" }
 }
 
-fn comparison(tender: Tender, award: Award, found: Suggestion) -> Text? {
+fn comparison(tender: Tender, award: Award, found: Suggestion, kept_open: [LotId]) -> Text? {
   match compare(tender, award, found) {
+    :cheapest if not kept_open.is_empty() => "With {lot_names(tender, kept_open)} left open, no award of as many lots keeps the rules and costs less."
     :cheapest => "No award of as many lots keeps the rules and costs less."
     :costs_more(extra) =>
       "Another award would keep the rules and cost {tender.currency.show(extra)} less."
@@ -163,7 +178,7 @@ pub fn plain_text(dossier: Dossier, suggestion: Suggestion?) -> Text {
   (tender, award) = (dossier.tender, dossier.award)
   overall = whole(dossier, suggestion)
   var text = "Draft award notes: {tender.title}\n\n"
-  text.add("{summary(tender, award, suggestion)}{flag(overall.status)}\n")
+  text.add("{summary(tender, award, suggestion, dossier.kept_open())}{flag(overall.status)}\n")
   for line in contracts(tender, award) { text.add("- {line}\n") }
   if is_a_reason(dossier.award_remark) and not overall.is_for_another {
     text.add("Buyer's reason: {dossier.award_remark.trim()}\n")

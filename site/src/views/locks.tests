@@ -76,3 +76,38 @@ test "on a phone, a lot's lock stays in sight, and locking it moves no bid" {
   lock = tab.bounding_box("Lock North Coast")
   expect lock.x > 0.0 and lock.x + lock.width < 170.0 and lock.height >= 24.0
 }
+
+test "a lot that's locked open stays open in the award that the summary compares with" {
+  var tender = capped_tender()
+  if each(false, true) { (tender.caps.lots, tender.caps.share) = (none, 50_00) }
+  tab = open_with(tender, [ash])
+  take_steps(tab, ["Lock South", "Notes"])
+  kept = "The buyer keeps South open, and every comparison with another award leaves it open."
+  expect tab.texts(css(".summary, .badge")) == [
+    "Needs a reason",
+    "This award covers 1 of 2 lots. It costs $100.00, after $0.00 in discounts. {kept} "
+      + "Another award would keep the rules and cost $10.00 less.",
+    "Needs a reason",
+    "Open",
+  ]
+
+  take_steps(tab, ["Award", "Use this award", "Notes", "Download"])
+  expect tab.texts(css(".summary, .badge")) == [
+    "This award covers 1 of 2 lots. It costs $90.00, after $0.00 in discounts. {kept} "
+      + "With South left open, no award of as many lots keeps the rules and costs less.",
+    "Explained",
+    "Open",
+  ]
+  text = tab.downloads()[0].text()
+  expect text.contains("\n{tab.texts(css(".summary"))[0]}\n")
+  expect text.contains("\nSouth, 10 units [Open]\nNot awarded. The buyer keeps this lot open.\n")
+}
+
+test "the old comparison goes as soon as a lot is locked open" {
+  tab = open_with(capped_tender(), [ash])
+  for label in ["Notes", "Award", "Lock South", "Notes"] { tab.click(label) }
+  expect tab.has_text(
+    css(".summary"),
+    "leaves it open. The search for the cheapest award is still running",
+  )
+}

@@ -9,7 +9,7 @@ import ../search/verdict { known_saving }
 
 live entries = report.entries(desk.dossier)
 
-fn report_text() -> Text { report.plain_text(desk.dossier, advice.current) }
+fn report_text() -> Text { report.plain_text(desk.dossier, advice.benchmark) }
 
 action copy_report() {
   skip if running
@@ -48,8 +48,8 @@ table tone(status: Status) -> Literal {
 
 view Summary() {
   var is_writing = false
-  live whole = report.whole(desk.dossier, advice.current)
-  live saving = known_saving(desk.tender, desk.award, advice.current)
+  live whole = report.whole(desk.dossier, advice.benchmark)
+  live saving = known_saving(desk.tender, desk.award, advice.benchmark)
   live remark = desk.dossier.award_remark
 
   <section class="whole">
@@ -59,7 +59,7 @@ view Summary() {
         <span class="badge {tone(@whole.status)}">{@whole.status.label}</span>
       }
     </header>
-    <p class="summary">{report.summary(desk.tender, desk.award, advice.current)}</p>
+    <p class="summary">{report.summary(desk.tender, desk.award, advice.benchmark, desk.kept_open)}</p>
     <ul>
       for i, line in report.contracts(desk.tender, desk.award) key i { <li>{line}</li> }
     </ul>

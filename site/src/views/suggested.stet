@@ -10,7 +10,7 @@ import ./marks { FirmName }
 pub view Suggested() {
   <section class="panel suggested" tabindex="-1">
     <h2>"Suggested award"</h2>
-    if advice.current is some(found) {
+    if advice.benchmark is some(found) {
       <Comparison found={found}/>
       if caveat(found) is some(text) { <p class="hint">{text}</p> }
     } else {
