@@ -23,6 +23,7 @@ pub live tender = @dossier.tender
 pub live award = @dossier.award
 pub live locks = @dossier.locks
 pub live kept_open = @dossier.kept_open()
+pub live has_firm_locks = @locks.any((_, holder) => holder is not none)
 pub live currency = @tender.currency
 pub live ledger = Ledger(@tender, @award)
 pub live total = @ledger.total()

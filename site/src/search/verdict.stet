@@ -42,3 +42,23 @@ pub fn known_saving(tender: Tender, award: Award, suggestion: Suggestion?) -> In
   found = suggestion else return 0
   if compare(tender, award, found) is :costs_more(extra) { extra } else { 0 }
 }
+
+pub type LockCost = fewer_lots(Int) | more(Int) | nothing
+
+// How the best award with the locks to firms falls short of the best without them.
+pub fn cost_of_locks(tender: Tender, locked: Suggestion, free: Suggestion) -> LockCost? {
+  spec fewer = free.award.size - locked.award.size
+  claim (result is none) == not (locked.is_cheapest and free.is_cheapest)
+  claim match result {
+    some(:fewer_lots(count)) => count == fewer and count > 0
+    some(:more(cents)) =>
+      fewer <= 0 and cents > 0 and total(tender, locked.award) == total(tender, free.award) + cents
+    some(:nothing) => fewer <= 0 and total(tender, locked.award) <= total(tender, free.award)
+    none => true
+  }
+
+  if not locked.is_cheapest or not free.is_cheapest { return none }
+  if locked.award.size < free.award.size { return :fewer_lots(free.award.size - locked.award.size) }
+  extra = total(tender, locked.award) - total(tender, free.award)
+  if extra > 0 { :more(extra) } else { :nothing }
+}

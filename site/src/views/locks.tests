@@ -1,16 +1,23 @@
-import test_tabs { BrowserTab, css, open_tab, wait }
-import ../rules/fixtures { ash, capped_tender, elm, oak }
-import ./opening { choose, open, open_with }
+import test_tabs { BrowserTab, css, open_tab }
+import ../rules/fixtures { ash, capped_tender, elm, oak, realistic_tender, rescued_tender, south }
+import ./opening { choose, open, open_with, take_steps }
 
 with test_tabs
 
-fn holders(tab: BrowserTab) -> List<Text> { tab.texts(css(".holder")) }
+const use = "Use this award"
+const no_award = "No award keeps your locks within the rules."
 
-// Clicks each of these in turn, and then waits for the searches.
-fn take_steps(tab: BrowserTab, labels: [Str]) {
-  for label in labels { tab.click(label) }
-  wait(1s)
+fn panel(tab: BrowserTab) -> List<Text> { tab.texts(css(".suggested :is(p, li, button)")) }
+
+fn locks_cost(words: Str) -> Text {
+  "Your locks cost {words}, against the best award with no lot locked to a firm."
 }
+
+fn two_lots_for(total: Str) -> Text {
+  "2 lots can be awarded within the rules and your locks, for {total}."
+}
+
+fn holders(tab: BrowserTab) -> List<Text> { tab.texts(css(".holder")) }
 
 test "a locked lot is left alone by its bids and by Clear, though its price can be corrected" {
   tab = open_with(capped_tender(), [oak, elm])
@@ -91,7 +98,13 @@ test "a lot that's locked open stays open in the award that the summary compares
     "Open",
   ]
 
-  take_steps(tab, ["Award", "Use this award", "Notes", "Download"])
+  tab.click("Award")
+  expect panel(tab) == [
+    "You could pay $10.00 less and keep every rule and lock, for a total of $90.00.",
+    "North → Elm",
+    use,
+  ]
+  take_steps(tab, ["Use this award", "Notes", "Download"])
   expect tab.texts(css(".summary, .badge")) == [
     "This award covers 1 of 2 lots. It costs $90.00, after $0.00 in discounts. {kept} "
       + "With South left open, no award of as many lots keeps the rules and costs less.",
@@ -110,4 +123,81 @@ test "the old comparison goes as soon as a lot is locked open" {
     css(".summary"),
     "leaves it open. The search for the cheapest award is still running",
   )
+}
+
+test "the suggestion keeps a lock, and says what it costs" {
+  tab = open_with(capped_tender(), [oak])
+  tab.click("Lock North")
+  expect panel(tab) == ["Searching for the cheapest award…"]
+  take_steps(tab, [])
+  expect panel(tab) == [two_lots_for("$180.00"), "South → Elm", use, locks_cost("$30.00")]
+  tab.click(use)
+  cheapest: List<Text> = [
+    "Yours is the cheapest award that keeps your locks.",
+    locks_cost("$30.00"),
+  ]
+  expect panel(tab) == cheapest
+  tab.click("Lock North")
+  expect panel(tab) == [
+    "You could pay $30.00 less and keep every rule, for a total of $150.00.",
+    "North → Ash",
+    use,
+  ]
+  take_steps(tab, ["Undo"])
+  expect panel(tab) == cheapest
+}
+
+test "a lock that leaves a lot with no taker costs that lot, and isn't blamed on the bids alone" {
+  var tender = capped_tender()
+  for firm in [ash, oak] { tender.firms[firm].bids.retain((lot, _) => lot != south) }
+  tab = open_with(tender, [elm, elm])
+  take_steps(tab, ["Lock North"])
+  expect panel(tab) == [
+    "1 lot can be awarded within the rules and your locks, for $90.00.",
+    "South → left open",
+    use,
+    locks_cost("1 lot"),
+    "With these bids, limits and locks, at least 1 lot has to stay open.",
+  ]
+}
+
+test "no award keeps locks that break a cap, until a disqualification ends one" {
+  set_time_limit(120s)
+  tab = open_with(capped_tender(), [elm, elm])
+  take_steps(tab, ["Lock North", "Lock South"])
+  expect tab.is_visible("Elm holds 2 lots, above the cap of 1 for one firm.")
+  expect panel(tab) == [no_award]
+
+  take_steps(tab, ["Bids", "Disqualify Elm's bid for North"])
+  tab.type("Reason", "Late")
+  take_steps(tab, ["Disqualify", "Award"])
+  expect tab.is_visible("North is now open and unlocked.")
+  expect panel(tab) == [two_lots_for("$150.00"), "North → Ash", use, locks_cost("nothing")]
+
+  take_steps(tab, ["Bids", "Disqualify Elm's bid for North", "Reinstate", "Award"])
+  expect holders(tab) == ["Not awarded", "Locked to Elm"]
+  take_steps(tab, ["Undo", "Undo"])
+  expect holders(tab) == ["Locked to Elm", "Locked to Elm"] and panel(tab) == [no_award]
+}
+
+test "a lock that's over the value cap is kept by another lot's discount, unless that's kept open" {
+  tab = open_with(rescued_tender(), [ash])
+  take_steps(tab, ["Lock North"])
+  expect tab.is_visible("Ash holds $120.00 of work, above the cap of $100.00 for one firm.")
+  expect panel(tab) == [two_lots_for("$90.00"), "South → Ash", use, locks_cost("$30.00")]
+  take_steps(tab, ["Lock South"])
+  expect panel(tab) == [no_award]
+}
+
+test "a search that's cut short gives only the best found, and no cost of the locks" {
+  set_time_limit(120s)
+  var tender = realistic_tender(2, 16, 6)
+  tender.caps.share = 12_00
+  tab = open_with(tender)
+  expect tab.is_visible("That's only the best found.")
+  tab.click(use)
+  held = holders(tab).find_where(it => it != "Not awarded") else panic("some lot is awarded")
+  take_steps(tab, ["Lock Lot {held + 1}"])
+  expect not tab.is_visible("Searching for the cheapest award…")
+  expect not tab.has_text(css(".suggested"), "Your locks cost")
 }

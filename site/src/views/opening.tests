@@ -23,6 +23,12 @@ pub fn correct(tab: BrowserTab, bid: Str, price: Str) {
   wait(1s)
 }
 
+// Clicks each of these in turn, and then waits for the searches.
+pub fn take_steps(tab: BrowserTab, labels: [Str]) {
+  for label in labels { tab.click(label) }
+  wait(1s)
+}
+
 pub fn choose(tab: BrowserTab, item: Str) {
   tab.click("Tender")
   tab.click(item)

@@ -3,16 +3,26 @@ import icons { Icon }
 import ../advice
 import ../desk
 import ../rules/pricing
-import ../search/suggestion { Suggestion }
-import ../search/verdict { compare }
+import ../search/suggestion { Outcome, Suggestion }
+import ../search/verdict { compare, cost_of_locks }
 import ./marks { FirmName }
 
 pub view Suggested() {
   <section class="panel suggested" tabindex="-1">
     <h2>"Suggested award"</h2>
-    if advice.benchmark is some(found) {
-      <Comparison found={found}/>
-      if caveat(found) is some(text) { <p class="hint">{text}</p> }
+    if advice.suggestion is some(outcome) {
+      if outcome.award is some(award) {
+        found = Suggestion { award, is_cheapest: outcome.is_finished }
+        <Comparison found={found}/>
+        if desk.has_firm_locks { <CostOfLocks found={found}/> }
+      } else if outcome.is_finished {
+        <p>"No award keeps your locks within the rules."</p>
+      } else if desk.breaches.is_empty() {
+        <p>"No cheaper award was found."</p>
+      } else {
+        <p>"No award was found that keeps your locks within the rules."</p>
+      }
+      if caveat(outcome) is some(text) { <p class="hint">{text}</p> }
     } else {
       <p class="muted">"Searching for the cheapest award…"</p>
     }
@@ -21,22 +31,28 @@ pub view Suggested() {
 
 view Comparison(found: Suggestion) {
   live total = desk.currency.show(pricing.total(desk.tender, found.award))
+  live has_locks = not desk.locks.is_empty()
 
   match compare(desk.tender, desk.award, found) {
     :cheapest | :unbeaten if desk.award.is_empty() => <p>"There's nothing to suggest yet."</p>
+    :cheapest if @has_locks => <p class="saves">
+      "Yours is the cheapest award that keeps your locks."
+    </p>
     :cheapest => <p class="saves">"Yours is the cheapest award that the rules allow."</p>
     :unbeaten => <p>"No cheaper award was found."</p>
     :costs_more(extra) => {
       <p>
         "You could pay "
         <b class="saves">"{desk.currency.show(extra)} less"</b>
-        " and keep every rule, for a total of {@total}."
+        " and keep every rule{if @has_locks { " and lock" } else { "" }}, for a total of {@total}."
       </p>
       <Steps found={found}/>
     }
     :breaks_rules | :leaves_lots_open => {
       <p>
-        "{found.award.size.with_noun("lot", "lots")} can be awarded within the rules, for "
+        "{found.award.size.with_noun("lot", "lots")} can be awarded within the rules"
+        if @has_locks { " and your locks" }
+        ", for "
         <b>{@total}</b> "."
       </p>
       <Steps found={found}/>
@@ -44,7 +60,20 @@ view Comparison(found: Suggestion) {
   }
 }
 
+view CostOfLocks(found: Suggestion) {
+  free = advice.benchmark else return
+  cost = cost_of_locks(desk.tender, found, free) else return
+  words = match cost {
+    :fewer_lots(count) => count.with_noun("lot", "lots")
+    :more(cents) => desk.currency.show(cents)
+    :nothing => "nothing"
+  }
+
+  <p>"Your locks cost " <b>{words}</b> ", against the best award with no lot locked to a firm."</p>
+}
+
 view Steps(found: Suggestion) {
+  if not found.is_cheapest { <p>"That's only the best found."</p> }
   <ul>
     for id, lot in desk.tender.lots {
       if found.award.get(id) == desk.award.get(id) { continue }
@@ -59,12 +88,19 @@ view Steps(found: Suggestion) {
   </button>
 }
 
-fn caveat(found: Suggestion) -> Text? {
-  if not found.is_cheapest {
+fn caveat(outcome: Outcome) -> Text? {
+  if not outcome.is_finished {
     return "This tender is too large to search to the end, so a better award may exist."
   }
 
-  open = desk.tender.lots.size - found.award.size
+  open = desk.tender.lots.size - desk.kept_open.size - (try outcome.award).size
   if open == 0 { return none }
-  "With these bids and limits, at least {open.with_noun("lot has", "lots have")} to stay open."
+  causes = if desk.locks.is_empty() { "bids and limits" } else { "bids, limits and locks" }
+  lots = if desk.kept_open.is_empty() {
+    open.with_noun("lot has", "lots have")
+  } else {
+    open.with_noun("more lot has", "more lots have")
+  }
+
+  "With these {causes}, at least {lots} to stay open."
 }
