@@ -42,8 +42,9 @@ fn checked_sentences(seed: u32) -> List<Text> {
   var sentences: List<Text> = [clerk.summary()]
   for lot, _ in tender.lots {
     drafted = draft(Ledger(tender, award), lot, is_kept_open: kept_open.has(lot))
-    lines = [drafted.decision] + drafted.points
+    lines = [drafted.decision] + drafted.points.map(point => point.words)
     expect lines == clerk.note(lot)
+    expect drafted.points.filter_map(point => point.priced) == clerk.priced(lot)
     expect drafted.needs_reason() == lines.any(line => line.contains("No limit stands"))
     sentences.append(lines)
   }
@@ -229,6 +230,15 @@ fn Clerk.note(self, lot: LotId) -> List<Text> {
   }
 
   lines + others.filter_map(firm => @answer(lot, winner, firm))
+}
+
+// The firms whose valid bids an awarded lot's note answers.
+fn Clerk.priced(self, lot: LotId) -> List<FirmId> {
+  winner = @award.get(lot) else return []
+  @tender.firms.keys()
+    .filter(firm => firm != winner and @tender.firms[firm].bids.has(lot))
+    .filter(firm => @exclusion(lot, firm) is none and @answer(lot, winner, firm) is not none)
+    .sorted_by(firm => @price(lot, firm))
 }
 
 fn Clerk.open_note(self, lot: LotId, bidders: [FirmId]) -> List<Text> {

@@ -11,9 +11,12 @@ import ../rules/pricing { contract }
 import ../rules/reasons { PassedOver, has_unexplained, passed_over }
 import ../rules/tender { FirmId, LotId, Tender }
 
+// `priced` is the firm whose valid bid this answers. That bid's figure follows the words.
+pub data Point { words: Text, priced: FirmId? = none }
+
 pub data Note {
   decision: Text,
-  points: List<Text>,
+  points: List<Point>,
   unanswered: List<Unanswered> = [],
   is_over_limit: Bool = false,
 }
@@ -40,15 +43,18 @@ pub fn draft(ledger: Ledger, lot: LotId, is_kept_open: Bool = false) -> Note {
   rivals = passed_over(ledger, lot)
   breaches = breaches_by(ledger, winner)
 
-  var points = breaches.map(load => breach_sentence(tender, load))
+  var points = breaches.map(load => Point { words: breach_sentence(tender, load) })
   match rank(tender, lot, winner) {
-    :only => points.push("This was the only bid.")
-    :lowest => points.push("This was the lowest bid.")
+    :only => points.push(Point { words: "This was the only bid." })
+    :lowest => points.push(Point { words: "This was the lowest bid." })
     :tied_or_undercut => {}
   }
 
   for rival in rivals {
-    points.push("{comparison(tender, rival)} {why_not(ledger, rival)}")
+    points.push(Point {
+      words: "{comparison(tender, rival)} {why_not(ledger, rival)}",
+      priced: if rival.reason is :disqualified(_) { none } else { rival.firm },
+    })
   }
 
   Note {
@@ -61,11 +67,11 @@ pub fn draft(ledger: Ledger, lot: LotId, is_kept_open: Bool = false) -> Note {
 
 fn open_note(ledger: Ledger, lot: LotId, is_kept_open: Bool) -> Note {
   tender = ledger.tender()
-  var points = open_bids(ledger, lot).map(bid => {
-    "{tender.firms[bid.firm].name} bid {tender.currency.show(bid.price)}. {availability(ledger, bid)}"
+  var points = open_bids(ledger, lot).map(bid => Point {
+    words: "{tender.firms[bid.firm].name} bid {tender.currency.show(bid.price)}. {availability(ledger, bid)}",
   })
 
-  if points.is_empty() { points.push("No bids were received.") }
+  if points.is_empty() { points.push(Point { words: "No bids were received." }) }
   why = if is_kept_open { " The buyer keeps this lot open." } else { "" }
   Note { decision: "Not awarded.{why}", points }
 }

@@ -186,7 +186,7 @@ pub fn plain_text(dossier: Dossier, suggestion: Suggestion?) -> Text {
 
   for entry in entries(dossier) {
     text.add("\n{entry.heading}{flag(entry.status)}\n{entry.note.decision}\n")
-    for point in entry.note.points { text.add("- {point}\n") }
+    for point in entry.note.points { text.add("- {point.words}\n") }
     if is_a_reason(entry.remark) { text.add("Buyer's reason: {entry.remark.trim()}\n") }
   }
 

@@ -101,7 +101,7 @@ view LotNote(entry: Entry) {
     </header>
     <p>{entry.note.decision}</p>
     <ul>
-      for i, point in entry.note.points key i { <li>{point}</li> }
+      for i, point in entry.note.points key i { <li>{point.words}</li> }
     </ul>
     if entry.status == :open { return }
     if @is_writing or entry.note.needs_reason() or not entry.remark.is_empty() {
