@@ -2,12 +2,16 @@
 // answer is kept with its question, so an outdated one is never offered.
 import worker
 import ./desk
+import ./notes/figures { Figures, priced_bids }
 import ./rules/locks { Locks }
 import ./rules/tender { LotId, Tender }
+import ./search/figure { Basis, figure_for }
 import ./search/suggestion { Outcome, Suggestion, best_keeping, suggest }
 
 var latest_benchmark: (Tender, List<LotId>, Suggestion)? = none
 var latest_locked: (Tender, Locks, Outcome)? = none
+var latest_basis: Basis? = none
+var latest_figures = Figures()
 
 // The best award that leaves open what the buyer keeps open. The report compares hers with this.
 pub live benchmark: Suggestion? = if @latest_benchmark is some((tender, kept_open, found))
@@ -21,11 +25,19 @@ pub live benchmark: Suggestion? = if @latest_benchmark is some((tender, kept_ope
 // The best award that keeps every lock. With none to a firm, that's the benchmark.
 pub live suggestion: Outcome? = if not desk.has_firm_locks {
   @benchmark.map(it => Outcome { award: it.award, is_finished: it.is_cheapest })
-} else if @latest_locked is some((tender, locks, found)) and tender == desk.tender and locks == desk.locks {
+} else if @latest_locked is some((tender, locks, found))
+    and tender == desk.tender
+    and locks == desk.locks {
   found
 } else {
   none
 }
+
+pub live basis = Basis { tender: desk.tender, award: desk.award, kept_open: desk.kept_open }
+live has_same_basis = @latest_basis == @basis
+
+// The passed-over bids' figures that are in so far.
+pub live figures_in: Figures = if @has_same_basis { @latest_figures } else { Figures() }
 
 task keep_benchmark {
   restart on desk.tender, desk.kept_open
@@ -42,4 +54,18 @@ task keep_locked {
   (tender, locks) = (copy desk.tender, copy desk.locks)
   found = await worker.run(() => best_keeping(tender, locks)) else best_keeping(tender, locks)
   @latest_locked = (tender, locks, found)
+}
+
+// One at a time, so that a suggestion never has to queue behind them all.
+task keep_figures {
+  restart on @basis
+
+  asked = copy @basis
+  if not @has_same_basis { (@latest_basis, @latest_figures) = (asked, Figures()) }
+  bids = await worker.run(() => priced_bids(asked)) else priced_bids(asked)
+  for (lot, firm) in bids {
+    if @latest_figures.has((lot, firm)) { continue }
+    found = await worker.run(() => figure_for(asked, lot, firm)) else figure_for(asked, lot, firm)
+    @latest_figures[(lot, firm)] = found
+  }
 }

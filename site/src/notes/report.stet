@@ -10,8 +10,10 @@ import ../rules/reasons { has_unexplained, passed_over }
 import ../rules/standing { obstacle }
 import ../rules/tender { Award, Bundle, LotId, Tender }
 import ../rules/writing { is_visible }
+import ../search/figure { Basis }
 import ../search/suggestion { Suggestion }
 import ../search/verdict { compare, known_saving }
+import ./figures { Figures, figure_words }
 import ./note { Note, draft }
 
 pub table Status | label: Str {
@@ -174,11 +176,12 @@ pub fn contracts(tender: Tender, award: Award) -> List<Text> {
   })
 }
 
-pub fn plain_text(dossier: Dossier, suggestion: Suggestion?) -> Text {
+pub fn plain_text(dossier: Dossier, suggestion: Suggestion?, found: Figures = Figures()) -> Text {
   (tender, award) = (dossier.tender, dossier.award)
+  basis = Basis { tender, award, kept_open: dossier.kept_open() }
   overall = whole(dossier, suggestion)
   var text = "Draft award notes: {tender.title}\n\n"
-  text.add("{summary(tender, award, suggestion, dossier.kept_open())}{flag(overall.status)}\n")
+  text.add("{summary(tender, award, suggestion, basis.kept_open)}{flag(overall.status)}\n")
   for line in contracts(tender, award) { text.add("- {line}\n") }
   if is_a_reason(dossier.award_remark) and not overall.is_for_another {
     text.add("Buyer's reason: {dossier.award_remark.trim()}\n")
@@ -186,7 +189,15 @@ pub fn plain_text(dossier: Dossier, suggestion: Suggestion?) -> Text {
 
   for entry in entries(dossier) {
     text.add("\n{entry.heading}{flag(entry.status)}\n{entry.note.decision}\n")
-    for point in entry.note.points { text.add("- {point.words}\n") }
+    for point in entry.note.points {
+      text.add("- {point.words}")
+      if point.priced is some(firm) {
+        text.add(" {figure_words(basis, found.get((entry.lot, firm)))}")
+      }
+
+      text.add("\n")
+    }
+
     if is_a_reason(entry.remark) { text.add("Buyer's reason: {entry.remark.trim()}\n") }
   }
 

@@ -182,6 +182,24 @@ pub fn realistic_tender(seed: u32, lot_count: Int, firm_count: Int) -> Tender {
   tender
 }
 
+// Twenty lots and eight firms, with close prices and a cap of three lots.
+pub fn crowded_tender() -> Tender {
+  var tender = Tender {}
+  for lot in 1..=20 {
+    tender.lots[LotId(lot)] = Lot { name: "Lot {lot}", units: 10 }
+  }
+
+  for firm in 1..=8 {
+    tender.firms[FirmId(firm)] = bidder("Firm {firm}", tender.lots.keys().map(id => {
+      lot = Int(id)
+      (id, 1000 + 20 * firm + (37 * lot * firm + 11 * lot * lot) % 101)
+    }))
+  }
+
+  tender.caps.lots = 3
+  tender
+}
+
 // Oak bids $100 for each lot and Elm $101, and Oak takes 2% off each of these pairs of lots.
 pub fn paired_tender(lot_count: Int, pairs: [(Int, Int)]) -> Tender {
   var tender = Tender {}

@@ -25,7 +25,10 @@ type Search {
 pub fn solve(take puzzle: Puzzle, max_steps: Int) -> Solution {
   // Without this, the estimate would count on fitting part of a lot into what room is left over.
   most = most_lots(puzzle)
-  if most < puzzle.is_promised.count(it => it) { return Solution { packages: [], is_finished: true } }
+  if most < puzzle.is_promised.count(it => it) {
+    return Solution { packages: [], is_finished: true }
+  }
+
   if most < puzzle.lot_count { puzzle.limit_lots(most) }
 
   estimate = Estimate(puzzle)
@@ -87,7 +90,9 @@ fn Search.survey(self) -> (F64, Size?)? {
     to_lose = if second is some(next) { next.excess - first.excess } else { F64(@puzzle.open_cost) }
     is_promised = @puzzle.is_promised[lot]
     is_more_urgent = if is_promised == has_promised { to_lose > most_to_lose } else { is_promised }
-    if is_more_urgent { (most_urgent, most_to_lose, has_promised) = (lot, to_lose, is_promised) }
+    if is_more_urgent {
+      (most_urgent, most_to_lose, has_promised) = (lot, to_lose, is_promised)
+    }
   }
 
   (least, most_urgent)

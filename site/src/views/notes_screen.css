@@ -5,6 +5,8 @@ h2 { font-size: 1.6rem }
 h3 { font-size: 1.15rem }
 .report :is(p, li) { font: 1.05rem/1.5 var(--font-heading); font-variant-numeric: lining-nums }
 ul { display: grid; gap: 0.25rem; margin: 0; padding-inline-start: 1.2rem }
+/* Room is kept for a figure, so that the page seldom shifts when it arrives. */
+.figure { display: block; min-height: 2lh; font-size: 0.92rem }
 .whole { display: grid; gap: 0.6rem }
 .note { display: grid; gap: 0.4rem; margin-top: 0.6rem; padding-top: 1rem; border-top: 1px solid var(--border); break-inside: avoid }
 header { display: flex; align-items: center; justify-content: space-between; gap: 1rem }
@@ -14,7 +16,12 @@ textarea { width: 100%; max-width: none }
 .confirm small { flex: 1 1 12rem; color: var(--caution) }
 .printed-reason { display: none; white-space: pre-wrap }
 
+@media (width < 36rem) {
+  .figure { min-height: 4lh }
+}
+
 @media print {
+  .figure { min-height: 0 }
   .notes-screen { max-width: none }
   .report { padding: 0; border: 0 }
   .printed-reason { display: block }

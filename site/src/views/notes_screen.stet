@@ -4,12 +4,16 @@ import icons { Icon }
 import widgets/toasts
 import ../advice
 import ../desk
+import ../notes/figures { figure_words }
 import ../notes/report { Entry, Status }
+import ../rules/tender { FirmId, LotId }
 import ../search/verdict { known_saving }
 
 live entries = report.entries(desk.dossier)
 
-fn report_text() -> Text { report.plain_text(desk.dossier, advice.benchmark) }
+fn report_text() -> Text {
+  report.plain_text(desk.dossier, advice.benchmark, advice.figures_in)
+}
 
 action copy_report() {
   skip if running
@@ -59,7 +63,9 @@ view Summary() {
         <span class="badge {tone(@whole.status)}">{@whole.status.label}</span>
       }
     </header>
-    <p class="summary">{report.summary(desk.tender, desk.award, advice.benchmark, desk.kept_open)}</p>
+    <p class="summary">
+      {report.summary(desk.tender, desk.award, advice.benchmark, desk.kept_open)}
+    </p>
     <ul>
       for i, line in report.contracts(desk.tender, desk.award) key i { <li>{line}</li> }
     </ul>
@@ -101,7 +107,12 @@ view LotNote(entry: Entry) {
     </header>
     <p>{entry.note.decision}</p>
     <ul>
-      for i, point in entry.note.points key i { <li>{point.words}</li> }
+      for i, point in entry.note.points key i {
+        <li>
+          {point.words}
+          if point.priced is some(firm) { " " <BidFigure lot={entry.lot} firm={firm}/> }
+        </li>
+      }
     </ul>
     if entry.status == :open { return }
     if @is_writing or entry.note.needs_reason() or not entry.remark.is_empty() {
@@ -138,6 +149,13 @@ view LotNote(entry: Entry) {
       <p class="printed-reason">"Buyer's reason: {entry.remark}"</p>
     }
   </section>
+}
+
+// It's a view of its own, so that a figure's arrival redraws nothing else.
+view BidFigure(lot: LotId, firm: FirmId) {
+  live found = advice.figures_in.get((lot, firm))
+
+  <span class="figure" class.muted={@found is none}>{figure_words(advice.basis, @found)}</span>
 }
 
 // Its children are the field's hint.

@@ -14,6 +14,7 @@ test "what's shown, copied and downloaded is the same report" {
   tab.click("Copy")
   tab.click("Download")
   discount = "Its offer of $20.00 off South and East applies, and saves $20.00 across those lots."
+  figure = "The best award that gives it this lot costs $545.00, which is $5.00 less than this award, with no other lot changing."
   expected = """
     Draft award notes: Desks
 
@@ -23,7 +24,7 @@ test "what's shown, copied and downloaded is the same report" {
 
     North, 10 units [Needs a reason]
     Awarded to Oak, which bid $100.00.
-    - Ash bid $95.00, which is $5.00 less. Giving it this lot would lower the total by $5.00. No limit stands in its way.
+    - Ash bid $95.00, which is $5.00 less. Giving it this lot would lower the total by $5.00. No limit stands in its way. {figure}
 
     South, 20 units
     Awarded to Elm, which bid $190.00. {discount}
