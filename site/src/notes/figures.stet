@@ -17,7 +17,7 @@ pub fn priced_bids(basis: Basis) -> List<(LotId, FirmId)> {
     .flat_map(lot => draft(ledger, lot).points.filter_map(point => (lot, try point.priced)))
 }
 
-pub fn figure_words(basis: Basis, figure: Figure?) -> Text {
+pub fn figure_words(basis: Basis, figure: read Figure?) -> Text {
   found = figure else return "The best award that gives it this lot is being worked out."
   if found.is_finished {
     best = found.best else return no_award(basis)

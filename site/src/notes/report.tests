@@ -1,5 +1,9 @@
-import ../rules/fixtures { ash, award_to, elm, north, oak, small_tender }
+import ../rules/fixtures {
+  ash, award_to, elm, north, oak, random_award, random_tender, small_tender,
+}
+import ../search/figure { figure_for }
 import ../search/suggestion { suggest }
+import ./figures { priced_bids }
 
 test "the summary says no more than the search has shown" {
   (tender, whole, partial) = (small_tender(), award_to([ash, elm, elm]), award_to([ash]))
@@ -80,4 +84,22 @@ test "nor does it cover a new holder that has a removed one's number" {
   dossier.revise(defended().tender)
   dossier.give(north, oak)
   expect whole_status(dossier) == :unconfirmed
+}
+
+test "locking any lot to its firm changes nothing in the report" (seed: u32) {
+  var dossier = Dossier(random_tender(seed))
+  dossier.replace_award(random_award(dossier.tender, seed))
+  if not dossier.award.has(north) { dossier.toggle_lock(north) }
+  before = finished_report(dossier)
+  expect not before.contains("being worked out")
+  for lot in dossier.award.keys() {
+    dossier.toggle_lock(lot)
+    expect finished_report(dossier) == before
+  }
+}
+
+fn finished_report(dossier: Dossier) -> Text {
+  basis = Basis { tender: dossier.tender, award: dossier.award, kept_open: dossier.kept_open() }
+  found = Map.of(priced_bids(basis), ((lot, firm)) => ((lot, firm), figure_for(basis, lot, firm)))
+  plain_text(dossier, suggest(basis.tender, basis.kept_open), found)
 }

@@ -89,6 +89,8 @@ pub fn Dossier.toggle_lock(edit self, lot: LotId) {
 
 // The lots that the buyer isn't buying, in the tender's order.
 pub fn Dossier.kept_open(self) -> List<LotId> {
+  // The first claim lets `toggle_lock` prove that the order stays too.
+  claim result == @tender.lots.keys().filter(lot => @locks.has(lot) and not @award.has(lot))
   claim every lot: LotId { result.has(lot) == (@locks.has(lot) and not @award.has(lot)) }
 
   @tender.lots.keys().filter(lot => @locks.has(lot) and not @award.has(lot))
