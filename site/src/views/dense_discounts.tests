@@ -96,7 +96,8 @@ test "it keeps up with 50 tangled pairs, though 29 rivals tie for each lot" {
     tender.firms[FirmId(n)] = Firm { ..tender.firms[oak], name: "Firm {n}" }
   }
 
-  tab = open_with(tender, List.filled(25, some(oak)))
+  // This times the page's own thread, so it waits for only the first few of the 725 figures.
+  tab = open_with(tender, List.filled(25, some(oak)), waiting: 50ms)
   expect tab.texts(css("#total")) == ["$2,452.00"]
   tab.click("Notes")
   expect tab.is_visible("Lots explained: 0 of 25") and tab.count(css(".note li")) == 25 * 29

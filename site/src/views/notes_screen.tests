@@ -205,6 +205,7 @@ test "an older tender opens with its reasons, which cover nothing" {
     tab.reload()
   }
 
+  expect tab.attribute("Lock North", "aria-pressed") == "false"
   tab.click("Notes")
   expect statuses(tab) == [status] and tab.value(north_reason) == "A draw"
 }

@@ -4,14 +4,14 @@ import ../rules/dossier { Dossier }
 import ../rules/fixtures { award_to }
 import ../rules/tender { FirmId, Tender }
 
-// Opens the page on a saved tender, and waits for its suggestion.
-pub fn open_with(tender: Tender, holders: [FirmId?] = []) -> BrowserTab {
+// Opens the page on a saved tender, and waits for its searches. Each takes 10 ms of a test's clock.
+pub fn open_with(tender: Tender, holders: [FirmId?] = [], waiting: Duration = 1s) -> BrowserTab {
   var dossier = Dossier(tender)
   dossier.replace_award(award_to(holders))
   tab = open_blank_tab()
   tab.store(:local, "dossier", json.encode(dossier))
   tab.visit("/")
-  wait(1s)
+  wait(waiting)
   tab
 }
 
