@@ -10,8 +10,8 @@ It opens on a made-up example. **Tender → Start a new tender** begins your own
 
 1. **Bids.** Add lots and bidders and type their prices, or paste them from a spreadsheet. Disqualify a bid, or a whole firm, by giving a reason.
 2. **Discounts and caps.** Enter what each firm takes off for winning lots together, and the most that one firm may take.
-3. **Award.** Click a bid to award its lot. Under each price is what that would do to the total, and beside the table are the discounts that you just gained or lost, and the suggested award.
-4. **Notes.** Read the drafts, and copy, download or print them. A note compares the award with moving that one lot. Where no rule or price explains your choice, it says so and asks for your reason.
+3. **Award.** Click a bid to award its lot. Under each price is what that would do to the total, and beside the table are the discounts that you just gained or lost, and the suggested award. Press a lot's padlock to settle it, and have the rest suggested.
+4. **Notes.** Read the drafts, and copy, download or print them. A note compares the award with moving that one lot, and then with the best award in which that bid wins it. Where no rule or price explains your choice, it says so and asks for your reason.
 
 The browser keeps one tender, and saves each change, though a browser that's killed can lose the last minute's. To keep more, save them as files. Undo lasts until the page is reloaded, or another tab makes a change. A dialog won't save if another tab has changed the tender since it opened.
 
@@ -37,7 +37,7 @@ A file isn't opened if it's damaged, has a field that the page doesn't know, or 
 
 **A lock to a firm is your choice, and no rule of the tender,** so the report ignores it. **A lot that's locked open is one that you aren't buying.** It stays open in every award that's compared with yours, and its note and the summary say so.
 
-**Each valid bid that an awarded lot's note answers gets a figure: the best award that gives it the lot,** with the other lots free to move. With as many lots as yours, that's its total and the difference from yours. Otherwise it's just the number of lots. Up to four other lots that would change are named, and more are counted. The figures change no status, and nothing that a reason covers. They're worked out one by one, and until then each says so, on screen and in every report. They start again when the tender, a holder or the lots kept open change, but not for a reason or a lock to a firm. A search that was cut short gives only the best found, or none found.
+**Each valid bid that an awarded lot's note answers gets a figure: the best award that gives it the lot,** with the other lots free to move, unless they're kept open. With as many lots as yours, that's its total and the difference from yours. Otherwise it's just the number of lots. Up to four other lots that would change are named, and more are counted. The figures change no status, and nothing that a reason covers. They're worked out one by one, and until then each says so, on screen and in every report. They start again when the tender, a holder or the lots kept open change, but not for a reason or a lock to a firm. A search that was cut short gives only the best found, or none found. In a tie, or after such a search, moving just that lot is used if it's lawful and no worse.
 
 **A fixed discount that's more than its firm's bids for its lots is set aside,** whoever holds them, until the figures fit again. It counts in nothing and blocks no other discount, and the summary names it. A bundle that lacks a valid bid says that instead.
 
@@ -54,6 +54,8 @@ A file isn't opened if it's damaged, has a field that the page doesn't know, or 
 | The value cap leaves lots open | 6 | 4 | 2 | 2 | 0 |
 
 **Speed.** Fifty lots and 10 firms, with a discount on each neighboring pair, take about 0.3 seconds a click. The worst tenders found within the limit on overlaps came from a search for slow shapes, amounts and orders. They take up to 2 seconds for a click, a reload or a key typed in a reason. Lots and firms have no limit, and the time grows with them, to 5 seconds for 99 lots and 30 firms. An older tender beyond the limit can still stall: with two firms, every pair of 16 lots takes 2 seconds, and of 20 lots 10 or more.
+
+Each figure is a search of its own, with its own million steps, off the page's thread. The 33 figures of a tender of 20 lots and 8 firms take under a second. With 50 lots and 10 firms, 82 took 12 seconds, and 7 were cut short. With a tight share cap, or with 99 lots and 30 firms, they take several minutes. A figure's arrival holds up the page for about a frame, and on such tenders a click or a key takes up to 0.2 seconds longer while they run.
 
 ## How they're kept
 
@@ -72,11 +74,17 @@ These hold for every tender, of calls that return. Each proof stops at the value
 
 **The award**
 
-- No lot is ever held by a bid that's disqualified or missing. No bid, bundle or remark refers to something that isn't there, and no bundle lists a lot twice.
+- No lot is ever held by a bid that's disqualified or missing. No bid, bundle, remark or lock refers to something that isn't there, and no bundle lists a lot twice.
 - A firm is found to be over a limit exactly when it is, and the limit that's cited is the one that's broken, with the tender's figure.
 - Typing or pasting prices never lifts a disqualification.
 - Awarding or reopening lots changes no bid and none of your reasons. Taking in an edited tender drops only the bids, bundles and reasons that refer to something removed. That a dialog makes the right edit is only tested.
 - Your award is called the cheapest exactly when it keeps every limit, and has as many lots and the same total as a search that finished. That such a search found the best award is only tested.
+
+**Locks**
+
+- A locked lot is always with the firm that it was locked to, or open if it was locked open. Awarding, reopening and replacing the award change no lock. An edit of the tender ends a lock exactly when its lot has gone or has lost its holder.
+- Locking or unlocking a lot changes nothing else that's saved. If the lot has a holder, it doesn't change which lots are kept open either. That the report reads nothing more of the locks is only tested.
+- A cost of the locks is given exactly when both searches finished, and is the difference between their awards, in lots or else in cents.
 
 **The notes**
 
@@ -86,16 +94,19 @@ These hold for every tender, of calls that return. Each proof stops at the value
 - A winner is "the only bid" or "the lowest bid" exactly when it is. Disqualified bids count, and a tie isn't the lowest.
 - A lot is "Explained" exactly when its holder keeps its limits, and either a rule or price answers each of those bids or your reason covers it, for at least what it would save. So a lawful saving from moving that one lot always calls for your reason. Telling a reason from a blank is only tested.
 - Editing or confirming a lot's reason makes it cover just the bids that are then unanswered, at their savings. No award or edit of the tender makes it cover more.
-- The award as a whole is flagged exactly when it keeps every limit, the suggestion awards as many lots for less, and you have no reason that covers these holders and that much saving. That the page records the saving that it showed you is only tested.
+- A figure's total, its difference from yours and the other lots that change are exactly those of its award. Totals are compared exactly when the two have as many lots.
+- The award as a whole is flagged exactly when it keeps every limit, the best award found without locks to firms awards as many lots for less, and you have no reason that covers these holders and that much saving. That the page records the saving that it showed you is only tested.
 
 ### Checked on every call
 
-- A suggestion has no disqualified bid, and breaks no limit. The search itself isn't proved, but it's proved that no answer gets past the check otherwise.
-- A saved tender is checked as it's read, against the first rule under "The award" and each number's range. Names, blank reasons, unknown fields and the limit on overlaps are checked only in a file.
+- A suggestion has no disqualified bid, and breaks no limit and no lock. A figure's award has no disqualified bid, breaks no limit, gives that bid the lot and leaves open what's kept open. The search itself isn't proved, but it's proved that no answer gets past the check otherwise.
+- A saved tender is checked as it's read, against the first rule under "The award", that its award keeps its locks, and each number's range. Names, blank reasons, unknown fields and the limit on overlaps are checked only in a file.
 
 ### Only tested
 
 - That a search that finishes has found the best award. It's compared with trying every award for up to 5 lots, with a second model for up to 10 lots and 6 firms under each kind of limit, and with that model on six tenders of 16 lots. Both models use the proved prices and limits.
+- The same with locks, for up to 10 lots, and for each figure, for up to 5. That includes saying that there's no such award.
+- Which bids get a figure, its words, that the page gives each search the right locks, and that no outdated figure is shown.
 - The notes' words, names and figures, and the order of their points. A model that shares no code with them writes the same notes for thousands of generated tenders.
 - That a well-formed amount is accepted, and one such as 0,500 or ,500 isn't. A model judges every text of up to six characters from seven keys, and generated prices with one slip.
 - The limit on overlaps, against a model on generated runs of edits, and that the summary owns up to an unfinished search.
@@ -113,7 +124,7 @@ These hold for every tender, of calls that return. Each proof stops at the value
 | In site/src | |
 |-|-|
 | rules/ | The tender, its pricing, limits and reasons, and the claims about them |
-| search/ | The suggested award |
+| search/ | The suggested award, and each passed-over bid's figure |
 | notes/ | The wording of the notes and the report, and each lot's status |
 | entry/ | Reading what's typed, pasted or opened |
 | desk.stet, advice.stet | The page's state |
