@@ -1,4 +1,4 @@
-import test_tabs { BrowserTab, css, open_tab }
+import test_tabs { BrowserTab, css, open_tab, wait }
 import ../rules/fixtures { ash, capped_tender, elm, oak, realistic_tender, rescued_tender, south }
 import ./opening { choose, open, open_with, take_steps }
 
@@ -197,7 +197,8 @@ test "a search that's cut short gives only the best found, and no cost of the lo
   expect tab.is_visible("That's only the best found.")
   tab.click(use)
   held = holders(tab).find_where(it => it != "Not awarded") else panic("some lot is awarded")
-  take_steps(tab, ["Lock Lot {held + 1}"])
+  tab.click("Lock Lot {held + 1}")
+  wait(25ms)  // That's time for the suggestion, but not for every figure's long search.
   expect not tab.is_visible("Searching for the cheapest award…")
   expect not tab.has_text(css(".suggested"), "Your locks cost")
 }
