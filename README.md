@@ -11,7 +11,7 @@ It opens on a made-up example. **Tender → Start a new tender** begins your own
 1. **Bids.** Add lots and bidders and type their prices, or paste them from a spreadsheet. Disqualify a bid, or a whole firm, by giving a reason.
 2. **Discounts and caps.** Enter what each firm takes off for winning lots together, and the most that one firm may take.
 3. **Award.** Click a bid to award its lot. Under each price is what that would do to the total, and beside the table are the discounts that you just gained or lost, and the suggested award. Press a lot's padlock to settle it, and have the rest suggested.
-4. **Notes.** Read the drafts, and copy, download or print them. A note compares the award with moving that one lot, and then with the best award in which that bid wins it. Where no rule or price explains your choice, it says so and asks for your reason.
+4. **Notes.** Read what each lot costs and the drafts, and copy, download or print them. A note compares the award with moving that one lot, and then with the best award in which that bid wins it. Where no rule or price explains your choice, it says so and asks for your reason.
 
 The browser keeps one tender, and saves each change, though a browser that's killed can lose the last minute's. To keep more, save them as files. Undo lasts until the page is reloaded, or another tab makes a change. A dialog won't save if another tab has changed the tender since it opened.
 
@@ -26,6 +26,8 @@ A file isn't opened if it's damaged, has a field that the page doesn't know, or 
 - A tender may cap a firm's number of lots, its share of all units, and its value *after* discounts. Capacity is in units too.
 - An award by hand may break a limit, since swapping two lots may have to. The table and the notes flag it until it's mended.
 - The suggestion awards as many lots as it can, and then costs as little as it can. In a tie it picks either bid, and the note asks for your reason.
+
+**A lot costs its bid, less its share of the applied discount that it's in.** A discount, fixed or a percentage, is shared among its lots in proportion to their bids, and the shares add up to it exactly, so a firm's purchase orders add up to its payment. Each share is rounded down, and the cents that are left go one each to the lots that lost most by that, or in a tie to the earlier in the tender. So $10.00 off three equal bids is $3.34, $3.33 and $3.33. An open lot has no amounts. The table of these costs needs no search, and is there even when a limit is broken.
 
 **A lot's reason covers the bids that no rule or price answered when you last edited or confirmed it,** each up to what moving the lot to it would then have saved. While there's any other such bid, or one that would save more, the lot shows "Confirm your reason", on screen and in every report, and isn't counted as explained. Edit your words, or press Confirm. A bid that's withdrawn and entered again is a new bid, and an older tender's reasons cover nothing until they're confirmed. "Breaks a limit" is shown ahead of any other status.
 
