@@ -59,6 +59,14 @@ pub fn rescued_tender() -> Tender {
   tender
 }
 
+// Ash bids $100 for North and $50 for South, with $30 off both. Elm bids $45 for South and $70 for
+// East.
+pub fn bundled_tender() -> Tender {
+  var tender = tender_of([(north, ash, 100), (south, ash, 50), (south, elm, 45), (east, elm, 70)])
+  offer(edit tender, ash, [north, south], :amount(30_00))
+  tender
+}
+
 fn bidder(name: Str, dollars: [(LotId, Int)]) -> Firm {
   Firm { name, bids: Map.of(dollars, ((lot, price)) => (lot, Bid { price: price * 100 })) }
 }
