@@ -5,6 +5,7 @@ import ../rules/dossier { Dossier }
 import ../rules/fixtures { disturb, random_award, random_locks, random_tender }
 import ../rules/ledger { Ledger }
 import ../rules/tender { Award, Bundle, BundleId, FirmId, LotId, Tender }
+import ./cost_table { cost_rows }
 import ./note { draft }
 import ./report { contracts, entries, summary }
 
@@ -38,6 +39,7 @@ fn checked_sentences(seed: u32) -> List<Text> {
   clerk = Clerk { tender, award, kept_open }
   expect summary(tender, award, none, kept_open) == clerk.summary()
   expect contracts(tender, award) == clerk.contracts()
+  expect cost_rows(Ledger(tender, award)).map(row => row.line()) == clerk.cost_lines()
 
   var sentences: List<Text> = [clerk.summary()]
   for lot, _ in tender.lots {
@@ -139,6 +141,28 @@ pub fn Clerk.cost(self) -> Int { @bids() - @saving() }
 pub fn Clerk.paid(self, firm: FirmId) -> Int {
   @held(firm).sum(lot => @price(lot, firm))
     - @cuts().filter(cut => cut.bundle.firm == firm).sum(cut => cut.cents)
+}
+
+// Hands out a discount's odd cents down a ranking of its lots, by what rounding down took from
+// each.
+fn Clerk.share(self, lot: LotId) -> Int {
+  cut = @cuts().first_where(it => it.bundle.lots.has(lot)) else return 0
+  lots = @tender.lots.keys().filter(it => cut.bundle.lots.has(it))
+  price = lots.sum(it => @price(it, cut.bundle.firm))
+  exact = Map.of(lots, it => (it, i128(cut.cents) * @price(it, cut.bundle.firm)))
+  odd_cents = cut.cents - lots.sum(it => Int(exact[it] / price))
+  ranking = lots.sorted_by(it => -Int(exact[it] % price))
+  Int(exact[lot] / price) + Int(ranking[..odd_cents].has(lot))
+}
+
+fn Clerk.cost_lines(self) -> List<Text> {
+  lines = @tender.lots.map((id, lot) => {
+    firm = @award.get(id) else return "{lot.name}: Not awarded"
+    (bid, off) = (@price(id, firm), @share(id))
+    "{lot.name}: {@name(firm)}, {dollars(bid)} less {dollars(off)}, {dollars(bid - off)} to pay"
+  })
+
+  lines + ["Total: {dollars(@bids())} less {dollars(@saving())}, {dollars(@cost())} to pay"]
 }
 
 // The words for each limit that a firm is over, by that limit's name.

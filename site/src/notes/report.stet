@@ -1,4 +1,4 @@
-// The award report: a summary, and then every lot's note.
+// The award report: a summary, what each lot costs, and then every lot's note.
 import ../rules/cover { answers_for, covers, covers_just_those }
 import ../rules/discounts { amount }
 import ../rules/dossier { Dossier }
@@ -13,6 +13,7 @@ import ../rules/writing { is_visible }
 import ../search/figure { Basis }
 import ../search/suggestion { Suggestion }
 import ../search/verdict { compare, known_saving }
+import ./cost_table { cost_heading, cost_rows }
 import ./figures { Figures, figure_words }
 import ./note { Note, draft }
 
@@ -186,6 +187,10 @@ pub fn plain_text(dossier: Dossier, suggestion: Suggestion?, found: Figures = Fi
   if is_a_reason(dossier.award_remark) and not overall.is_for_another {
     text.add("Buyer's reason: {dossier.award_remark.trim()}\n")
   }
+
+  rows = cost_rows(Ledger(tender, award))
+  if not rows.is_empty() { text.add("\n{cost_heading}\n") }
+  for row in rows { text.add("- {row.line()}\n") }
 
   for entry in entries(dossier) {
     text.add("\n{entry.heading}{flag(entry.status)}\n{entry.note.decision}\n")

@@ -1,5 +1,5 @@
 import ../rules/fixtures {
-  ash, award_to, elm, north, oak, random_award, random_tender, small_tender,
+  ash, award_to, bundled_tender, elm, north, oak, random_award, random_tender, small_tender,
 }
 import ../search/figure { figure_for }
 import ../search/suggestion { suggest }
@@ -20,6 +20,28 @@ test "the summary says when more lots could be awarded" {
   best = Suggestion { award: award_to([ash, elm, elm]), is_cheapest: true }
   expect summary(small_tender(), award_to([ash]), best)
     .ends_with(" 3 lots could be awarded within the rules.")
+}
+
+test "what each lot costs comes after the whole summary, and before the first lot's note" {
+  var dossier = Dossier(bundled_tender())
+  dossier.replace_award(award_to([ash, ash]))
+  dossier.set_award_remark("Depots", 0)
+  expect plain_text(dossier, none).contains("""
+    - Ash: $120.00 for North and South
+    Buyer's reason: Depots
+
+    What each lot costs
+    - North: Ash, $100.00 less $20.00, $80.00 to pay
+    - South: Ash, $50.00 less $10.00, $40.00 to pay
+    - East: Not awarded
+    - Total: $150.00 less $30.00, $120.00 to pay
+
+    North, 10 units
+    """)
+}
+
+test "a tender with no lots has no table of costs" {
+  expect plain_text(Dossier(Tender {}), none).lines().size == 3
 }
 
 test "a remark that's only spaces doesn't explain a lot" {

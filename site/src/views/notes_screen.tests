@@ -22,6 +22,12 @@ test "what's shown, copied and downloaded is the same report" {
     - Oak: $100.00 for North
     - Elm: $450.00 for South and East
 
+    What each lot costs
+    - North: Oak, $100.00 less $0.00, $100.00 to pay
+    - South: Elm, $190.00 less $8.09, $181.91 to pay
+    - East: Elm, $280.00 less $11.91, $268.09 to pay
+    - Total: $570.00 less $20.00, $550.00 to pay
+
     North, 10 units [Needs a reason]
     Awarded to Oak, which bid $100.00.
     - Ash bid $95.00, which is $5.00 less. Giving it this lot would lower the total by $5.00. No limit stands in its way. {figure}

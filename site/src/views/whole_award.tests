@@ -51,7 +51,7 @@ test "the reason lifts the flag until the saving grows, and doesn't pass to the 
   tab = paying_double()
   tab.type(field, depots)
   expect flags(tab) == [] and not download(tab).contains("[")
-  expect download(tab).contains(" for South\nBuyer's reason: {depots}\n\nNorth")
+  expect download(tab).contains(" for South\nBuyer's reason: {depots}\n\nWhat each lot costs\n")
   tab.set_printing(true)
   expect tab.is_visible("Buyer's reason: {depots}")
   tab.set_printing(false)
