@@ -8,6 +8,7 @@ import ../notes/figures { figure_words }
 import ../notes/report { Entry, Status }
 import ../rules/tender { FirmId, LotId }
 import ../search/verdict { known_saving }
+import ./lot_costs { LotCosts }
 
 live entries = report.entries(desk.dossier)
 
@@ -39,6 +40,7 @@ pub view NotesScreen() {
     </div>
     <article class="panel report">
       <Summary/>
+      <LotCosts/>
       for entry in @entries { <LotNote entry={entry}/> }
     </article>
   </div>

@@ -44,7 +44,7 @@ test "what's shown, copied and downloaded is the same report" {
   expect tab.copied() == expected
   expect tab.downloads().map(file => file.text()) == [expected]
   shown = tab.texts(css(".report :is(p, li, h3)"))
-  expect shown.size == 12 and shown.all(text => expected.contains(text))
+  expect shown.size == 13 and shown.all(text => expected.contains(text))
 }
 
 test "the buyer's reason stays with the winner that it was written for" {

@@ -1,0 +1,9 @@
+.costs { display: grid; grid-template-columns: minmax(0, 1fr); gap: 0.4rem; margin-top: 0.6rem; padding-top: 1rem; border-top: 1px solid var(--border); --row-background: var(--sheet) }
+h3 { font-size: 1.15rem; break-after: avoid }
+.costs :global(th) { background: var(--sheet) }
+.costs :global(tbody tr:last-child), .costs :global(tbody tr:last-child td) { border-bottom: 0; font-weight: 650 }
+
+/* Paper can't scroll, so the names give way to the amounts. */
+@media print {
+  .costs :global(td.wrap) { min-width: 4rem }
+}
