@@ -12,13 +12,31 @@ pub fn share_out(amount: Int, weights: [Int]) -> List<Int> {
   if amount == 0 { return List.filled(weights.size, 0) }
   whole = weights.sum()
   var shares = List<Int>(), shortfalls = List<Int>()
-  for weight in weights {
+  for at, weight in weights {
+    invariant shares.size == at and shortfalls.size == at
+    invariant every i in 0..at {
+      shortfalls[i] == amount * weights[i] - shares[i] * whole and 0 <= shortfalls[i] < whole
+    }
+
+    invariant shortfalls.sum() == amount * weights[..at].sum() - shares.sum() * whole
+
     exact = i128(amount) * weight
     shares.push(Int(exact / whole))
     shortfalls.push(Int(exact % whole))
   }
 
-  for _ in 0..amount - shares.sum() {
+  left = amount - shares.sum()
+  for given in 0..left {
+    invariant shares.size == weights.size and shortfalls.size == weights.size
+    invariant shares.sum() == amount - left + given and shortfalls.sum() == (left - given) * whole
+    invariant every i in 0..weights.size {
+      shortfalls[i] == amount * weights[i] - shares[i] * whole and -whole < shortfalls[i] < whole
+    }
+
+    invariant every i, a in shortfalls {
+      every j, b in shortfalls { a - b < whole or (a - b == whole and j < i) }
+    }
+
     most = shortfalls.max() else panic("the weights add up to something")
     at = shortfalls.find(most) else panic("it's one of them")
     shares[at] += 1
