@@ -4,6 +4,10 @@ An award table for a public purchase that's split into lots. It applies bundle d
 
 It runs in the browser, with no server. It's written in Stet, whose pages are experimental, and has only been tried in Chromium.
 
+## An open question
+
+**Which lot gets the odd cent of a discount?** Rounding each lot's share to the nearest cent can make or lose a cent, as with $10.00 off three equal bids. The page keeps the sum exact, by the rule below, so two equal bids can differ by a cent.
+
 ## Using it
 
 It opens on a made-up example. **Tender → Start a new tender** begins your own.
@@ -27,7 +31,7 @@ A file isn't opened if it's damaged, has a field that the page doesn't know, or 
 - An award by hand may break a limit, since swapping two lots may have to. The table and the notes flag it until it's mended.
 - The suggestion awards as many lots as it can, and then costs as little as it can. In a tie it picks either bid, and the note asks for your reason.
 
-**A lot costs its bid, less its share of the applied discount that it's in.** A discount, fixed or a percentage, is shared among its lots in proportion to their bids, and the shares add up to it exactly, so a firm's purchase orders add up to its payment. Each share is rounded down, and the cents that are left go one each to the lots that lost most by that, or in a tie to the earlier in the tender. So $10.00 off three equal bids is $3.34, $3.33 and $3.33. An open lot has no amounts. The table of these costs needs no search, and is there even when a limit is broken.
+**A lot costs its bid, less its share of the applied discount that it's in.** A discount, fixed or a percentage, is shared among its lots in proportion to their bids, and the shares add up to it exactly, so a firm's purchase orders add up to its payment. Each share is rounded down, and the cents that are left go one each to the lots that lost most by that, or in a tie to the earlier in the tender. So $10.00 off three equal bids is $3.34, $3.33 and $3.33. An open lot has no amounts. The table of these costs needs no search, and is there even when a limit is broken. On a phone, each of its rows is a card.
 
 **A lot's reason covers the bids that no rule or price answered when you last edited or confirmed it,** each up to what moving the lot to it would then have saved. While there's any other such bid, or one that would save more, the lot shows "Confirm your reason", on screen and in every report, and isn't counted as explained. Edit your words, or press Confirm. A bid that's withdrawn and entered again is a new bid, and an older tender's reasons cover nothing until they're confirmed. "Breaks a limit" is shown ahead of any other status.
 
@@ -72,6 +76,8 @@ These hold for every tender, of calls that return. Each proof stops at the value
 - No lot is discounted twice, and no other choice among the earned discounts saves more.
 - The discounts that a move gains or loses are just the difference between those applied before and after.
 - A bundle is "Applied" exactly when it's in the total. Otherwise the reason is true: it needs just those lots, has no valid bid for them, is set aside with those two figures, or shares a lot with a discount that's applied.
+- An applied discount's shares add up to it exactly. Each is less than a cent from its lot's exact proportion, and the odd cents go as the rule says.
+- A lot that's in no applied discount costs just its bid. No lot costs more than its bid or less than nothing, and together they cost exactly the total.
 - A price or percentage that's accepted is digits, with commas only in the thousands' places and at most two decimals, and is read at exactly that value. A symbol and spaces may be around it.
 
 **The award**
@@ -110,6 +116,7 @@ These hold for every tender, of calls that return. Each proof stops at the value
 - The same with locks, for up to 10 lots, and for each figure, for up to 5. That includes saying that there's no such award.
 - Which bids get a figure, its words, that the page gives each search the right locks, and that no outdated figure is shown.
 - The notes' words, names and figures, and the order of their points. A model that shares no code with them writes the same notes for thousands of generated tenders.
+- The rows of "What each lot costs", against that model, and that a firm's lots add up to its own payment. The screen, the printout, the copy and the download take their amounts from the same rows, and a test compares all four.
 - That a well-formed amount is accepted, and one such as 0,500 or ,500 isn't. A model judges every text of up to six characters from seven keys, and generated prices with one slip.
 - The limit on overlaps, against a model on generated runs of edits, and that the summary owns up to an unfinished search.
 - That a file that the page saved within that limit opens again, and that a malformed one doesn't. Generated files are cut at every byte, and have each name misspelled and each number changed.
@@ -125,9 +132,9 @@ These hold for every tender, of calls that return. Each proof stops at the value
 
 | In site/src | |
 |-|-|
-| rules/ | The tender, its pricing, limits and reasons, and the claims about them |
+| rules/ | The tender, its pricing, each lot's cost, its limits and reasons, and the claims about them |
 | search/ | The suggested award, and each passed-over bid's figure |
-| notes/ | The wording of the notes and the report, and each lot's status |
+| notes/ | The wording of the notes, the table of costs and the report, and each lot's status |
 | entry/ | Reading what's typed, pasted or opened |
 | desk.stet, advice.stet | The page's state |
 | views/ | The screens |
