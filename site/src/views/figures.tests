@@ -117,8 +117,9 @@ test "a tender of 20 lots and 8 firms gets all 33 figures, and a lock agrees wit
   ]
 }
 
+// The summary and the table of costs come before the first lot's note.
 fn point(tab: BrowserTab, lot: Int, firm: Str) -> Text {
-  tab.texts(css(".note:nth-of-type({lot + 1}) li", showing: "{firm} bid"))[0]
+  tab.texts(css(".note:nth-of-type({lot + 2}) li", showing: "{firm} bid"))[0]
 }
 
 test "figures that arrive while she types don't take her focus, her words or her place" {
