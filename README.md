@@ -17,7 +17,7 @@ It opens on a made-up example. **Tender → Start a new tender** begins your own
 3. **Award.** Click a bid to award its lot. Under each price is what that would do to the total, and beside the table are the discounts that you just gained or lost, and the suggested award. Press a lot's padlock to settle it, and have the rest suggested.
 4. **Notes.** Read what each lot costs and the drafts, and copy, download or print them. A note compares the award with moving that one lot, and then with the best award in which that bid wins it. Where no rule or price explains your choice, it says so and asks for your reason.
 
-The browser keeps one tender, and saves each change, though a browser that's killed can lose the last minute's. To keep more, save them as files. Undo lasts until the page is reloaded, or another tab makes a change. A dialog won't save if another tab has changed the tender since it opened.
+The browser keeps one tender, and saves each change, though a browser that's killed can lose the last minute's. To keep more, save them as files. Undo goes back up to 200 steps, and lasts until the page is reloaded, or another tab makes a change. A dialog won't save if another tab has changed the tender since it opened.
 
 Disqualifying or withdrawing a winning bid opens its lot again. A bid that was itself disqualified has to be reinstated before it's withdrawn. Removing a lot removes every bundle that it's in. Amounts are written as 1,250.50, and a price is above zero and under ten billion. Typed or pasted names that differ only in case, in the kind or number of spaces or in hidden characters are the same name. "Oak Ltd" and "Oak Ltd." are two firms, with a cap each.
 
@@ -67,48 +67,52 @@ Each figure is a search of its own, with its own million steps, off the page's t
 
 ### Proved
 
-These hold for every tender, of calls that return. Each proof stops at the value that's worked out, so putting it into words or on the screen is only tested.
+These hold for every tender, with three gaps that they share:
+
+- The proofs are about what's worked out. That a click, a dialog or a paste makes the right edit is only tested, and so is what's then shown, worded or saved.
+- The searches aren't proved. Where a rule below uses a search's answer, it takes the search's word that it finished and found the best award.
+- Nothing proves that the page won't stall, or stop with an error.
 
 **Money**
 
 - The total is exactly the winning bids, each lot counted once, less the applied discounts. So is each firm's payment, for its own lots. Neither is ever negative.
-- A discount is applied only when the firm that offered it holds every lot in it. A percentage is rounded to the nearest cent, and a fixed amount is taken off in full or not at all. It's set aside exactly when it's more than the firm's bids for its lots.
+- A discount is applied only when the firm that offered it holds every lot in it. A percentage is rounded to the nearest cent, and a fixed amount is taken off in full or not at all. A fixed amount is set aside exactly when it's more than the firm's bids for its lots.
 - No lot is discounted twice, and no other choice among the earned discounts saves more.
 - The discounts that a move gains or loses are just the difference between those applied before and after.
-- A bundle is "Applied" exactly when it's in the total. Otherwise the reason is true: it needs just those lots, has no valid bid for them, is set aside with those two figures, or shares a lot with a discount that's applied.
-- An applied discount's shares add up to it exactly. Each is less than a cent from its lot's exact proportion, and the odd cents go as the rule says.
+- A bundle is "Applied" exactly when it's in the total. Otherwise what's said of it is true: it needs certain lots, lacks a valid bid for them, is set aside, or shares a lot with a discount that's applied.
+- An applied discount's shares add up to it exactly. Each is less than a cent from its lot's exact proportion, and the odd cents go to the lots that lost most by rounding down, or in a tie to the earlier.
 - A lot that's in no applied discount costs just its bid. No lot costs more than its bid or less than nothing, and together they cost exactly the total.
 - A price or percentage that's accepted is digits, with commas only in the thousands' places and at most two decimals, and is read at exactly that value. A symbol and spaces may be around it.
 
 **The award**
 
-- No lot is ever held by a bid that's disqualified or missing. No bid, bundle, remark or lock refers to something that isn't there, and no bundle lists a lot twice.
-- A firm is found to be over a limit exactly when it is, and the limit that's cited is the one that's broken, with the tender's figure.
-- Typing or pasting prices never lifts a disqualification.
-- Awarding or reopening lots changes no bid and none of your reasons. Taking in an edited tender drops only the bids, bundles and reasons that refer to something removed. That a dialog makes the right edit is only tested.
-- Your award is called the cheapest exactly when it keeps every limit, and has as many lots and the same total as a search that finished. That such a search found the best award is only tested.
+- No lot is ever held by a bid that's disqualified or missing. No bid, bundle, lock or reason of yours refers to something that isn't there, and no bundle lists a lot twice.
+- An award is flagged as breaking the rules exactly when some firm is over a limit. The notes of that firm's lots cite just the limits that it breaks, with the tender's figures. That the summary and the Award screen list the right firms and limits is only tested.
+- Typing or pasting prices never lifts a disqualification. But a name that's spelled differently is a new firm, which isn't disqualified.
+- Awarding or reopening lots changes no bid and none of your reasons. When you remove a lot, a firm or a bid, only the bids, bundles and reasons that refer to it go with it.
+- Your award is called the cheapest exactly when it keeps every limit, and has as many lots and the same total as the suggestion, whose search finished.
 
 **Locks**
 
 - A locked lot is always with the firm that it was locked to, or open if it was locked open. Awarding, reopening and replacing the award change no lock. An edit of the tender ends a lock exactly when its lot has gone or has lost its holder.
-- Locking or unlocking a lot changes nothing else that's saved. If the lot has a holder, it doesn't change which lots are kept open either. That the report reads nothing more of the locks is only tested.
-- A cost of the locks is given exactly when both searches finished, and is the difference between their awards, in lots or else in cents.
+- Locking or unlocking a lot changes nothing else that's saved. A lock to a firm doesn't change which lots are kept open, but that it leaves the report the same is only tested.
+- What your locks cost is the difference between the suggestions with and without your locks to firms, in lots or else in money. It's worked out exactly when both searches finished.
 
 **The notes**
 
-- An awarded lot's note answers every bid that's cheaper or tied, every valid one that would lower the total, and no others. The difference in price is exact, and a dearer one really would earn a discount on that lot.
-- Each reason is true: the bid is disqualified on those grounds, or with the lot moved those limits would be exceeded, or the total would rise by that amount. A holder that would go over a limit by losing the lot really would lose a discount.
+- An awarded lot's note answers every bid that's cheaper or tied, every valid one that would lower the total, and no others. The difference in price is exact, and a dearer bid that's answered really would earn a discount on that lot.
+- Each answer is true: the bid is disqualified on those grounds, or moving just that lot to it would break those limits, or raise the total by that amount. A holder that would go over a limit by losing the lot really would lose a discount.
 - "No limit stands in its way" and "It could take this lot" mean that the bid isn't disqualified, its firm would keep its limits, and any holder would break no new one.
 - A winner is "the only bid" or "the lowest bid" exactly when it is. Disqualified bids count, and a tie isn't the lowest.
-- A lot is "Explained" exactly when its holder keeps its limits, and either a rule or price answers each of those bids or your reason covers it, for at least what it would save. So a lawful saving from moving that one lot always calls for your reason. Telling a reason from a blank is only tested.
+- A lot is "Explained" exactly when its holder keeps its limits, and each bid in its note is either ruled out by a rule or price, or covered by your reason for at least what it would save. So a lawful saving from moving that one lot always calls for your reason. A lot can be "Explained" even though swapping it with another would save. Telling a reason from a blank is only tested.
 - Editing or confirming a lot's reason makes it cover just the bids that are then unanswered, at their savings. No award or edit of the tender makes it cover more.
-- A figure's total, its difference from yours and the other lots that change are exactly those of its award. Totals are compared exactly when the two have as many lots.
-- The award as a whole is flagged exactly when it keeps every limit, the best award found without locks to firms awards as many lots for less, and you have no reason that covers these holders and that much saving. That the page records the saving that it showed you is only tested.
+- Where a note gives the best award for a passed-over bid (its figure), the total, the difference from yours and the other lots that change are exactly that award's. The difference is given exactly when it has the same number of lots as yours.
+- The award as a whole asks for your reason exactly when it keeps every limit, and the suggestion without your locks to firms awards the same number of lots for less. It's flagged until your reason covers these holders and that much saving. **An award with no flag may still not be the cheapest.** There's no flag while the search is running, when the suggestion awards more lots than you do, or when only a figure found the saving.
 
 ### Checked on every call
 
-- A suggestion has no disqualified bid, and breaks no limit and no lock. A figure's award has no disqualified bid, breaks no limit, gives that bid the lot and leaves open what's kept open. The search itself isn't proved, but it's proved that no answer gets past the check otherwise.
-- A saved tender is checked as it's read, against the first rule under "The award", that its award keeps its locks, and each number's range. Names, blank reasons, unknown fields and the limit on overlaps are checked only in a file.
+- A suggestion has no disqualified bid, and breaks no limit and no lock. A figure's award has no disqualified bid, breaks no limit, gives that bid the lot and leaves open what's kept open. It's proved that no answer that fails this check is offered.
+- A saved tender is checked as it's read: it has to keep the first rule under "The award" and its own locks, with each number in range. Names, blank reasons, unknown fields and the limit on overlaps are checked only in a file.
 
 ### Only tested
 
@@ -121,6 +125,7 @@ These hold for every tender, of calls that return. Each proof stops at the value
 - The limit on overlaps, against a model on generated runs of edits, and that the summary owns up to an unfinished search.
 - That a file that the page saved within that limit opens again, and that a malformed one doesn't. Generated files are cut at every byte, and have each name misspelled and each number changed.
 - Telling whether two names are the same firm, which every cap relies on.
+- That the page records the saving that it showed you, when you give a reason for the award as a whole.
 - Pasting from a spreadsheet, undo, and everything that the screens show or do.
 
 ## The code
