@@ -54,3 +54,48 @@ Each of these was seen. They may be deliberate, but could hurt a buyer.
 7. **Is the limit on overlaps too low for large bundles?** On 51 lots, just three discounts, for all the lots and for each half, list 102 and are refused.
 8. **Is the browser's copy safe enough?** A browser that was killed 10 seconds after an award came back without it, and said nothing. A misspelled "disqualified" in that copy, which takes an edit by hand, lifts the disqualification.
 9. **Is 200 steps of Undo enough?** Older steps are dropped without a word.
+
+## 2027-01-08, a second review, of 7eabf43
+
+Two more bugs were found, one in entering a discount and one on paper. The code is the same as in the review above, so its bug stands too.
+
+### What was tried
+
+All of it was on the built page, in Chromium, with real keys and clicks.
+
+- 1,167 generated tenders of 11 to 16 lots and 2 to 8 firms, with overlapping discounts and every kind of limit, against a separate exact solver. All 1,052 searches that finished had the best award. Question 11 is about the rest.
+- 595 random steps of awarding, locking, pricing, disqualifying, renaming, removing, pasting and giving reasons. Undo and Redo retraced each one exactly, and all four screens read the same after a reload.
+- The discount dialog by keyboard, Ctrl+Z in fields and behind a dialog, and typing a reason in Japanese.
+- Coming back by the Back button, or to a frozen tab, after another tab's change. Thirty edits in a row during a long search, and losing the connection.
+- Reports printed to PDF on A4 and Letter, long and Arabic names, and odd titles as file names.
+- 254 lots with 30 firms, 1,000 with 5, and 20 with 150. Nothing failed, and a click took 2 to 7 seconds on a busy machine.
+
+### The bugs
+
+**1. A discount is saved without a lot that its dialog shows, so it's applied when it wasn't earned.**
+
+On the made-up example, press "Add discount" and choose Alder Works. Under "If it wins all of", type North Coast and Enter, Highlands and Enter, and River Valley and then Tab. Give 10 as the percent, and press Save. All three names are still in the field when you do, though River Valley's isn't shaded as the others are.
+
+- **What it did.** It saved "10% off North Coast and Highlands", with no warning, and applied it. The total fell to $1,043,291.40, and the table of costs gave $136,080.00 to pay for North Coast. The list of discounts does show the shorter offer, if she reads it back.
+- **The right answer.** Save all three lots, or refuse until the last is picked or erased. Dovetail holds River Valley, so Alder hasn't earned this discount, and the total stays at $1,051,308.10, as it does with Enter after the third name. The page is $8,016.70 short of what's owed.
+
+**2. A note that runs past the end of a page can be printed over itself.**
+
+Start a new tender, paste this, and award L1 to F12. Wait on Notes for the figures, and print on A4.
+
+    Lot	Units	F1	F2	F3	F4	F5	F6	F7	F8	F9	F10	F11	F12
+    L1	1	1000	1010	1020	1030	1040	1050	1060	1070	1080	1090	1100	1110
+
+- **What it did.** At the top of page 3, the last line of F10's figure is printed on top of "F11 bid", so the firm's name can't be read.
+- **The right answer.** Each line is printed clear of the next, as on screen. This is the record of why that firm lost.
+- **How often.** Only in a note that's longer than a page, which takes about ten passed-over bids, and then by where the break falls, so other fonts or margins may need another count. On Letter, a reason of 90 lines had the next note's rule printed through its last line.
+
+### For the owner to decide
+
+Each of these was seen. The numbers go on from the list above.
+
+10. **Should a lot's exact name pick that lot?** With North East listed before North, typing North and Enter in the discount dialog adds North East. The field does show what was added.
+11. **Is a search that's cut short good enough at this size?** Of the 115 that were, 13 missed the best award. Five left open a lot that could be awarded, one of them with just 12 lots. Seven cost under 0.5% more. One, whose prices were very far apart, cost 37% more, where README.md's trials saw 1.5%. The page warned each time.
+12. **Should Enter select the price that it moves down to?** Tab does, but after Enter, typing 200 over 950.00 gives "950.00200", which is refused. So a column of prices can't be retyped straight down.
+13. **Should a long title be shortened in the file's name?** With a title of 260 letters, or 215 Greek characters, "Save to a file" wrote nothing, and the page said nothing. That was in a browser with no window, and one with a window may ask for another name.
+14. **Does "no server" mean that it should open from a file?** The released index.html then says only "This page doesn't run from a file. Put it on a web server."
