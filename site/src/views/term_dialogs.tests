@@ -1,0 +1,65 @@
+import test_tabs { BrowserTab, css, open_tab }
+import ./opening { pick }
+
+with test_tabs
+
+const field = "If it wins all of"
+
+fn enter(tab: BrowserTab, text: Str) {
+  tab.type(field, text)
+  tab.press("enter")
+}
+
+fn chips(tab: BrowserTab) -> List<Text> {
+  tab.texts(css("dialog .chip")).map(chip => chip.replace(" ×", ""))
+}
+
+fn offers(tab: BrowserTab) -> List<Text> { tab.texts(css(".discounts .line p:first-child")) }
+
+fn unpicked(text: Str) -> Text {
+  "“{text}” hasn't been picked as a lot. Pick it from the list, or erase it."
+}
+
+fn start_discount(tab: BrowserTab, firm: Str) {
+  tab.click("Discounts and caps")
+  tab.click("Add discount")
+  tab.type("Bidder", firm)
+  tab.type("Percent off", "10")
+}
+
+test "a lot that's typed but not picked stops the save, until it's picked or erased" {
+  tab = open_tab("/")
+  start_discount(tab, "Alder Works")
+  for lot in ["North Coast", "Highlands"] { enter(tab, lot) }
+  tab.type(field, "River Valley")
+  tab.press("tab")
+  saved = tab.stored(:local, "dossier")
+  tab.click("Save")
+  expect tab.texts(css("dialog .alert")) == [unpicked("River Valley")]
+  expect tab.stored(:local, "dossier") == saved
+  expect chips(tab) == ["North Coast", "Highlands"]
+  expect tab.value(field) == "River Valley" and tab.value("Percent off") == "10"
+
+  is_picked = each(true, false)
+  if is_picked { pick(tab, "River Valley") } else { tab.type(field, "") }
+  tab.click("Save")
+  (lots, total) = if is_picked {
+    ("North Coast, Highlands and River Valley", "$1,051,308.10")
+  } else {
+    ("North Coast and Highlands", "$1,043,291.40")
+  }
+
+  expect offers(tab)[4..] == ["Alder Works: 10% off {lots}"]
+  tab.click("Award")
+  expect tab.texts(css("#total")) == [total]
+}
+
+test "so does a name that's no lot's when a discount is edited, though it can still be removed" {
+  tab = open_tab("/")
+  tab.click("Discounts and caps")
+  tab.click("Edit 2% off Capital and River Valley")
+  enter(tab, "Atlantis")
+  expect tab.texts(css("dialog .alert")) == [unpicked("Atlantis")]
+  tab.click("Remove discount")
+  expect offers(tab).size == 3
+}
