@@ -1,5 +1,8 @@
+import random
 import test_tabs { BrowserTab, css, open_tab }
-import ./opening { pick }
+import ../rules/fixtures { small_tender }
+import ../rules/phrases { listed }
+import ./opening { open_with, pick }
 
 with test_tabs
 
@@ -62,4 +65,49 @@ test "so does a name that's no lot's when a discount is edited, though it can st
   expect tab.texts(css("dialog .alert")) == [unpicked("Atlantis")]
   tab.click("Remove discount")
   expect offers(tab).size == 3
+}
+
+const typings: List<Text> = ["North", "south", "Ea", "th", "Atlantis", " East ", "  ", "\u{A0}", ""]
+
+// Does one thing in the field of lots, as a person might.
+fn fumble(tab: BrowserTab, edit dice: random.Rng) {
+  text = typings[dice.below(typings.size)]
+  match dice.below(8) {
+    0 => tab.type(field, text)
+    1 => tab.paste(field, text)
+    2 => tab.press_in(field, ["tab", "enter", "down", "backspace"][dice.below(4)])
+    3 => if chips(tab).first() is some(lot) { tab.click("Remove: {lot}") }
+    4 => if tab.attribute(field, "aria-expanded") == "true" { tab.press_in(field, "escape") }
+    else => enter(tab, text)
+  }
+}
+
+test "whatever is done in its field, a discount is saved with just the lots shown, or is kept open" {
+  set_time_limit(120s)
+  var dice = random.new(each(1, 2, 3))
+  tab = open_with(small_tender())
+  tab.click("Discounts and caps")
+  for _ in 0..8 {
+    before = offers(tab)
+    tab.click("Add discount")
+    tab.type("Bidder", "Oak")
+    for lot in ["North", "South", "East"] {
+      if dice.below(4) > 0 { pick(tab, lot) }
+    }
+
+    for _ in 0..1 + dice.below(4) { fumble(tab, edit dice) }
+    tab.focus("Percent off")
+    tab.type("Percent off", "10")
+    (shown, text) = (chips(tab), tab.value(field))
+    tab.click("Save")
+    if text.is_blank() and shown.size >= 2 {
+      lots = small_tender().lots.values().map(lot => lot.name).filter(name => shown.has(name))
+      expect offers(tab) == before + ["Oak: 10% off {listed(lots)}"]
+    } else {
+      expect offers(tab) == before
+      expect chips(tab) == shown and tab.value(field) == text
+      expect text.is_blank() or tab.has_text(css("dialog .alert"), "hasn't been picked")
+      tab.click("Cancel")
+    }
+  }
 }
