@@ -9,9 +9,11 @@ import ./typed { refusal }
 
 pub type OfferKind = percent | amount
 
+// `unpicked` is the text that's still in the field of lots.
 pub data BundleForm {
   firm: FirmId? = none,
   lots: List<LotId> = [],
+  unpicked: Text = "",
   kind: OfferKind = :percent,
   size: Text = "",
 }
@@ -25,6 +27,10 @@ pub fn BundleForm.new(bundle: Bundle) -> BundleForm {
 }
 
 pub fn save_bundle(edit tender: Tender, id: BundleId?, entered: BundleForm) {
+  if typed.optional_words(entered.unpicked) is some(text) {
+    fail refusal("“{text}” hasn't been picked as a lot. Pick it from the list, or erase it.")
+  }
+
   firm = entered.firm else fail refusal("Choose the bidder that offers this discount.")
   if entered.lots.size < 2 { fail refusal("Choose at least two lots.") }
   if has_repeats(entered.lots) { fail refusal("Choose each lot only once.") }

@@ -23,7 +23,7 @@ pub view BundleDialog(id: BundleId?, on.close) {
         for firm, bidder in desk.tender.firms { <option value="{Int(firm)}">{bidder.name}</option> }
       </select>
     </label>
-    <LotPicker lots={edit @entered.lots}/>
+    <LotPicker lots={edit @entered.lots} search={edit @entered.unpicked}/>
     <label>
       "Kind of discount"
       <select value={edit @entered.kind}>
@@ -48,8 +48,7 @@ pub view BundleDialog(id: BundleId?, on.close) {
   </FormDialog>
 }
 
-view LotPicker(edit lots: List<LotId>) {
-  var search = ""
+view LotPicker(edit lots: List<LotId>, edit search: Text) {
   live matches =
     desk.tender.lots.keys().filter(id => text_search.contains(desk.tender.lots[id].name, @search))
 
