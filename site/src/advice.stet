@@ -2,10 +2,11 @@
 // answer is kept with its question, so an outdated one is never offered.
 import worker
 import ./desk
-import ./notes/figures { Figures, priced_bids }
-import ./rules/locks { Locks }
+import ./notes/figures { priced_bids }
+import ./rules/locks { Locks, left_open }
 import ./rules/tender { LotId, Tender }
-import ./search/figure { Basis, figure_for }
+import ./search/figure { Basis, Figures, figure_for }
+import ./search/known { best_known }
 import ./search/suggestion { Outcome, Suggestion, best_keeping, suggest }
 
 var latest_benchmark: (Tender, List<LotId>, Suggestion)? = none
@@ -13,24 +14,38 @@ var latest_locked: (Tender, Locks, Outcome)? = none
 var latest_basis: Basis? = none
 var latest_figures = Figures()
 
-// The best award that leaves open what the buyer keeps open. The report compares hers with this.
-pub live benchmark: Suggestion? = if @latest_benchmark is some((tender, kept_open, found))
+live searched_free: Outcome? = if @latest_benchmark is some((tender, kept_open, found))
     and tender == desk.tender
     and kept_open == desk.kept_open {
-  found
+  Outcome { award: found.award, is_finished: found.is_cheapest }
 } else {
   none
 }
 
-// The best award that keeps every lock. With none to a firm, that's the benchmark.
-pub live suggestion: Outcome? = if not desk.has_firm_locks {
-  @benchmark.map(it => Outcome { award: it.award, is_finished: it.is_cheapest })
-} else if @latest_locked is some((tender, locks, found))
+live searched_locked: Outcome? = if @latest_locked is some((tender, locks, found))
     and tender == desk.tender
     and locks == desk.locks {
   found
 } else {
   none
+}
+
+live best_free =
+  @searched_free.map(it => best_known(desk.tender, left_open(desk.kept_open), it, @figures_in))
+
+// The best award found that leaves open what the buyer keeps open. The report compares hers with
+// this.
+pub live benchmark: Suggestion? = if @best_free is some(found) and found.award is some(award) {
+  Suggestion { award, is_cheapest: found.is_finished }
+} else {
+  none
+}
+
+// The best award found that keeps every lock. With none to a firm, that's the benchmark.
+pub live suggestion: Outcome? = if desk.has_firm_locks {
+  @searched_locked.map(it => best_known(desk.tender, desk.locks, it, @figures_in))
+} else {
+  @best_free
 }
 
 pub live basis = Basis { tender: desk.tender, award: desk.award, kept_open: desk.kept_open }

@@ -5,9 +5,6 @@ import ../rules/tender { FirmId, LotId, Tender }
 import ../search/figure { Alternative, Basis, Figure }
 import ./note { draft }
 
-// A bid that's missing here is still being worked out.
-pub type Figures = Map<(LotId, FirmId), Figure>
-
 const most_lots_named = 4
 
 // The bids that get a figure, in the report's order.

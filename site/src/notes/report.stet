@@ -10,11 +10,11 @@ import ../rules/reasons { has_unexplained, passed_over }
 import ../rules/standing { obstacle }
 import ../rules/tender { Award, Bundle, LotId, Tender }
 import ../rules/writing { is_visible }
-import ../search/figure { Basis }
+import ../search/figure { Basis, Figures }
 import ../search/suggestion { Suggestion }
 import ../search/verdict { compare, known_saving }
 import ./cost_table { cost_heading, cost_rows }
-import ./figures { Figures, figure_words }
+import ./figures { figure_words }
 import ./note { Note, draft }
 
 pub table Status | label: Str {

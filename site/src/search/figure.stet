@@ -16,6 +16,11 @@ pub data Alternative { award: Award, total: Int, extra: Int?, changed: List<LotI
 // With no alternative, there is none, or else none was found before the search was cut short.
 pub data Figure { best: Alternative?, is_finished: Bool }
 
+pub spec fn Figure.gives(self, given: Alternative) -> Bool { identical(@best, some(given)) }
+
+// A bid that's missing here is still being worked out.
+pub type Figures = Map<(LotId, FirmId), Figure>
+
 pub fn figure_for(basis: Basis, lot: LotId, firm: FirmId, max_steps: Int = usual_steps) -> Figure {
   require not basis.kept_open.has(lot)
   claim if result.best is some(it) {
@@ -41,7 +46,7 @@ pub fn figure_for(basis: Basis, lot: LotId, firm: FirmId, max_steps: Int = usual
   Figure { best: best.map(award => alternative(basis, lot, award)), is_finished: found.is_finished }
 }
 
-fn is_better(tender: Tender, a: Award, b: Award) -> Bool {
+pub fn is_better(tender: Tender, a: Award, b: Award) -> Bool {
   a.size > b.size or (a.size == b.size and total(tender, a) < total(tender, b))
 }
 
