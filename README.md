@@ -37,7 +37,9 @@ A file isn't opened if it's damaged, has a field that the page doesn't know, or 
 
 **A lot's reason covers the bids that no rule or price answered when you last edited or confirmed it,** each up to what moving the lot to it would then have saved. While there's any other such bid, or one that would save more, the lot shows "Confirm your reason", on screen and in every report, and isn't counted as explained. Edit your words, or press Confirm. A bid that's withdrawn and entered again is a new bid, and an older tender's reasons cover nothing until they're confirmed. "Breaks a limit" is shown ahead of any other status.
 
-**Whenever the summary says that another award costs less, it asks for your reason for the award as a whole,** and is flagged "Needs a reason" until you give one. It's flagged "Confirm your reason" if any lot's holder differs, or the saving is larger, than when you last edited or confirmed it. This changes no lot's status. While the search is running no saving is known, so the summary says just that a better award may exist, and an edit made then covers none. If the reason isn't needed and was written for other holders, your words stay in their field but are left out of the report.
+**When a figure's award is better than the suggestion, with more lots or as many for less, it counts as if the search had found it.** The panel offers the best such award that keeps all your locks, as only the best found. The summary compares yours with the best of them, whatever your locks to firms. Under such a lock, the panel also weighs the award that the search found without it, and each move of one lot that a note prices. It doesn't say that no cheaper award was found until every figure is in, and until then says that it's still looking. With a lot locked to a firm, it then speaks only of awards that keep your locks. Such an award is forgotten when the figures start again.
+
+**Whenever the summary says that another award costs less, it asks for your reason for the award as a whole,** and is flagged "Needs a reason" until you give one. It's flagged "Confirm your reason" if any lot's holder differs, or the saving is larger, than when you last edited or confirmed it. This changes no lot's status. While the search is running no saving is known, so the summary says just that a better award may exist, and an edit made then covers none. Nor does an edit cover a larger saving that a figure finds later. If the reason isn't needed and was written for other holders, your words stay in their field but are left out of the report.
 
 **A lot can be locked, to its present holder or open if it has none.** Clicking a bid, "Clear the award" and "Use this award" leave it alone, and its prices can still be corrected. If its winning bid is disqualified or goes, the lot opens, the lock ends and the page says so. Reinstating the bid restores neither. Locks are undone and saved like any other change, and an older tender has none.
 
@@ -45,7 +47,7 @@ A file isn't opened if it's damaged, has a field that the page doesn't know, or 
 
 **A lock to a firm is your choice, and no rule of the tender,** so the report ignores it. **A lot that's locked open is one that you aren't buying.** It stays open in every award that's compared with yours, and its note and the summary say so.
 
-**Each valid bid that an awarded lot's note answers gets a figure: the best award that gives it the lot,** with the other lots free to move, unless they're kept open. With as many lots as yours, that's its total and the difference from yours. Otherwise it's just the number of lots. Up to four other lots that would change are named, and more are counted. The figures change no status, and nothing that a reason covers. They're worked out one by one, and until then each says so, on screen and in every report. They start again when the tender, a holder or the lots kept open change, but not for a reason or a lock to a firm. A search that was cut short gives only the best found, or none found. In a tie, or after such a search, moving just that lot is used if it's lawful and no worse.
+**Each valid bid that an awarded lot's note answers gets a figure: the best award that gives it the lot,** with the other lots free to move, unless they're kept open. With as many lots as yours, that's its total and the difference from yours. Otherwise it's just the number of lots. Up to four other lots that would change are named, and more are counted. The figures change no lot's status, and nothing that a lot's reason covers. They're worked out one by one, and until then each says so, on screen and in every report. They start again when the tender, a holder or the lots kept open change, but not for a reason or a lock to a firm. A search that was cut short gives only the best found, or none found. In a tie, or after such a search, moving just that lot is used if it's lawful and no worse.
 
 **A fixed discount that's more than its firm's bids for its lots is set aside,** whoever holds them, until the figures fit again. It counts in nothing and blocks no other discount, and the summary names it. A bundle that lacks a valid bid says that instead.
 
@@ -93,6 +95,7 @@ These hold for every tender, with three gaps that they share:
 - Typing or pasting prices never lifts a disqualification. But a name that's spelled differently is a new firm, which isn't disqualified.
 - Awarding or reopening lots changes no bid and none of your reasons. When you remove a lot, a firm or a bid, only the bids, bundles and reasons that refer to it go with it.
 - Your award is called the cheapest exactly when it keeps every limit, and has as many lots and the same total as the suggestion, whose search finished.
+- No figure that's in, and that keeps your locks, has a better award than the suggestion. So yours is never judged unbeaten, or the cheapest, while such a figure has as many lots for less. A suggestion that comes from a figure is better than the search's own, and is only the best found. That the panel waits for every figure is only tested.
 
 **Locks**
 
@@ -109,7 +112,7 @@ These hold for every tender, with three gaps that they share:
 - A lot is "Explained" exactly when its holder keeps its limits, and each bid in its note is either ruled out by a rule or price, or covered by your reason for at least what it would save. So a lawful saving from moving that one lot always calls for your reason. A lot can be "Explained" even though swapping it with another would save. Telling a reason from a blank is only tested.
 - Editing or confirming a lot's reason makes it cover just the bids that are then unanswered, at their savings. No award or edit of the tender makes it cover more.
 - Where a note gives the best award for a passed-over bid (its figure), the total, the difference from yours and the other lots that change are exactly that award's. The difference is given exactly when it has the same number of lots as yours.
-- The award as a whole asks for your reason exactly when it keeps every limit, and the suggestion without your locks to firms awards the same number of lots for less. It's flagged until your reason covers these holders and that much saving. **An award with no flag may still not be the cheapest.** There's no flag while the search is running, when the suggestion awards more lots than you do, or when only a figure found the saving.
+- The award as a whole asks for your reason exactly when it keeps every limit, and the suggestion without your locks to firms awards the same number of lots for less. It's flagged until your reason covers these holders and that much saving. **An award with no flag may still not be the cheapest.** There's no flag while the search is running, before the figure that finds the saving is in, or when the suggestion awards more lots than you do.
 
 ### Checked on every call
 
@@ -140,7 +143,7 @@ These hold for every tender, with three gaps that they share:
 | In site/src | |
 |-|-|
 | rules/ | The tender, its pricing, each lot's cost, its limits and reasons, and the claims about them |
-| search/ | The suggested award, and each passed-over bid's figure |
+| search/ | The suggested award, each passed-over bid's figure, and the best that any of them found |
 | notes/ | The wording of the notes, the table of costs and the report, and each lot's status |
 | entry/ | Reading what's typed, pasted or opened |
 | desk.stet, advice.stet | The page's state |

@@ -6,13 +6,14 @@ import ./notes/figures { priced_bids }
 import ./rules/locks { Locks, left_open }
 import ./rules/tender { LotId, Tender }
 import ./search/figure { Basis, Figures, figure_for }
-import ./search/known { best_known }
+import ./search/known { best_known, improved }
 import ./search/suggestion { Outcome, Suggestion, best_keeping, suggest }
 
 var latest_benchmark: (Tender, List<LotId>, Suggestion)? = none
 var latest_locked: (Tender, Locks, Outcome)? = none
 var latest_basis: Basis? = none
 var latest_figures = Figures()
+var has_every_figure = false
 
 live searched_free: Outcome? = if @latest_benchmark is some((tender, kept_open, found))
     and tender == desk.tender
@@ -22,10 +23,11 @@ live searched_free: Outcome? = if @latest_benchmark is some((tender, kept_open, 
   none
 }
 
+// Where both searches were cut short, the one without the locks may have done better within them.
 live searched_locked: Outcome? = if @latest_locked is some((tender, locks, found))
     and tender == desk.tender
     and locks == desk.locks {
-  found
+  improved(tender, locks, found, @searched_free?.award)
 } else {
   none
 }
@@ -54,6 +56,9 @@ live has_same_basis = @latest_basis == @basis
 // The passed-over bids' figures that are in so far.
 pub live figures_in: Figures = if @has_same_basis { @latest_figures } else { Figures() }
 
+// A search that hasn't answered yet may still find a better award than the suggestion.
+pub live is_looking = @searched_free is none or not (@has_same_basis and @has_every_figure)
+
 task keep_benchmark {
   restart on desk.tender, desk.kept_open
 
@@ -76,11 +81,16 @@ task keep_figures {
   restart on @basis
 
   asked = copy @basis
-  if not @has_same_basis { (@latest_basis, @latest_figures) = (asked, Figures()) }
+  if not @has_same_basis {
+    (@latest_basis, @latest_figures, @has_every_figure) = (asked, Figures(), false)
+  }
+
   bids = await worker.run(() => priced_bids(asked)) else priced_bids(asked)
   for (lot, firm) in bids {
     if @latest_figures.has((lot, firm)) { continue }
     found = await worker.run(() => figure_for(asked, lot, firm)) else figure_for(asked, lot, firm)
     @latest_figures[(lot, firm)] = found
   }
+
+  @has_every_figure = true
 }

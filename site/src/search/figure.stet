@@ -14,40 +14,46 @@ pub data Basis { tender: Tender, award: Award, kept_open: List<LotId> = [] }
 pub data Alternative { award: Award, total: Int, extra: Int?, changed: List<LotId> }
 
 // With no alternative, there is none, or else none was found before the search was cut short.
-pub data Figure { best: Alternative?, is_finished: Bool }
+// `direct` moves just this lot, if that's lawful. It may keep a lock that the best one breaks.
+pub data Figure { best: Alternative?, direct: Alternative? = none, is_finished: Bool }
 
-pub spec fn Figure.gives(self, given: Alternative) -> Bool { identical(@best, some(given)) }
+pub spec fn Figure.gives(self, given: Alternative) -> Bool {
+  identical(@best, some(given)) or identical(@direct, some(given))
+}
 
 // A bid that's missing here is still being worked out.
 pub type Figures = Map<(LotId, FirmId), Figure>
 
 pub fn figure_for(basis: Basis, lot: LotId, firm: FirmId, max_steps: Int = usual_steps) -> Figure {
   require not basis.kept_open.has(lot)
-  claim if result.best is some(it) {
-    it.award.get(lot) == firm
-      and is_valid(basis.tender, it.award)
-      and all_keep_limits(basis.tender, it.award)
-      and (every open in basis.kept_open { not it.award.has(open) })
-      and is_exact(basis, lot, it)
+  claim every it: Alternative {
+    if result.gives(it) {
+      it.award.get(lot) == firm
+        and is_valid(basis.tender, it.award)
+        and all_keep_limits(basis.tender, it.award)
+        and (every open in basis.kept_open { not it.award.has(open) })
+        and is_exact(basis, lot, it)
+    }
   }
 
   var locks = left_open(basis.kept_open)
   locks[lot] = firm
   found = best_keeping(basis.tender, locks, max_steps: max_steps)
-  var best = found.award
+  var best = found.award.map(award => alternative(basis, lot, award))
 
   // The note prices this one move too, so even a search that was cut short mustn't do worse.
-  direct = moved(basis.award, lot, firm)
-  if is_allowed(basis.tender, locks, direct)
-      and not (best is some(other) and is_better(basis.tender, other, direct)) {
-    best = direct
+  one_move = moved(basis.award, lot, firm)
+  if not is_allowed(basis.tender, locks, one_move) {
+    return Figure { best, is_finished: found.is_finished }
   }
 
-  Figure { best: best.map(award => alternative(basis, lot, award)), is_finished: found.is_finished }
+  direct = alternative(basis, lot, one_move)
+  if not (best is some(other) and other.beats(direct)) { best = direct }
+  Figure { best, direct, is_finished: found.is_finished }
 }
 
-pub fn is_better(tender: Tender, a: Award, b: Award) -> Bool {
-  a.size > b.size or (a.size == b.size and total(tender, a) < total(tender, b))
+pub fn Alternative.beats(self, other: Alternative) -> Bool {
+  @award.size > other.award.size or (@award.size == other.award.size and @total < other.total)
 }
 
 fn alternative(basis: Basis, lot: LotId, award: Award) -> Alternative {

@@ -2,7 +2,7 @@
 import ../rules/locks { Locks, keeps_locks }
 import ../rules/pricing { total }
 import ../rules/tender { Award, Tender }
-import ./figure { Alternative, Figures, is_better }
+import ./figure { Alternative, Figures }
 import ./suggestion { Outcome, Suggestion }
 import ./verdict { compare }
 
@@ -16,7 +16,56 @@ pub fn best_known(tender: Tender, locks: Locks, searched: Outcome, figures: Figu
     }
   }
 
+  // It's the search's own answer, or else a better one from a note, which is only the best found.
+  claim identical(result, searched)
+    or (not result.is_finished and any given: Alternative {
+      is_given(figures, given)
+        and is_gain(tender, locks, searched, given.award)
+        and identical(result.award, some(given.award))
+    })
+
+  improved(tender, locks, searched, best_given(figures, locks)?.award)
+}
+
+// Takes the other award in place of the search's, as if the search had found it, if it's a gain.
+pub fn improved(tender: Tender, locks: Locks, searched: Outcome, other: Award?) -> Outcome {
+  if other is some(award) and is_gain(tender, locks, searched, award) {
+    return Outcome { award, is_finished: false }
+  }
+
   searched
+}
+
+fn is_gain(tender: Tender, locks: Locks, searched: Outcome, award: Award) -> Bool {
+  if not keeps_locks(locks, award) { return false }
+  own = searched.award else return true
+  is_better(tender, award, own)
+}
+
+fn is_better(tender: Tender, a: Award, b: Award) -> Bool {
+  a.size > b.size or (a.size == b.size and total(tender, a) < total(tender, b))
+}
+
+// This runs as each figure arrives, so it goes by the totals that they came with.
+fn best_given(figures: Figures, locks: Locks) -> Alternative? {
+  var best: Alternative? = none
+  for _, figure in figures {
+    invariant if best is some(it) { is_given(figures, it) and keeps_locks(locks, it.award) }
+    invariant every bid, done in figures {
+      _rest.has(bid) or not (outranks(done.best, best, locks) or outranks(done.direct, best, locks))
+    }
+
+    if outranks(figure.direct, best, locks) { best = figure.direct }
+    if outranks(figure.best, best, locks) { best = figure.best }
+  }
+
+  best
+}
+
+fn outranks(given: Alternative?, best: Alternative?, locks: Locks) -> Bool {
+  given is some(it)
+    and (if best is some(other) { it.beats(other) } else { true })
+    and keeps_locks(locks, it.award)
 }
 
 // The buyer is never told that nothing cheaper was found, or that there is nothing, while a note
@@ -34,12 +83,11 @@ pub proof fn denies_no_saving(
   require total(tender, given.award) < total(tender, mine)
 
   spec known = best_known(tender, locks, searched, figures)
-  claim known.award is some(award)
-    and compare(tender, mine, Suggestion { award, is_cheapest: known.is_finished }) is :costs_more(
-      _
-    )
-      | :leaves_lots_open
-      | :breaks_rules
+  claim known.award is not none
+  claim if known.award is some(award) {
+    verdict = compare(tender, mine, Suggestion { award, is_cheapest: known.is_finished })
+    verdict is not :unbeaten and verdict is not :cheapest
+  }
 }
 
 pub spec fn is_given(figures: Figures, given: Alternative) -> Bool {

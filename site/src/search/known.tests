@@ -1,9 +1,34 @@
 import ../notes/figures { priced_bids }
-import ../rules/fixtures { random_award, random_locks, realistic_tender }
+import ../rules/fixtures {
+  ash, award_to, elm, north, oak, random_award, random_locks, realistic_tender, south, tender_of,
+}
 import ../rules/limits { breaches }
 import ../rules/moves { moved }
 import ./figure { Basis, figure_for }
 import ./suggestion { best_keeping }
+
+// The buyer has given both lots to Ash, and locked South. Each lot could go elsewhere for less.
+fn dear() -> (Basis, Locks) {
+  tender = tender_of([(north, ash, 100), (south, ash, 100), (north, elm, 90), (south, oak, 80)])
+  (Basis { tender, award: award_to([ash, ash]) }, Map.of([south], lot => (lot, some(ash))))
+}
+
+test "a note's one move is offered where its figure's award would break a lock" {
+  (basis, locks) = dear()
+  figures = Map.of([north], lot => ((lot, elm), figure_for(basis, lot, elm)))
+  expect figures[(north, elm)].best?.award == award_to([elm, oak])
+  searched = Outcome { award: each(some(basis.award), none), is_finished: false }
+  expect best_known(basis.tender, locks, searched, figures)
+    == Outcome { award: award_to([elm, ash]), is_finished: false }
+}
+
+test "another search's award is taken just if it keeps the locks and is better" {
+  (basis, locks) = dear()
+  searched = Outcome { award: basis.award, is_finished: false }
+  expect improved(basis.tender, locks, searched, award_to([elm, ash])).award == award_to([elm, ash])
+  expect improved(basis.tender, locks, searched, award_to([each(some(elm), none), oak])) == searched
+  expect improved(basis.tender, locks, searched, award_to([none, ash])) == searched
+}
 
 // A few steps cut a small tender's searches short, as a million do a large one's.
 test "however early the searches stop, no award in a note beats the one that's offered" {

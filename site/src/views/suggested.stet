@@ -18,7 +18,7 @@ pub view Suggested() {
       } else if outcome.is_finished {
         <p>"No award keeps your locks within the rules."</p>
       } else if desk.breaches.is_empty() {
-        <p>"No cheaper award was found."</p>
+        <NoneCheaper/>
       } else {
         <p>"No award was found that keeps your locks within the rules."</p>
       }
@@ -39,7 +39,7 @@ view Comparison(found: Suggestion) {
       "Yours is the cheapest award that keeps your locks."
     </p>
     :cheapest => <p class="saves">"Yours is the cheapest award that the rules allow."</p>
-    :unbeaten => <p>"No cheaper award was found."</p>
+    :unbeaten => <NoneCheaper/>
     :costs_more(extra) => {
       <p>
         "You could pay "
@@ -57,6 +57,16 @@ view Comparison(found: Suggestion) {
       </p>
       <Steps found={found}/>
     }
+  }
+}
+
+view NoneCheaper() {
+  award = if desk.has_firm_locks { "award that keeps your locks" } else { "award" }
+
+  if advice.is_looking {
+    <p class="muted">"The page is still looking for a cheaper {award}…"</p>
+  } else {
+    <p>"No cheaper {award} was found."</p>
   }
 }
 

@@ -1,6 +1,6 @@
 import test_tabs { css, wait }
 import ../rules/fixtures { ash, elm, north, oak, offer, realistic_tender, small_tender, south }
-import ./opening { open_with }
+import ./opening { open_with, take_steps }
 
 with test_tabs
 
@@ -49,15 +49,16 @@ test "the old suggestion goes as soon as its bid is disqualified" {
 }
 
 test "an award isn't called the cheapest if the search didn't finish" {
-  set_time_limit(120s)
+  set_time_limit(240s)
   var tender = realistic_tender(2, 16, 6)
   tender.caps.share = 12_00
   tab = open_with(tender)
   tab.click("Use this award")
-  expect tab.texts(css(".suggested p")) == [
-    "No cheaper award was found.",
-    "This tender is too large to search to the end, so a better award may exist.",
-  ]
+  warning = "This tender is too large to search to the end, so a better award may exist."
+  expect tab.texts(css(".suggested p"))
+    == ["The page is still looking for a cheaper award…", warning]
+  wait(1s)
+  expect tab.texts(css(".suggested p")) == ["No cheaper award was found.", warning]
   tab.click("Notes")
   tab.click("Download")
   summary = copy tab.downloads()[0].text().lines()[2]
@@ -65,4 +66,8 @@ test "an award isn't called the cheapest if the search didn't finish" {
     " in discounts. The search for the cheapest award was cut short, so a better award may exist."
   )
   expect tab.texts(css(".whole :is(.summary, .badge)")) == [summary]
+
+  take_steps(tab, ["Award", "Lock Lot 1"])
+  expect tab.texts(css(".suggested p"))
+    == ["No cheaper award that keeps your locks was found.", warning]
 }
