@@ -1,6 +1,6 @@
 import random
 import test_tabs { BrowserTab, css, open_tab }
-import ../rules/fixtures { small_tender }
+import ../rules/fixtures { ash, east, north, small_tender, south, tender_of }
 import ../rules/phrases { listed }
 import ./opening { open_with, pick }
 
@@ -110,4 +110,37 @@ test "whatever is done in its field, a discount is saved with just the lots show
       tab.click("Cancel")
     }
   }
+}
+
+// Ash holds North and South, and North East is listed before them.
+fn two_norths() -> BrowserTab {
+  var tender = tender_of([(east, ash, 100), (north, ash, 200), (south, ash, 300)])
+  tender.lots[east].name = "North East"
+  tab = open_with(tender, [ash, ash])
+  start_discount(tab, "Ash")
+  tab
+}
+
+test "a lot's whole name picks that lot, though a longer name is listed first" {
+  tab = two_norths()
+  for lot in [each("North", "north"), "South"] { enter(tab, lot) }
+  tab.click("Save")
+  expect offers(tab) == ["Ash: 10% off North and South"]
+  tab.click("Award")
+  expect tab.texts(css("#total")) == ["$450.00"]
+}
+
+test "part of a name picks the first lot that has it" {
+  tab = two_norths()
+  enter(tab, "Nor")
+  expect chips(tab) == ["North East"]
+}
+
+test "the name of a lot that's already picked picks no other, though the list still offers them" {
+  tab = two_norths()
+  pick(tab, "North")
+  enter(tab, "North")
+  expect chips(tab) == ["North"]
+  pick(tab, "North East")
+  expect chips(tab) == ["North", "North East"]
 }
