@@ -2,6 +2,7 @@ import random
 import test_tabs { BrowserTab, css, open_tab }
 import ../rules/fixtures { ash, east, north, small_tender, south, tender_of }
 import ../rules/phrases { listed }
+import ../rules/tender { Lot, LotId, Tender }
 import ./opening { open_with, pick }
 
 with test_tabs
@@ -143,4 +144,35 @@ test "the name of a lot that's already picked picks no other, though the list st
   expect chips(tab) == ["North"]
   pick(tab, "North East")
   expect chips(tab) == ["North", "North East"]
+}
+
+const near_names: List<Text> = [
+  "North", "North East", "Far North East", "Lot 1", "Lot 10", "Cafe", "Café", "Strasse",
+  "Grosse Strasse",
+]
+
+// The same name, as the page counts names.
+fn respelled(name: Str, edit dice: random.Rng) -> Text {
+  match dice.below(5) {
+    0 => name.upper_ascii()
+    1 => " {name.replace(" ", " \u{A0}")} "
+    2 => "{name.first_bytes(2)}\u{200B}{name.strip_prefix(name.first_bytes(2)) else ""}"
+    else => name
+  }
+}
+
+test "in any order and spelling, a whole name and Enter adds that lot once, and never another" {
+  set_time_limit(120s)
+  var dice = random.new(each(1, 2, 3)), names = near_names, tender = Tender {}
+  dice.shuffle(edit names)
+  for at, name in names { tender.lots[LotId(at + 1)] = Lot { name, units: 1 } }
+  tab = open_with(tender)
+  for label in ["Discounts and caps", "Add discount"] { tab.click(label) }
+  dice.shuffle(edit names)
+  for at, name in names {
+    for _ in 0..2 {
+      enter(tab, respelled(name, edit dice))
+      expect chips(tab) == names[..at + 1]
+    }
+  }
 }
