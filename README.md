@@ -19,7 +19,7 @@ It opens on a made-up example. **Tender → Start a new tender** begins your own
 
 The browser keeps one tender, and saves each change, though a browser that's killed can lose the last minute's. To keep more, save them as files. Undo goes back up to 200 steps, and lasts until the page is reloaded, or another tab makes a change. A dialog won't save if another tab has changed the tender since it opened.
 
-A discount is saved with exactly the lots that its dialog shows, or isn't saved. While the field of lots holds any text that you haven't picked, Save is refused until you pick it or erase it.
+A discount is saved with exactly the lots that its dialog shows, or isn't saved. While the field of lots holds any text that you haven't picked, Save is refused until you pick it or erase it. A lot's whole name and Enter picks that lot, or nothing if it's already picked. Part of a name and Enter picks the first lot in the list that has it.
 
 Disqualifying or withdrawing a winning bid opens its lot again. A bid that was itself disqualified has to be reinstated before it's withdrawn. Removing a lot removes every bundle that it's in. Amounts are written as 1,250.50, and a price is above zero and under ten billion. Typed or pasted names that differ only in case, in the kind or number of spaces or in hidden characters are the same name. "Oak Ltd" and "Oak Ltd." are two firms, with a cap each.
 

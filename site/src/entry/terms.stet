@@ -28,7 +28,7 @@ pub fn BundleForm.new(bundle: Bundle) -> BundleForm {
 
 pub fn save_bundle(edit tender: Tender, id: BundleId?, entered: BundleForm) {
   if typed.optional_words(entered.unpicked) is some(text) {
-    fail refusal("“{text}” hasn't been picked as a lot. Pick it from the list, or erase it.")
+    fail refusal("The field of lots still holds “{text}”. Pick it from the list, or erase it.")
   }
 
   firm = entered.firm else fail refusal("Choose the bidder that offers this discount.")

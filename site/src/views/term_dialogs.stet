@@ -2,6 +2,7 @@
 import text_search
 import widgets/combobox { MultiSelect, Option }
 import ../desk
+import ../entry/bids { lot_named }
 import ../entry/terms { BundleForm, CapsForm, save_bundle, save_caps }
 import ../rules/tender { BundleId, LotId }
 import ./form_dialog { FormDialog, editor }
@@ -49,15 +50,26 @@ pub view BundleDialog(id: BundleId?, on.close) {
 }
 
 view LotPicker(edit lots: List<LotId>, edit search: Text) {
-  live matches =
-    desk.tender.lots.keys().filter(id => text_search.contains(desk.tender.lots[id].name, @search))
+  live named = lot_named(desk.tender, @search)
+  live others = desk.tender.lots.keys()
+    .filter(id => @named != id and text_search.contains(desk.tender.lots[id].name, @search))
+
+  // Enter takes the first option, so a lot whose whole name is typed goes first. The list would
+  // leave out one that's already picked, so an option that adds nothing takes its place.
+  live first: List<Option> = match @named {
+    some(lot) if @lots.has(lot) => [
+      Option { value: "", label: "{desk.tender.lots[lot].name} (already picked)" },
+    ]
+    some(lot) => [lot].filter_map(it => option_for(it))
+    none => []
+  }
 
   <div class="stack picker">
     <label for="bundle-lots">"If it wins all of"</label>
     <MultiSelect
       id="bundle-lots"
       chosen={@lots.filter_map(lot => option_for(lot))}
-      options={@matches.filter_map(lot => option_for(lot))}
+      options={@first + @others.filter_map(lot => option_for(lot))}
       on.search={@search = value}
       on.change={@lots = value.filter_map(option => LotId(try option.value.to_int()))}
     />

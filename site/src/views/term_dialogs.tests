@@ -1,5 +1,5 @@
 import random
-import test_tabs { BrowserTab, css, open_tab }
+import test_tabs { BrowserTab, css, open_tab, role }
 import ../rules/fixtures { ash, east, north, small_tender, south, tender_of }
 import ../rules/phrases { listed }
 import ../rules/tender { Lot, LotId, Tender }
@@ -21,7 +21,7 @@ fn chips(tab: BrowserTab) -> List<Text> {
 fn offers(tab: BrowserTab) -> List<Text> { tab.texts(css(".discounts .line p:first-child")) }
 
 fn unpicked(text: Str) -> Text {
-  "“{text}” hasn't been picked as a lot. Pick it from the list, or erase it."
+  "The field of lots still holds “{text}”. Pick it from the list, or erase it."
 }
 
 fn start_discount(tab: BrowserTab, firm: Str) {
@@ -107,7 +107,7 @@ test "whatever is done in its field, a discount is saved with just the lots show
     } else {
       expect offers(tab) == before
       expect chips(tab) == shown and tab.value(field) == text
-      expect text.is_blank() or tab.has_text(css("dialog .alert"), "hasn't been picked")
+      expect text.is_blank() or tab.has_text(css("dialog .alert"), "still holds")
       tab.click("Cancel")
     }
   }
@@ -141,8 +141,10 @@ test "the name of a lot that's already picked picks no other, though the list st
   tab = two_norths()
   pick(tab, "North")
   enter(tab, "North")
-  expect chips(tab) == ["North"]
-  pick(tab, "North East")
+  expect chips(tab) == ["North"] and tab.value(field) == ""
+  tab.type(field, "North")
+  expect tab.texts(css("[role=listbox] [role=option]")) == ["North (already picked)", "North East"]
+  tab.click(role(:option, "North East"))
   expect chips(tab) == ["North", "North East"]
 }
 
