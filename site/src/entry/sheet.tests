@@ -1,5 +1,6 @@
-import ../rules/fixtures { elm, north, oak, small_tender }
-import ../rules/tender { Bid }
+import ../rules/fixtures { elm, north, oak, small_tender, south }
+import ../rules/tender { Bid, Firm, Lot }
+import ../search/suggestion { suggest }
 
 fn problem_with(pasted: Str) -> Text? {
   var tender = Tender {}
@@ -78,4 +79,75 @@ test "names that read the same are one lot or bidder, and others aren't" (
 
   // A dialog's field would drop a line break, and so run the words together.
   expect not tender.firms.any((_, firm) => firm.name.has('\n'))
+}
+
+table Mark     | text: Str | family: Int {
+  single       | "'"       | 1
+  left_single  | "‘"       | 1
+  right_single | "’"       | 1
+  double       | `"`       | 2
+  left_double  | "“"       | 2
+  right_double | "”"       | 2
+  backtick     | "`"       | 3
+  modifier     | "ʼ"       | 4
+  low_double   | "„"       | 5
+  nothing      | ""        | 6
+}
+
+// A sheet gives a meaning to some of these marks at the start of a cell, and before a sign.
+table Shape | before: Str | between: Str | after: Str {
+  inside    | "O"         | "Neil"       | "s"
+  leading   | ""          | "Acme"       | " Ltd"
+  around    | ""          | "Acme"       | ""
+  sign      | ""          | "@Home"      | ""
+}
+
+fn Shape.marked(self, first: Mark, second: Mark) -> Text {
+  "{@before}{first.text}{@between}{second.text}{@after}"
+}
+
+test "a pasted name is the same lot, and the same disqualified firm, just if its marks are of a kind" {
+  for shape in Shape.all {
+    for own in Mark.all {
+      for first in Mark.all {
+        for second in Mark.all {
+          is_same = first.family == own.family and second.family == own.family
+          expect_pasted(shape.marked(own, own), shape.marked(first, second), is_same)
+        }
+      }
+    }
+  }
+}
+
+fn expect_pasted(name: Str, pasted: Str, is_same: Bool) {
+  var tender = Tender {}
+  save_lot(edit tender, none, name, "1")
+  save_firm(edit tender, none, name, disqualified: "Debarred")
+  add_sheet(edit tender, "Lot\tUnits\t{pasted}\n{pasted}\t1\t5")
+  count = if is_same { 1 } else { 2 }
+  expect (name, pasted, tender.lots.size, tender.firms.size) == (name, pasted, count, count)
+  expect suggest(tender).award.is_empty() == is_same
+}
+
+test "where a tender has two spellings, a paste goes to the same one, or else to the first" {
+  var tender = Tender {}
+  for (lot, firm, name) in [(north, oak, "O'Neil"), (south, elm, "O’Neil")] {
+    tender.lots[lot] = Lot { name, units: 1 }
+    tender.firms[firm] = Firm { name }
+  }
+
+  (pasted, lot, firm) = each(
+    ("O'Neil", north, oak),
+    ("O’Neil", south, elm),
+    (" o’neil", south, elm),
+    ("O‘Neil", north, oak),
+  )
+
+  add_sheet(edit tender, "Lot\tUnits\t{pasted}\n{pasted}\t7\t5")
+  expect (tender.lots.size, tender.firms.size) == (2, 2)
+  expect tender.bid(lot, firm) == Bid { price: 5_00 } and tender.lots[lot].units == 7
+
+  // Neither can take the other's spelling, or the file wouldn't open again.
+  expect save_firm(edit tender, elm, "O'Neil") fails _
+  expect save_lot(edit tender, north, "O’Neil", "1") fails _
 }
