@@ -21,7 +21,9 @@ The browser keeps one tender, and saves each change, though a browser that's kil
 
 A discount is saved with exactly the lots that its dialog shows, or isn't saved. While the field of lots holds any text that you haven't picked, Save is refused until you pick it or erase it. A lot's whole name and Enter picks that lot, or nothing if it's already picked. Part of a name and Enter picks the first lot in the list that has it.
 
-Disqualifying or withdrawing a winning bid opens its lot again. A bid that was itself disqualified has to be reinstated before it's withdrawn. Removing a lot removes every bundle that it's in. Amounts are written as 1,250.50, and a price is above zero and under ten billion. Typed or pasted names that differ only in case, in the kind or number of spaces or in hidden characters are the same name. "Oak Ltd" and "Oak Ltd." are two firms, with a cap each.
+Disqualifying or withdrawing a winning bid opens its lot again. A bid that was itself disqualified has to be reinstated before it's withdrawn. Removing a lot removes every bundle that it's in. Amounts are written as 1,250.50, and a price is above zero and under ten billion.
+
+Typed or pasted names that differ only in case, in the kind or number of spaces or in hidden characters are the same name. In a name, ' ‘ ’ count as one character, and " “ ” as another. **No other spelling is guessed at.** "Oak Ltd" and "Oak Ltd." are two firms, with a cap each, and so are O'Neil and ONeil, or one that's written with another mark, such as ´ or «. A tender that already has both O'Neil and O’Neil still opens, and they stay two firms, each of which can be edited and has to be disqualified by itself. A paste goes to the one that's spelled the same, or else to the first. The same goes for lots.
 
 A file isn't opened if it's damaged, has a field that the page doesn't know, or has a blank or repeated name, or a disqualification with no reason. The browser's own copy is read leniently, so that another version of the page can read it: unknown fields are skipped, and names and blank reasons aren't checked.
 
@@ -92,7 +94,7 @@ These hold for every tender, with three gaps that they share:
 
 - No lot is ever held by a bid that's disqualified or missing. No bid, bundle, lock or reason of yours refers to something that isn't there, and no bundle lists a lot twice.
 - An award is flagged as breaking the rules exactly when some firm is over a limit. The notes of that firm's lots cite just the limits that it breaks, with the tender's figures. That the summary and the Award screen list the right firms and limits is only tested.
-- Typing or pasting prices never lifts a disqualification. But a name that's spelled differently is a new firm, which isn't disqualified.
+- Typing or pasting prices never lifts a disqualification. But a name that the page doesn't count as the same is a new firm, which isn't disqualified.
 - Awarding or reopening lots changes no bid and none of your reasons. When you remove a lot, a firm or a bid, only the bids, bundles and reasons that refer to it go with it.
 - Your award is called the cheapest exactly when it keeps every limit, and has as many lots and the same total as the suggestion, whose search finished.
 - No figure that's in, and that keeps your locks, has a better award than the suggestion. So yours is never judged unbeaten, or the cheapest, while such a figure has as many lots for less. A suggestion that comes from a figure is better than the search's own, and is only the best found. That the panel waits for every figure is only tested.
@@ -129,7 +131,7 @@ These hold for every tender, with three gaps that they share:
 - That a well-formed amount is accepted, and one such as 0,500 or ,500 isn't. A model judges every text of up to six characters from seven keys, and generated prices with one slip.
 - The limit on overlaps, against a model on generated runs of edits, and that the summary owns up to an unfinished search.
 - That a file that the page saved within that limit opens again, and that a malformed one doesn't. Generated files are cut at every byte, and have each name misspelled and each number changed.
-- Telling whether two names are the same firm, which every cap relies on.
+- Telling whether two names are the same firm, which every cap and disqualification relies on. Each apostrophe and quotation mark is tried against each other.
 - That the page records the saving that it showed you, when you give a reason for the award as a whole.
 - Pasting from a spreadsheet, undo, and everything that the screens show or do.
 

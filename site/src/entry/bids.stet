@@ -1,6 +1,6 @@
 // Entering lots, bidders and bids. An id that's none adds a new one.
 import ../rules/tender { Bid, Firm, FirmId, Lot, LotId, Tender }
-import ../rules/writing { read_alike }
+import ../rules/writing { find_name }
 import ./typed { refusal }
 
 pub fn save_lot(edit tender: Tender, id: LotId?, name: Str, units: Str) -> ignorable LotId {
@@ -70,11 +70,11 @@ pub fn disqualify(edit tender: Tender, lot: LotId, firm: FirmId, reason: Text?) 
 }
 
 pub fn lot_named(tender: Tender, name: Str) -> LotId? {
-  tender.lots.keys().first_where(id => read_alike(tender.lots[id].name, name))
+  tender.lots.keys()[try find_name(tender.lots.map((_, lot) => lot.name), name)]
 }
 
 pub fn firm_named(tender: Tender, name: Str) -> FirmId? {
-  tender.firms.keys().first_where(id => read_alike(tender.firms[id].name, name))
+  tender.firms.keys()[try find_name(tender.firms.map((_, firm) => firm.name), name)]
 }
 
 // A file may already use the highest number that there is.

@@ -112,7 +112,11 @@ test "a pasted name is the same lot, and the same disqualified firm, just if its
       for first in Mark.all {
         for second in Mark.all {
           is_same = first.family == own.family and second.family == own.family
-          expect_pasted(shape.marked(own, own), shape.marked(first, second), is_same)
+          (name, pasted) = (shape.marked(own, own), shape.marked(first, second))
+
+          // These two are how a spreadsheet itself may write the bare name.
+          is_escaped = own == :nothing and (pasted == "\"{name}\"" or pasted == "'@Home")
+          expect_pasted(name, pasted, is_same or is_escaped)
         }
       }
     }
@@ -125,7 +129,8 @@ fn expect_pasted(name: Str, pasted: Str, is_same: Bool) {
   save_firm(edit tender, none, name, disqualified: "Debarred")
   add_sheet(edit tender, "Lot\tUnits\t{pasted}\n{pasted}\t1\t5")
   count = if is_same { 1 } else { 2 }
-  expect (name, pasted, tender.lots.size, tender.firms.size) == (name, pasted, count, count)
+  expect "{name} {pasted} {tender.lots.size} {tender.firms.size}"
+    == "{name} {pasted} {count} {count}"
   expect suggest(tender).award.is_empty() == is_same
 }
 
@@ -150,4 +155,12 @@ test "where a tender has two spellings, a paste goes to the same one, or else to
   // Neither can take the other's spelling, or the file wouldn't open again.
   expect save_firm(edit tender, elm, "O'Neil") fails _
   expect save_lot(edit tender, north, "O’Neil", "1") fails _
+}
+
+test "the quotes that a spreadsheet puts around a cell are still no part of a name" {
+  var tender = small_tender()
+  save_firm(edit tender, elm, "“Elm”")
+  add_sheet(edit tender, ["Lot\tUnits", `"Oak"`, `"""Elm"""`].join("\t") + "\n\"North\"\t10\t1\t2")
+  expect (tender.lots.size, tender.firms.size) == (3, 3)
+  expect [oak, elm].map(firm => tender.firms[firm].bids[north].price) == [1_00, 2_00]
 }

@@ -49,6 +49,14 @@ test "a bidder can't be added under another apostrophe, but can under none" {
   expect saved(tab).firms.values().map(firm => firm.name) == ["O'Neil", "Elm", "ONeil"]
 }
 
+test "a discount's lot is found under another apostrophe, by all of its name or by part" {
+  tab = open_with(st_johns())
+  for label in ["Discounts and caps", "Add discount"] { tab.click(label) }
+  tab.type("If it wins all of", each("St John’s", "John‘"))
+  tab.press("enter")
+  expect tab.is_visible("Remove: St John's")
+}
+
 test "a tender with both spellings opens, from the browser or a file, and both can be edited" {
   var tender = st_johns()
   tender.firms[elm].name = "O’Neil"

@@ -5,6 +5,7 @@ import ../desk
 import ../entry/bids { lot_named }
 import ../entry/terms { BundleForm, CapsForm, save_bundle, save_caps }
 import ../rules/tender { BundleId, LotId }
+import ../rules/writing { straight_quotes }
 import ./form_dialog { FormDialog, editor }
 
 pub view BundleDialog(id: BundleId?, on.close) {
@@ -52,7 +53,7 @@ pub view BundleDialog(id: BundleId?, on.close) {
 view LotPicker(edit lots: List<LotId>, edit search: Text) {
   live named = lot_named(desk.tender, @search)
   live others = desk.tender.lots.keys()
-    .filter(id => @named != id and text_search.contains(desk.tender.lots[id].name, @search))
+    .filter(id => @named != id and has_part(desk.tender.lots[id].name, @search))
 
   // Enter takes the first option, so a lot whose whole name is typed goes first. The list would
   // leave out one that's already picked, so an option that adds nothing takes its place.
@@ -74,6 +75,10 @@ view LotPicker(edit lots: List<LotId>, edit search: Text) {
       on.change={@lots = value.filter_map(option => LotId(try option.value.to_int()))}
     />
   </div>
+}
+
+fn has_part(name: Str, part: Str) -> Bool {
+  text_search.contains(straight_quotes(name), straight_quotes(part))
 }
 
 fn option_for(lot: LotId) -> Option? {
