@@ -16,7 +16,7 @@ import tempfile
 import threading
 import time
 import zlib
-from collections import namedtuple
+from collections import Counter, namedtuple
 
 PAPER_INCHES = {"A4": (8.27, 11.69), "Letter": (8.5, 11)}
 
@@ -188,6 +188,25 @@ def long_reason(browser, url):
             yield f"{paper}: the rule above L2's note isn't below L1's reason"
 
 
+def any_page_end(browser, url):
+    """Each part of the report runs over a sheet, and each height of paper ends it somewhere else."""
+    prices = [range(1000, 1400, 10)] * 2
+    prices += [[1000 if firm == lot else 2000 for firm in range(40)] for lot in range(2, 30)]
+    wordy = "The firm has a depot nearby. " * 150
+    dossier = dossier_of(prices, [40, 14, *range(3, 31)], [reason_of(60), wordy, wordy])
+    dossier["award_remark"] = reason_of(50)
+    browser.open_notes(url, dossier)
+
+    # One sheet holds it all, so this has every word.
+    whole = Counter("".join(line.text for line in read_pdf(browser.print((8.27, 200)))[0]))
+    for tenths in range(60, 120, 4):
+        lines, rules = read_pdf(browser.print((8.27, tenths / 10)))
+        yield from (f"{tenths / 10} inches: {problem}" for problem in overprints(lines, rules))
+        shown = Counter("".join(line.text for line in lines if 0 < line.y < tenths * 7.2))
+        if whole - shown:
+            yield f"{tenths / 10} inches: some text is missing"
+
+
 class Site(http.server.SimpleHTTPRequestHandler):
     def log_message(self, *_):
         pass
@@ -202,7 +221,7 @@ def main():
     with tempfile.TemporaryDirectory(ignore_cleanup_errors=True) as profile:
         browser = Browser(profile)
         try:
-            checks = [twelve_bids, long_reason]
+            checks = [twelve_bids, long_reason, any_page_end]
             problems = [f"{check.__name__}, {it}" for check in checks for it in check(browser, url)]
         finally:
             browser.close()
