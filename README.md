@@ -133,13 +133,14 @@ These hold for every tender, with three gaps that they share:
 - That a file that the page saved within that limit opens again, and that a malformed one doesn't. Generated files are cut at every byte, and have each name misspelled and each number changed.
 - Telling whether two names are the same firm, which every cap and disqualification relies on. Each apostrophe and quotation mark is tried against each other.
 - That the page records the saving that it showed you, when you give a reason for the award as a whole.
+- That every printed line is clear of the next, wherever a page ends. A script prints the notes to PDF in Chromium, on A4, Letter and 15 other heights of paper, and reads back where each line fell.
 - Pasting from a spreadsheet, undo, and everything that the screens show or do.
 
 ## The code
 
     stet run --watch                  # serves the page, and needs Node 22.15 or later
     stet prove --thorough
-    stet test --thorough --scripts    # the page tests need Chromium
+    stet test --thorough --scripts    # the page tests need Chromium, and test/ needs Python too
     stet release                      # writes the site to site/dist
 
 | In site/src | |

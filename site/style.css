@@ -63,4 +63,6 @@ button:not(.plain, .ghost, .link, .primary, .danger, [role], .chip *, .toast *) 
 @media print {
   html, body { background: none; color-scheme: light }
   .no-print { display: none !important }
+  .page { display: block }
+  .page > main { padding-top: 1rem }
 }

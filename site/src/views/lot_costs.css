@@ -3,7 +3,10 @@ h3 { font-size: 1.15rem; break-after: avoid }
 .costs :global(th) { background: var(--sheet) }
 .costs :global(tbody tr:last-child), .costs :global(tbody tr:last-child td) { border-bottom: 0; font-weight: 650 }
 
-/* Paper can't scroll, so the names give way to the amounts. */
 @media print {
+  .costs { display: block; margin-top: 1.2rem }
+  h3 { padding-bottom: 0.4rem }
+
+  /* Paper can't scroll, so the names give way to the amounts. */
   .costs :global(td.wrap) { min-width: 4rem }
 }

@@ -25,4 +25,11 @@ textarea { width: 100%; max-width: none }
   .notes-screen { max-width: none }
   .report { padding: 0; border: 0 }
   .printed-reason { display: block }
+
+  /* Chromium can print a grid's rows over each other where a sheet ends, so paper has no grids. */
+  .notes-screen, .report, .whole, .note, ul { display: block }
+  .whole > * + * { padding-top: 0.6rem }
+  .note { margin-top: 1.2rem }
+  .note > * + * { padding-top: 0.4rem }
+  li + li { margin-top: 0.25rem }
 }
