@@ -4,10 +4,6 @@ An award table for a public purchase that's split into lots. It applies bundle d
 
 It runs in the browser, with no server. It's written in Stet, whose pages are experimental, and has only been tried in Chromium.
 
-## An open question
-
-**Which lot gets the odd cent of a discount?** Rounding each lot's share to the nearest cent can make or lose a cent, as with $10.00 off three equal bids. The page keeps the sum exact, by the rule below, so two equal bids can differ by a cent.
-
 ## Using it
 
 It opens on a made-up example. **Tender → Start a new tender** begins your own.
