@@ -93,7 +93,7 @@ These hold for every tender, with three gaps that they share:
 - Typing or pasting prices never lifts a disqualification. But a name that the page doesn't count as the same is a new firm, which isn't disqualified.
 - Awarding or reopening lots changes no bid and none of your reasons. When you remove a lot, a firm or a bid, only the bids, bundles and reasons that refer to it go with it.
 - Your award is called the cheapest exactly when it keeps every limit, and has as many lots and the same total as the suggestion, whose search finished.
-- No figure that's in, and that keeps your locks, has a better award than the suggestion. So yours is never judged unbeaten, or the cheapest, while such a figure has as many lots for less. A suggestion that comes from a figure is better than the search's own, and is only the best found. That the panel waits for every figure is only tested.
+- No figure that's in, and that keeps your locks, has a better award than the suggestion. So yours is never judged unbeaten, or the cheapest, while such a figure has as many lots for less. A suggestion that comes from a figure is better than the search's own, and is only the best found.
 
 **Locks**
 
@@ -122,6 +122,8 @@ These hold for every tender, with three gaps that they share:
 - That a search that finishes has found the best award. It's compared with trying every award for up to 5 lots, with a second model for up to 10 lots and 6 firms under each kind of limit, and with that model on six tenders of 16 lots. Both models use the proved prices and limits.
 - The same with locks, for up to 10 lots, and for each figure, for up to 5. That includes saying that there's no such award.
 - Which bids get a figure, its words, that the page gives each search the right locks, and that no outdated figure is shown.
+- That the panel and the summary are given every figure that's in, that the panel waits for the last before it says that nothing cheaper was found, and that it weighs the search without locks too.
+- That a discount is saved with just the lots that its dialog shows, on generated runs of keys, and that a lot's whole name picks no other, in generated orders and spellings.
 - The notes' words, names and figures, and the order of their points. A model that shares no code with them writes the same notes for thousands of generated tenders.
 - The rows of "What each lot costs", against that model, and that a firm's lots add up to its own payment. The screen, the printout, the copy and the download take their amounts from the same rows, and a test compares all four.
 - That a well-formed amount is accepted, and one such as 0,500 or ,500 isn't. A model judges every text of up to six characters from seven keys, and generated prices with one slip.
