@@ -1,6 +1,6 @@
 import test_tabs { BrowserTab, css, wait }
 import ../rules/fixtures { ash, elm, north, oak, offer, small_tender, south }
-import ./opening { open_with }
+import ./helpers { open_with }
 
 with test_tabs
 

@@ -2,7 +2,7 @@
 import test_tabs { BrowserTab, css, wait }
 import ../entry/sheet { add_sheet }
 import ../rules/tender { FirmId, Tender }
-import ./opening { open_with, take_steps }
+import ./helpers { download, flags, open_with, panel, take_steps }
 
 with test_tabs
 
@@ -41,10 +41,6 @@ fn overpaying(waiting: Duration) -> BrowserTab {
   )
 }
 
-fn panel(tab: BrowserTab) -> List<Text> { tab.texts(css(".suggested p")) }
-
-fn flags(tab: BrowserTab) -> List<Text> { tab.texts(css(".whole .badge")) }
-
 fn expect_flagged(tab: BrowserTab) {
   tab.click("Notes")
   expect tab.has_text(css(".summary"), saving) and flags(tab) == ["Needs a reason"]
@@ -66,9 +62,8 @@ test "a figure's cheaper award is offered, is never denied, and calls for a reas
   expect panel(tab)[..2] == [offer, "That's only the best found."]
 
   expect_flagged(tab)
-  tab.click("Download")
   summary = tab.texts(css(".summary"))[0]
-  expect tab.downloads()[0].text().contains("\n{summary} [Needs a reason]\n")
+  expect download(tab).contains("\n{summary} [Needs a reason]\n")
   tab.type("Your reason for the award as a whole", "Depots")
   expect flags(tab) == [] and tab.is_visible("Lots explained: 13 of 14")
 }

@@ -1,23 +1,15 @@
 import json
-import test_tabs { BrowserTab, css, open_tab }
+import test_tabs { css, open_tab }
 import ../rules/dossier { Dossier }
 import ../rules/fixtures { ash, every_pair, oak, paired_tender, row_pairs, small_tender }
 import ../rules/tender { Firm, FirmId }
-import ./opening { choose, open, open_with, pick }
+import ./helpers { add_discount, choose, open, open_with }
 
 with test_tabs
 
 fn too_many(lots: Int) -> Text {
   "Oak's overlapping discounts list {lots} lots, counting a lot once for each discount that it's in. "
     + "The limit for one firm is 100."
-}
-
-fn add_discount(tab: BrowserTab, firm: Str, lots: [Int]) {
-  tab.click("Add discount")
-  tab.type("Bidder", firm)
-  for lot in lots { pick(tab, "Lot {lot}") }
-  tab.type("Percent off", "5")
-  tab.click("Save")
 }
 
 test "a file with every pair of 24 lots is refused, and the open tender stays" {
@@ -32,9 +24,8 @@ test "a file with every pair of 24 lots is refused, and the open tender stays" {
 test "the dialog takes a discount that reaches the limit, and refuses the next" {
   set_time_limit(120s)
   tab = open_with(paired_tender(50, row_pairs(50)))
-  tab.click("Discounts and caps")
-  add_discount(tab, "Oak", [20, 30])
-  add_discount(tab, "Oak", [21, 31])
+  add_discount(tab, "Oak", "5", ["Lot 20", "Lot 30"])
+  add_discount(tab, "Oak", "5", ["Lot 21", "Lot 31"])
   expect tab.texts(css("dialog .alert")) == ["With this one, {too_many(102)}"]
   tab.click("Cancel")
   expect tab.count(css(".discounts .line")) == 50
@@ -60,8 +51,8 @@ test "a tender that the browser keeps may be beyond the limit, and loses nothing
   tab.click("Edit 2% off Lot 1 and Lot 2")
   tab.type("Percent off", "3")
   tab.click("Save")
-  add_discount(tab, "Elm", [2, 3])
-  add_discount(tab, "Oak", [2, 3, 4])
+  add_discount(tab, "Elm", "5", ["Lot 2", "Lot 3"])
+  add_discount(tab, "Oak", "5", ["Lot 2", "Lot 3", "Lot 4"])
   expect tab.texts(css("dialog .alert")) == ["With this one, {too_many(113)}"]
   tab.reload()
   expect tab.texts(css("#total")) == ["$1,078.00"] and tab.count(css(".standing")) == 56

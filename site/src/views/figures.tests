@@ -2,7 +2,7 @@ import test_tabs { BrowserTab, css, wait }
 import ../rules/fixtures {
   ash, capped_tender, crowded_tender, elm, north, oak, offer, south, tender_of,
 }
-import ./opening { correct, open_with, take_steps }
+import ./helpers { correct, download, open_with, take_steps }
 
 with test_tabs
 
@@ -10,11 +10,6 @@ const best_award = "The best award that gives it this lot"
 const pending = "{best_award} is being worked out."
 
 fn figures(tab: BrowserTab) -> List<Text> { tab.texts(css(".figure")) }
-
-fn download(tab: BrowserTab) -> Text {
-  tab.click("Download")
-  tab.downloads().last()?.text() else ""
-}
 
 test "a lock to a firm explains nothing, and changes nothing in the report, even for a moment" {
   tab = open_with(capped_tender(), [oak, elm])
@@ -103,9 +98,9 @@ test "a tender of 20 lots and 8 firms gets all 33 figures, and a lock agrees wit
   tab.click("Notes")
   expect figures(tab).size == 33
     and figures(tab).all(words => words.starts_with("{best_award} costs"))
-  expect point(tab, 4, "Firm 3")
+  expect point(tab, "Lot 4", "Firm 3")
     .ends_with("$21,819.00, which is $20.00 more than this award, with Lot 7 going to Firm 5.")
-  expect point(tab, 1, "Firm 1").ends_with(
+  expect point(tab, "Lot 1", "Firm 1").ends_with(
     "$21,836.00, which is $37.00 more than this award, with Lot 3 going to Firm 2, "
       + "Lot 4 going to Firm 7, Lot 17 going to Firm 3 and Lot 20 going to Firm 5."
   )
@@ -117,9 +112,12 @@ test "a tender of 20 lots and 8 firms gets all 33 figures, and a lock agrees wit
   ]
 }
 
-// The summary and the table of costs come before the first lot's note.
-fn point(tab: BrowserTab, lot: Int, firm: Str) -> Text {
-  tab.texts(css(".note:nth-of-type({lot + 2}) li", showing: "{firm} bid"))[0]
+// What the note under this lot's heading says of the firm's bid.
+fn point(tab: BrowserTab, lot: Str, firm: Str) -> Text {
+  points = tab.texts(css(".note li", showing: "{firm} bid"))
+  note = tab.texts(css(".note")).first_where(it => it.starts_with("{lot},"))
+    else panic("{lot} has no note")
+  points.first_where(it => note.contains(it)) else panic("{lot}'s note doesn't answer {firm}")
 }
 
 test "figures that arrive while she types don't take her focus, her words or her place" {

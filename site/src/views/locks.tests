@@ -1,13 +1,11 @@
 import test_tabs { BrowserTab, css, open_tab, wait }
 import ../rules/fixtures { ash, capped_tender, elm, oak, realistic_tender, rescued_tender, south }
-import ./opening { choose, open, open_with, take_steps }
+import ./helpers { download, open_elsewhere, open_with, panel, take_steps }
 
 with test_tabs
 
 const use = "Use this award"
 const no_award = "No award keeps your locks within the rules."
-
-fn panel(tab: BrowserTab) -> List<Text> { tab.texts(css(".suggested :is(p, li, button)")) }
 
 fn locks_cost(words: Str) -> Text {
   "Your locks cost {words}, against the best award with no lot locked to a firm."
@@ -45,9 +43,7 @@ test "locks outlast a reload and a saved file, and can be undone" {
   tab = open_with(capped_tender(), [oak])
   take_steps(tab, ["Lock North", "Lock South"])
   tab.reload()
-  choose(tab, "Save to a file")
-  other = open_tab("/", browser: "other")
-  open(other, tab.downloads()[0].body)
+  other = open_elsewhere(tab)
   for page in [tab, other] {
     expect holders(page) == ["Locked to Oak", "Locked open"]
     page.click("Lock North")
@@ -104,14 +100,14 @@ test "a lot that's locked open stays open in the award that the summary compares
     "North → Elm",
     use,
   ]
-  take_steps(tab, ["Use this award", "Notes", "Download"])
+  take_steps(tab, ["Use this award", "Notes"])
   expect tab.texts(css(".summary, .badge")) == [
     "This award covers 1 of 2 lots. It costs $90.00, after $0.00 in discounts. {kept} "
       + "With South left open, no award of as many lots keeps the rules and costs less.",
     "Explained",
     "Open",
   ]
-  text = tab.downloads()[0].text()
+  text = download(tab)
   expect text.contains("\n{tab.texts(css(".summary"))[0]}\n")
   expect text.contains("\nSouth, 10 units [Open]\nNot awarded. The buyer keeps this lot open.\n")
 }

@@ -3,7 +3,7 @@ import ../rules/fixtures {
   ash, bundled_tender, east, elm, north, oak, offer, paired_tender, row_pairs, south, tender_of,
 }
 import ../rules/tender { Tender }
-import ./opening { choose, correct, open_with, take_steps }
+import ./helpers { choose, correct, download, open_with, take_steps }
 
 with test_tabs
 
@@ -66,11 +66,11 @@ test "an open lot has no amounts, whether or not it's locked" {
     - East: Not awarded
     - Total: $150.00 less $30.00, $120.00 to pay
     """
-  for at, step in ["Award East to Elm", "Lock East"] {
+  for step in ["Award East to Elm", "Lock East"] {
     take_steps(tab, [step, "Notes"])
     expect rows(tab) == expected
-    take_steps(tab, ["Copy", "Download", "Award"])
-    text = tab.downloads()[at].text()
+    text = download(tab)
+    take_steps(tab, ["Copy", "Award"])
     expect text.contains("\n\n{lines}\n\n") and tab.copied() == text
   }
 
@@ -158,7 +158,7 @@ test "every row of a long table is shown, printed, copied and downloaded alike" 
   var tender = paired_tender(60, row_pairs(20))
   tender.lots[north].name = "Total"
   tab = open_with(tender, List.filled(60, some(oak)))
-  take_steps(tab, ["Notes", "Copy", "Download"])
+  take_steps(tab, ["Notes", "Copy"])
   shown = rows(tab)
   expect shown.size == 61 and shown[60] == "Total||$6,000.00|$40.00|$5,960.00"
   lines = shown.map(row => {
@@ -167,7 +167,7 @@ test "every row of a long table is shown, printed, copied and downloaded alike" 
     "- {cells[0]}: {firm}{cells[2]} less {cells[3]}, {cells[4]} to pay\n"
   })
 
-  text = tab.downloads()[0].text()
+  text = download(tab)
   expect text.contains("\nWhat each lot costs\n{lines.join("")}\n") and tab.copied() == text
   tab.set_printing(true)
   expect rows(tab) == shown and tab.is_visible("$5,960.00")

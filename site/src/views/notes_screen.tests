@@ -1,6 +1,6 @@
 import test_tabs { BrowserTab, css, open_tab }
 import ../rules/fixtures { ash, east, elm, north, oak, offer, small_tender, south, tender_of }
-import ./opening { choose, correct, open, open_with }
+import ./helpers { correct, download, open, open_elsewhere, open_with }
 
 with test_tabs
 
@@ -136,8 +136,7 @@ test "a reason written for a tie doesn't explain a bid that has since become che
   expect statuses(tab) == ["Confirm your reason"]
   expect tab.value(north_reason) == draw and tab.is_visible("Lots explained: 0 of 1")
   tab.click("Copy")
-  tab.click("Download")
-  text = tab.downloads()[0].text()
+  text = download(tab)
   expect text.contains("\nNorth, 10 units [Confirm your reason]\n") and tab.copied() == text
   tab.set_printing(true)
   expect tab.is_visible("Confirm your reason") and tab.is_visible("Buyer's reason: {draw}")
@@ -152,9 +151,7 @@ test "a confirmation can be undone, and outlasts a reload and a saved file" {
   expect statuses(tab) == ["Confirm your reason"]
   tab.click(confirm_north)
   tab.reload()
-  choose(tab, "Save to a file")
-  other = open_tab("/", browser: "other")
-  open(other, tab.downloads()[0].body)
+  other = open_elsewhere(tab)
   for page in [tab, other] {
     page.click("Notes")
     expect statuses(page) == ["Explained"] and page.value(north_reason) == draw

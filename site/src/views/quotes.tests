@@ -4,7 +4,7 @@ import test_tabs { BrowserTab, css, open_tab }
 import ../rules/dossier { Dossier }
 import ../rules/fixtures { elm, north, oak, tender_of }
 import ../rules/tender { Tender }
-import ./opening { open, open_with, take_steps }
+import ./helpers { open, open_with, take_steps }
 
 with test_tabs
 

@@ -1,6 +1,6 @@
 import test_tabs { BrowserTab, css }
 import ../rules/fixtures { ash, elm, north, offer, south, tender_of }
-import ./opening { correct, open_with, pick }
+import ./helpers { add_discount, correct, open_with }
 
 with test_tabs
 
@@ -46,13 +46,7 @@ test "a discount that's set aside says so everywhere, and is in no preview, note
 test "it blocks no other discount, and counts again as soon as the bids equal it" {
   set_time_limit(120s)
   tab = outgrown_discount()
-  tab.click("Discounts and caps")
-  tab.click("Add discount")
-  tab.type("Bidder", "Ash")
-  pick(tab, "North")
-  pick(tab, "South")
-  tab.type("Percent off", "5")
-  tab.click("Save")
+  add_discount(tab, "Ash", "5", ["North", "South"])
   tab.click("Award")
   expect tab.texts(css("#total")) == ["$190.00"]
   for (price, total) in [("399.99", "$474.99"), ("400", "$0.00")] {

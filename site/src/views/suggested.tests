@@ -1,6 +1,6 @@
 import test_tabs { css, wait }
 import ../rules/fixtures { ash, elm, north, oak, offer, realistic_tender, small_tender, south }
-import ./opening { open_with, take_steps }
+import ./helpers { download, open_with, take_steps }
 
 with test_tabs
 
@@ -60,8 +60,7 @@ test "an award isn't called the cheapest if the search didn't finish" {
   wait(1s)
   expect tab.texts(css(".suggested p")) == ["No cheaper award was found.", warning]
   tab.click("Notes")
-  tab.click("Download")
-  summary = copy tab.downloads()[0].text().lines()[2]
+  summary = copy download(tab).lines()[2]
   expect summary.ends_with(
     " in discounts. The search for the cheapest award was cut short, so a better award may exist."
   )

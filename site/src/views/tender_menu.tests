@@ -1,6 +1,6 @@
 import test_tabs { css, open_blank_tab, open_tab }
 import ../rules/fixtures { ash, elm, small_tender }
-import ./opening { choose, open, open_with }
+import ./helpers { choose, open, open_elsewhere, open_with }
 
 with test_tabs
 
@@ -10,11 +10,7 @@ test "a tender that's saved to a file opens in another browser" {
   tab.type("Title", "Chairs")
   tab.type("Currency", "Euros")
   tab.click("Save")
-  choose(tab, "Save to a file")
-
-  other = open_tab("/", browser: "other")
-  open(other, tab.downloads()[0].body)
-  expect other.texts(css("h1, #total")) == ["Chairs", "€285.00"]
+  expect open_elsewhere(tab).texts(css("h1, #total")) == ["Chairs", "€285.00"]
 }
 
 test "a file that isn't a tender changes nothing" {

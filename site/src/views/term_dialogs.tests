@@ -3,7 +3,7 @@ import test_tabs { BrowserTab, css, open_tab, role }
 import ../rules/fixtures { ash, east, north, small_tender, south, tender_of }
 import ../rules/phrases { listed }
 import ../rules/tender { Lot, LotId, Tender }
-import ./opening { open_with, pick }
+import ./helpers { open_with, pick, start_discount }
 
 with test_tabs
 
@@ -24,16 +24,9 @@ fn unpicked(text: Str) -> Text {
   "The field of lots still holds “{text}”. Pick it from the list, or erase it."
 }
 
-fn start_discount(tab: BrowserTab, firm: Str) {
-  tab.click("Discounts and caps")
-  tab.click("Add discount")
-  tab.type("Bidder", firm)
-  tab.type("Percent off", "10")
-}
-
 test "a lot that's typed but not picked stops the save, until it's picked or erased" {
   tab = open_tab("/")
-  start_discount(tab, "Alder Works")
+  start_discount(tab, "Alder Works", "10")
   for lot in ["North Coast", "Highlands"] { enter(tab, lot) }
   tab.type(field, "River Valley")
   tab.press("tab")
@@ -90,8 +83,7 @@ test "whatever is done in its field, a discount is saved with just the lots show
   tab.click("Discounts and caps")
   for _ in 0..8 {
     before = offers(tab)
-    tab.click("Add discount")
-    tab.type("Bidder", "Oak")
+    start_discount(tab, "Oak", "")  // With a percentage, Enter in the field could save it.
     for lot in ["North", "South", "East"] {
       if dice.below(4) > 0 { pick(tab, lot) }
     }
@@ -118,7 +110,7 @@ fn two_norths() -> BrowserTab {
   var tender = tender_of([(east, ash, 100), (north, ash, 200), (south, ash, 300)])
   tender.lots[east].name = "North East"
   tab = open_with(tender, [ash, ash])
-  start_discount(tab, "Ash")
+  start_discount(tab, "Ash", "10")
   tab
 }
 

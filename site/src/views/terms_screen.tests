@@ -1,6 +1,6 @@
 import test_tabs { BrowserTab, css }
 import ../rules/fixtures { north, oak, offer, small_tender, south }
-import ./opening { open_with, pick }
+import ./helpers { open_with, pick }
 
 with test_tabs
 

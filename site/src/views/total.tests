@@ -3,7 +3,7 @@ import ../notes/model { Clerk, dollars }
 import ../rules/fixtures {
   east, north, oak, offer, paired_tender, random_award, random_tender, small_tender, south,
 }
-import ./opening { open_with }
+import ./helpers { open_with }
 
 with test_tabs
 

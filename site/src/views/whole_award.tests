@@ -1,6 +1,6 @@
-import test_tabs { BrowserTab, css, open_tab, wait }
+import test_tabs { BrowserTab, css, wait }
 import ../rules/fixtures { ash, elm, north, south, tender_of }
-import ./opening { choose, correct, open, open_with }
+import ./helpers { correct, download, flags, open_elsewhere, open_with }
 
 with test_tabs
 
@@ -16,13 +16,6 @@ fn paying_double() -> BrowserTab {
   tab.click("Notes")
   tab
 }
-
-fn download(tab: BrowserTab) -> Text {
-  tab.click("Download")
-  tab.downloads().last()?.text() else ""
-}
-
-fn flags(tab: BrowserTab) -> List<Text> { tab.texts(css(".whole .badge")) }
 
 test "an award that a swap would halve needs a reason, though each lot is explained" {
   tab = paying_double()
@@ -82,9 +75,7 @@ test "the reason is undone, confirmed and saved as a lot's is" {
   expect flags(tab) == ["Confirm your reason"]
   tab.click(confirm)
   tab.reload()
-  choose(tab, "Save to a file")
-  other = open_tab("/", browser: "other")
-  open(other, tab.downloads()[0].body)
+  other = open_elsewhere(tab)
   wait(1s)
   for page in [tab, other] {
     page.click("Notes")

@@ -1,5 +1,6 @@
+// The steps and readings that the page tests share.
 import json
-import test_tabs { BrowserTab, css, open_blank_tab, role, wait }
+import test_tabs { BrowserTab, css, open_blank_tab, open_tab, role, wait }
 import ../rules/dossier { Dossier }
 import ../rules/fixtures { award_to }
 import ../rules/tender { FirmId, Tender }
@@ -40,9 +41,43 @@ pub fn open(tab: BrowserTab, contents: [u8]) {
   tab.type(css("input[type=file]"), "tender.json")
 }
 
+// Saves the tender to a file, and opens that in another browser.
+pub fn open_elsewhere(tab: BrowserTab) -> BrowserTab {
+  choose(tab, "Save to a file")
+  other = open_tab("/", browser: "other")
+  open(other, tab.downloads()[0].body)
+  other
+}
+
+// Opens the dialog for a new discount, and fills in all but its lots.
+pub fn start_discount(tab: BrowserTab, firm: Str, percent: Str) {
+  tab.click("Discounts and caps")
+  tab.click("Add discount")
+  tab.type("Bidder", firm)
+  tab.type("Percent off", percent)
+}
+
+pub fn add_discount(tab: BrowserTab, firm: Str, percent: Str, lots: [Text]) {
+  start_discount(tab, firm, percent)
+  for lot in lots { pick(tab, lot) }
+  tab.click("Save")
+}
+
 // Adds a lot to the discount whose dialog is open.
 pub fn pick(tab: BrowserTab, lot: Str) {
   tab.type("If it wins all of", lot)
   tab.click(role(:option, lot))
   tab.focus("Kind of discount")
 }
+
+// Downloads the report, and returns its text.
+pub fn download(tab: BrowserTab) -> Text {
+  tab.click("Download")
+  tab.downloads().last()?.text() else panic("nothing was downloaded")
+}
+
+// The flags on the award as a whole.
+pub fn flags(tab: BrowserTab) -> List<Text> { tab.texts(css(".whole .badge")) }
+
+// All that the panel of the suggested award shows: its sentences, its moves and its button.
+pub fn panel(tab: BrowserTab) -> List<Text> { tab.texts(css(".suggested :is(p, li, button)")) }
