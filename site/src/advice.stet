@@ -7,9 +7,9 @@ import ./rules/locks { Locks, left_open }
 import ./rules/tender { LotId, Tender }
 import ./search/figure { Basis, Figures, figure_for }
 import ./search/known { best_known, improved }
-import ./search/suggestion { Outcome, Suggestion, best_keeping, suggest }
+import ./search/suggestion { Outcome, best_keeping, suggest }
 
-var latest_benchmark: (Tender, List<LotId>, Suggestion)? = none
+var latest_benchmark: (Tender, List<LotId>, Outcome)? = none
 var latest_locked: (Tender, Locks, Outcome)? = none
 var latest_basis: Basis? = none
 var latest_figures = Figures()
@@ -18,7 +18,7 @@ var has_every_figure = false
 live searched_free: Outcome? = if @latest_benchmark is some((tender, kept_open, found))
     and tender == desk.tender
     and kept_open == desk.kept_open {
-  Outcome { award: found.award, is_finished: found.is_cheapest }
+  found
 } else {
   none
 }
@@ -32,22 +32,16 @@ live searched_locked: Outcome? = if @latest_locked is some((tender, locks, found
   none
 }
 
-live best_free =
-  @searched_free.map(it => best_known(desk.tender, left_open(desk.kept_open), it, @figures_in))
-
 // The best award found that leaves open what the buyer keeps open. The report compares hers with
 // this.
-pub live benchmark: Suggestion? = if @best_free is some(found) and found.award is some(award) {
-  Suggestion { award, is_cheapest: found.is_finished }
-} else {
-  none
-}
+pub live benchmark: Outcome? =
+  @searched_free.map(it => best_known(desk.tender, left_open(desk.kept_open), it, @figures_in))
 
 // The best award found that keeps every lock. With none to a firm, that's the benchmark.
 pub live suggestion: Outcome? = if desk.has_firm_locks {
   @searched_locked.map(it => best_known(desk.tender, desk.locks, it, @figures_in))
 } else {
-  @best_free
+  @benchmark
 }
 
 pub live basis = Basis { tender: desk.tender, award: desk.award, kept_open: desk.kept_open }

@@ -131,7 +131,7 @@ fn expect_pasted(name: Str, pasted: Str, is_same: Bool) {
   count = if is_same { 1 } else { 2 }
   expect "{name} {pasted} {tender.lots.size} {tender.firms.size}"
     == "{name} {pasted} {count} {count}"
-  expect suggest(tender).award.is_empty() == is_same
+  expect suggest(tender).award?.is_empty() == is_same
 }
 
 test "where a tender has two spellings, a paste goes to the same one, or else to the first" {

@@ -11,7 +11,7 @@ import ../rules/standing { obstacle }
 import ../rules/tender { Award, Bundle, LotId, Tender }
 import ../rules/writing { is_visible }
 import ../search/figure { Basis, Figures }
-import ../search/suggestion { Suggestion }
+import ../search/suggestion { Outcome }
 import ../search/verdict { compare, known_saving }
 import ./cost_table { cost_heading, cost_rows }
 import ./figures { figure_words }
@@ -84,7 +84,7 @@ pub spec fn is_status(dossier: Dossier, lot: LotId, status: Status) -> Bool {
 }
 
 // How the buyer's reason for the award as a whole stands.
-pub fn whole(dossier: Dossier, suggestion: Suggestion?) -> Whole {
+pub fn whole(dossier: Dossier, suggestion: Outcome?) -> Whole {
   spec at_stake = known_saving(dossier.tender, dossier.award, suggestion)
   spec has_words = is_a_reason(dossier.award_remark)
   spec was_weighed = dossier.award_cover is some(cover)
@@ -116,7 +116,7 @@ table reason_status(is_needed: Bool, is_given: Bool, is_covered: Bool) -> Status
 pub fn summary(
   tender: Tender,
   award: Award,
-  suggestion: Suggestion?,
+  suggestion: Outcome?,
   kept_open: [LotId] = [],
 ) -> Text {
   (cost, saving) = (total(tender, award), applied(tender, award).sum(amount))
@@ -151,19 +151,19 @@ fn set_aside(tender: Tender, bundle: Bundle) -> Text? {
   "{name}'s offer of {offer} is set aside, since it bid only {tender.currency.show(bids)} for those lots."
 }
 
-fn unfinished(suggestion: Suggestion?) -> Text? {
+fn unfinished(suggestion: Outcome?) -> Text? {
   found = suggestion else return "is still running"
-  if found.is_cheapest { none } else { "was cut short" }
+  if found.is_finished { none } else { "was cut short" }
 }
 
-fn comparison(tender: Tender, award: Award, found: Suggestion, kept_open: [LotId]) -> Text? {
+fn comparison(tender: Tender, award: Award, found: Outcome, kept_open: [LotId]) -> Text? {
+  best = try found.award
   match compare(tender, award, found) {
     :cheapest if not kept_open.is_empty() => "With {lot_names(tender, kept_open)} left open, no award of as many lots keeps the rules and costs less."
     :cheapest => "No award of as many lots keeps the rules and costs less."
     :costs_more(extra) =>
       "Another award would keep the rules and cost {tender.currency.show(extra)} less."
-    :leaves_lots_open =>
-      "{found.award.size.with_noun("lot", "lots")} could be awarded within the rules."
+    :leaves_lots_open => "{best.size.with_noun("lot", "lots")} could be awarded within the rules."
     :unbeaten | :breaks_rules => none
   }
 }
@@ -177,7 +177,7 @@ pub fn contracts(tender: Tender, award: Award) -> List<Text> {
   })
 }
 
-pub fn plain_text(dossier: Dossier, suggestion: Suggestion?, found: Figures = Figures()) -> Text {
+pub fn plain_text(dossier: Dossier, suggestion: Outcome?, found: Figures = Figures()) -> Text {
   (tender, award) = (dossier.tender, dossier.award)
   basis = Basis { tender, award, kept_open: dossier.kept_open() }
   overall = whole(dossier, suggestion)

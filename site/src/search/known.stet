@@ -3,7 +3,7 @@ import ../rules/locks { Locks, keeps_locks }
 import ../rules/pricing { total }
 import ../rules/tender { Award, Tender }
 import ./figure { Alternative, Figures }
-import ./suggestion { Outcome, Suggestion }
+import ./suggestion { Outcome }
 import ./verdict { compare }
 
 pub fn best_known(tender: Tender, locks: Locks, searched: Outcome, figures: Figures) -> Outcome {
@@ -84,10 +84,8 @@ pub proof fn denies_no_saving(
 
   spec known = best_known(tender, locks, searched, figures)
   claim known.award is not none
-  claim if known.award is some(award) {
-    verdict = compare(tender, mine, Suggestion { award, is_cheapest: known.is_finished })
-    verdict is not :unbeaten and verdict is not :cheapest
-  }
+  claim compare(tender, mine, known) is not :unbeaten
+  claim compare(tender, mine, known) is not :cheapest
 }
 
 pub spec fn is_given(figures: Figures, given: Alternative) -> Bool {

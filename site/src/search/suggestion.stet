@@ -10,25 +10,20 @@ import ./solve { solve }
 // In a browser, that's a second or two for a tender of 50 lots.
 pub const usual_steps = 1_000_000
 
-// `is_cheapest` is false if the search stopped before it had ruled out every other award.
-pub data Suggestion { award: Award, is_cheapest: Bool }
-
-// With no award, none keeps the locks, or else none was found before the search was cut short.
+// A search's answer. If it's finished, no award is better, and with no award, none keeps the locks.
+// Otherwise this is only the best that was found.
 pub data Outcome { award: Award?, is_finished: Bool }
 
 // The best award that leaves these lots open. There's always one, since it may leave them all.
-pub fn suggest(
-  tender: Tender,
-  kept_open: [LotId] = [],
-  max_steps: Int = usual_steps,
-) -> Suggestion {
-  claim every lot, firm in result.award { tender.is_eligible(lot, firm) }
-  claim all_keep_limits(tender, result.award)
-  claim every lot in kept_open { not result.award.has(lot) }
+pub fn suggest(tender: Tender, kept_open: [LotId] = [], max_steps: Int = usual_steps) -> Outcome {
+  claim result.award is some(award)
+    and (every lot, firm in award { tender.is_eligible(lot, firm) })
+    and all_keep_limits(tender, award)
+    and every lot in kept_open { not award.has(lot) }
 
   found = best_keeping(tender, left_open(kept_open), max_steps: max_steps)
-  award = found.award else panic("an empty award keeps every rule")
-  Suggestion { award, is_cheapest: found.is_finished }
+  if found.award is none { panic("an empty award keeps every rule") }
+  found
 }
 
 // The search isn't proved, so its answer is checked against the rules on every call.

@@ -28,11 +28,11 @@ test "a lot is left open only if the rules leave nobody to take it" {
   var tender = small_tender()
   tender.caps.value = 279_99
   expect suggest(tender).award == award_to([ash, elm])
-  expect suggest(Tender {}) == Suggestion { award: Award(), is_cheapest: true }
+  expect suggest(Tender {}) == Outcome { award: Award(), is_finished: true }
 }
 
 test "a search that's cut short doesn't call its answer the cheapest" {
-  expect not suggest(realistic_tender(1, 20, 8), max_steps: 25).is_cheapest
+  expect not suggest(realistic_tender(1, 20, 8), max_steps: 25).is_finished
 }
 
 test "the suggestion is as good as the best of all possible awards" (seed: u32) {
@@ -49,8 +49,8 @@ fn expect_best(tender: Tender) {
   lawful = every_award(tender).filter(award => breaches(tender, award).is_empty())
   best = lawful.map(award => (-award.size, total(tender, award))).min()
   found = suggest(tender)
-  expect found.is_cheapest
-  expect best == (-found.award.size, total(tender, found.award))
+  expect found.is_finished
+  expect found.award.map(award => (-award.size, total(tender, award))) == best
 }
 
 pub fn every_award(tender: Tender) -> List<Award> {
@@ -122,14 +122,14 @@ test "however far the search has got, no report is silent about an award that co
     best = suggest(tender)
     var dossier = Dossier(tender)
     alike = every_award(tender)
-      .filter(it => it.size == best.award.size and breaches(tender, it).is_empty())
+      .filter(it => best.award?.size == it.size and breaches(tender, it).is_empty())
     dossier.replace_award(alike[seed % alike.size])
     is_dear = alike.any(it => total(tender, it) < total(tender, dossier.award))
     dear_awards += Int(is_dear)
     for found in [some(best), some(suggest(tender, max_steps: 3)), none] {
       summary = copy plain_text(dossier, found).lines()[2]
       (is_flagged, is_finished) =
-        (summary.ends_with("[Needs a reason]"), found?.is_cheapest else false)
+        (summary.ends_with("[Needs a reason]"), found?.is_finished else false)
       expect is_flagged == summary.contains("Another award would")
       expect summary.contains("a better award may exist") == not is_finished
       if is_finished { expect is_flagged == is_dear }
@@ -141,19 +141,19 @@ test "however far the search has got, no report is silent about an award that co
 
 test "a tender of 20 lots and 8 firms is searched to the end" {
   found = suggest(realistic_tender(each(1, 2, 3), 20, 8))
-  expect found.is_cheapest and found.award.size == 20
+  expect found.is_finished and found.award?.size == 20
 }
 
 test "so is one of 20 lots whose share cap leaves some open" {
   var tender = realistic_tender(each(1, 2, 3), 20, 6)
   tender.caps.share = 12_00
   found = suggest(tender)
-  expect found.is_cheapest and found.award.size < 20
+  expect found.is_finished and found.award is some(award) and award.size < 20
 }
 
 test "however short the search, only a tie in its award goes unexplained" (seed: u32) {
   tender = random_tender(seed)
-  award = suggest(tender, max_steps: each(1, 6, 1_000)).award
+  award = suggest(tender, max_steps: each(1, 6, 1_000)).award else panic("there's always one")
   for rival in tender.lots.keys().flat_map(lot => passed_over(Ledger(tender, award), lot)) {
     if rival.reason is :unexplained(switching) { expect switching.change == 0 }
   }

@@ -3,7 +3,8 @@ import icons { Icon }
 import ../advice
 import ../desk
 import ../rules/pricing
-import ../search/suggestion { Outcome, Suggestion }
+import ../rules/tender { Award }
+import ../search/suggestion { Outcome }
 import ../search/verdict { compare, cost_of_locks }
 import ./marks { FirmName }
 
@@ -12,9 +13,8 @@ pub view Suggested() {
     <h2>"Suggested award"</h2>
     if advice.suggestion is some(outcome) {
       if outcome.award is some(award) {
-        found = Suggestion { award, is_cheapest: outcome.is_finished }
-        <Comparison found={found}/>
-        if desk.has_firm_locks { <CostOfLocks found={found}/> }
+        <Comparison found={outcome} award={award}/>
+        if desk.has_firm_locks { <CostOfLocks found={outcome}/> }
       } else if outcome.is_finished {
         <p>"No award keeps your locks within the rules."</p>
       } else if desk.breaches.is_empty() {
@@ -29,8 +29,9 @@ pub view Suggested() {
   </section>
 }
 
-view Comparison(found: Suggestion) {
-  live total = desk.currency.show(pricing.total(desk.tender, found.award))
+// `award` is the one that was found.
+view Comparison(found: Outcome, award: Award) {
+  live total = desk.currency.show(pricing.total(desk.tender, award))
   live has_locks = not desk.locks.is_empty()
 
   match compare(desk.tender, desk.award, found) {
@@ -46,16 +47,16 @@ view Comparison(found: Suggestion) {
         <b class="saves">"{desk.currency.show(extra)} less"</b>
         " and keep every rule{if @has_locks { " and lock" } else { "" }}, for a total of {@total}."
       </p>
-      <Steps found={found}/>
+      <Steps award={award} is_finished={found.is_finished}/>
     }
     :breaks_rules | :leaves_lots_open => {
       <p>
-        "{found.award.size.with_noun("lot", "lots")} can be awarded within the rules"
+        "{award.size.with_noun("lot", "lots")} can be awarded within the rules"
         if @has_locks { " and your locks" }
         ", for "
         <b>{@total}</b> "."
       </p>
-      <Steps found={found}/>
+      <Steps award={award} is_finished={found.is_finished}/>
     }
   }
 }
@@ -70,7 +71,7 @@ view NoneCheaper() {
   }
 }
 
-view CostOfLocks(found: Suggestion) {
+view CostOfLocks(found: Outcome) {
   free = advice.benchmark else return
   cost = cost_of_locks(desk.tender, found, free) else return
   words = match cost {
@@ -82,18 +83,18 @@ view CostOfLocks(found: Suggestion) {
   <p>"Your locks cost " <b>{words}</b> ", against the best award with no lot locked to a firm."</p>
 }
 
-view Steps(found: Suggestion) {
-  if not found.is_cheapest { <p>"That's only the best found."</p> }
+view Steps(award: Award, is_finished: Bool) {
+  if not is_finished { <p>"That's only the best found."</p> }
   <ul>
     for id, lot in desk.tender.lots {
-      if found.award.get(id) == desk.award.get(id) { continue }
+      if award.get(id) == desk.award.get(id) { continue }
       <li>
         "{lot.name} → "
-        if found.award.get(id) is some(firm) { <FirmName firm={firm}/> } else { "left open" }
+        if award.get(id) is some(firm) { <FirmName firm={firm}/> } else { "left open" }
       </li>
     }
   </ul>
-  <button class="primary" on.click={desk.replace_award(found.award)}>
+  <button class="primary" on.click={desk.replace_award(award)}>
     <Icon name={icons.check_check}/>"Use this award"
   </button>
 }
