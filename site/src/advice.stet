@@ -1,90 +1,87 @@
 // The searches for the tender on the desk, which are worked out off the page's own thread. Each
 // answer is kept with its question, so an outdated one is never offered.
+//
+// The free search leaves open what the buyer keeps open, and ignores her locks to firms. The locked
+// search keeps those too, and only runs if she has any. Each figure is a search of its own.
 import worker
 import ./desk
 import ./notes/figures { priced_bids }
 import ./rules/locks { Locks, left_open }
-import ./rules/tender { LotId, Tender }
-import ./search/figure { Basis, Figures, figure_for }
+import ./rules/tender { Tender }
+import ./search/figure { Basis, Progress, figure_for }
 import ./search/known { best_known, improved }
 import ./search/suggestion { Outcome, best_keeping, suggest }
 
-var latest_benchmark: (Tender, List<LotId>, Outcome)? = none
-var latest_locked: (Tender, Locks, Outcome)? = none
-var latest_basis: Basis? = none
-var latest_figures = Figures()
-var has_every_figure = false
+data Answer { tender: Tender, locks: Locks, outcome: Outcome }
 
-live searched_free: Outcome? = if @latest_benchmark is some((tender, kept_open, found))
-    and tender == desk.tender
-    and kept_open == desk.kept_open {
-  found
-} else {
-  none
-}
-
-// Where both searches were cut short, the one without the locks may have done better within them.
-live searched_locked: Outcome? = if @latest_locked is some((tender, locks, found))
-    and tender == desk.tender
-    and locks == desk.locks {
-  improved(tender, locks, found, @searched_free?.award)
-} else {
-  none
-}
-
-// The best award found that leaves open what the buyer keeps open. The report compares hers with
-// this.
-pub live benchmark: Outcome? =
-  @searched_free.map(it => best_known(desk.tender, left_open(desk.kept_open), it, @figures_in))
-
-// The best award found that keeps every lock. With none to a firm, that's the benchmark.
-pub live suggestion: Outcome? = if desk.has_firm_locks {
-  @searched_locked.map(it => best_known(desk.tender, desk.locks, it, @figures_in))
-} else {
-  @benchmark
-}
-
+// What the searches are asked.
+live open_locks = left_open(desk.kept_open)
 pub live basis = Basis { tender: desk.tender, award: desk.award, kept_open: desk.kept_open }
-live has_same_basis = @latest_basis == @basis
 
-// The passed-over bids' figures that are in so far.
-pub live figures_in: Figures = if @has_same_basis { @latest_figures } else { Figures() }
+var latest_free: Answer? = none
+var latest_locked: Answer? = none
+var latest_progress = Progress { basis: @basis }
 
-// A search that hasn't answered yet may still find a better award than the suggestion.
-pub live is_looking = @searched_free is none or not (@has_same_basis and @has_every_figure)
+live free = if_current(@latest_free, desk.tender, @open_locks)
 
-task keep_benchmark {
+// Where both searches were cut short, the free one may have done better within the locks.
+live locked = if_current(@latest_locked, desk.tender, desk.locks)
+  .map(it => improved(desk.tender, desk.locks, it, @free?.award))
+
+pub live progress = if @latest_progress.basis == @basis {
+  @latest_progress
+} else {
+  Progress { basis: @basis }
+}
+
+// The report's summary compares the buyer's award with this: the best found, whatever her locks to
+// firms.
+pub live for_summary = @free.map(it => best_known(desk.tender, @open_locks, it, @progress.figures))
+
+// The panel offers this: the best found that keeps every lock.
+pub live for_panel = if desk.has_firm_locks {
+  @locked.map(it => best_known(desk.tender, desk.locks, it, @progress.figures))
+} else {
+  @for_summary
+}
+
+// A search that hasn't answered yet may still find a better award than the panel's.
+pub live is_looking = @free is none or not @progress.is_complete
+
+fn if_current(latest: Answer?, tender: Tender, locks: Locks) -> Outcome? {
+  answer = try latest
+  if answer.tender == tender and answer.locks == locks { answer.outcome } else { none }
+}
+
+task search_free {
   restart on desk.tender, desk.kept_open
 
   (tender, kept_open) = (copy desk.tender, copy desk.kept_open)
-  found = await worker.run(() => suggest(tender, kept_open)) else suggest(tender, kept_open)
-  @latest_benchmark = (tender, kept_open, found)
+  outcome = await worker.run(() => suggest(tender, kept_open)) else suggest(tender, kept_open)
+  @latest_free = Answer { tender, locks: left_open(kept_open), outcome }
 }
 
-task keep_locked {
+task search_locked {
   run while desk.has_firm_locks
   restart on desk.tender, desk.locks
 
   (tender, locks) = (copy desk.tender, copy desk.locks)
-  found = await worker.run(() => best_keeping(tender, locks)) else best_keeping(tender, locks)
-  @latest_locked = (tender, locks, found)
+  outcome = await worker.run(() => best_keeping(tender, locks)) else best_keeping(tender, locks)
+  @latest_locked = Answer { tender, locks, outcome }
 }
 
 // One at a time, so that a suggestion never has to queue behind them all.
-task keep_figures {
+task search_figures {
   restart on @basis
 
   asked = copy @basis
-  if not @has_same_basis {
-    (@latest_basis, @latest_figures, @has_every_figure) = (asked, Figures(), false)
-  }
-
+  if @latest_progress.basis != asked { @latest_progress = Progress { basis: asked } }
   bids = await worker.run(() => priced_bids(asked)) else priced_bids(asked)
   for (lot, firm) in bids {
-    if @latest_figures.has((lot, firm)) { continue }
+    if @latest_progress.figures.has((lot, firm)) { continue }
     found = await worker.run(() => figure_for(asked, lot, firm)) else figure_for(asked, lot, firm)
-    @latest_figures[(lot, firm)] = found
+    @latest_progress.figures[(lot, firm)] = found
   }
 
-  @has_every_figure = true
+  @latest_progress.is_complete = true
 }

@@ -24,6 +24,9 @@ pub spec fn Figure.gives(self, given: Alternative) -> Bool {
 // A bid that's missing here is still being worked out.
 pub type Figures = Map<(LotId, FirmId), Figure>
 
+// The figures that are in so far, with the basis that they're for.
+pub data Progress { basis: Basis, figures: Figures = Figures(), is_complete: Bool = false }
+
 pub fn figure_for(basis: Basis, lot: LotId, firm: FirmId, max_steps: Int = usual_steps) -> Figure {
   require not basis.kept_open.has(lot)
   claim every it: Alternative {

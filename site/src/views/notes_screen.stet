@@ -13,7 +13,7 @@ import ./lot_costs { LotCosts }
 live entries = report.entries(desk.dossier)
 
 fn report_text() -> Text {
-  report.plain_text(desk.dossier, advice.benchmark, advice.figures_in)
+  report.plain_text(desk.dossier, advice.for_summary, advice.progress.figures)
 }
 
 action copy_report() {
@@ -54,8 +54,8 @@ table tone(status: Status) -> Literal {
 
 view Summary() {
   var is_writing = false
-  live whole = report.whole(desk.dossier, advice.benchmark)
-  live saving = known_saving(desk.tender, desk.award, advice.benchmark)
+  live whole = report.whole(desk.dossier, advice.for_summary)
+  live saving = known_saving(desk.tender, desk.award, advice.for_summary)
   live remark = desk.dossier.award_remark
 
   <section class="whole">
@@ -66,7 +66,7 @@ view Summary() {
       }
     </header>
     <p class="summary">
-      {report.summary(desk.tender, desk.award, advice.benchmark, desk.kept_open)}
+      {report.summary(desk.tender, desk.award, advice.for_summary, desk.kept_open)}
     </p>
     <ul>
       for i, line in report.contracts(desk.tender, desk.award) key i { <li>{line}</li> }
@@ -155,7 +155,7 @@ view LotNote(entry: Entry) {
 
 // It's a view of its own, so that a figure's arrival redraws nothing else.
 view BidFigure(lot: LotId, firm: FirmId) {
-  live found = advice.figures_in.get((lot, firm))
+  live found = advice.progress.figures.get((lot, firm))
 
   <span class="figure" class.muted={@found is none}>{figure_words(advice.basis, @found)}</span>
 }

@@ -11,7 +11,7 @@ import ./marks { FirmName }
 pub view Suggested() {
   <section class="panel suggested" tabindex="-1">
     <h2>"Suggested award"</h2>
-    if advice.suggestion is some(outcome) {
+    if advice.for_panel is some(outcome) {
       if outcome.award is some(award) {
         <Comparison found={outcome} award={award}/>
         if desk.has_firm_locks { <CostOfLocks found={outcome}/> }
@@ -72,7 +72,7 @@ view NoneCheaper() {
 }
 
 view CostOfLocks(found: Outcome) {
-  free = advice.benchmark else return
+  free = advice.for_summary else return
   cost = cost_of_locks(desk.tender, found, free) else return
   words = match cost {
     :fewer_lots(count) => count.with_noun("lot", "lots")
