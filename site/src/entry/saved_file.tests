@@ -1,4 +1,5 @@
-import ../notes/report { is_a_reason, plain_text }
+import ../notes/plain_text { plain_text }
+import ../notes/status { is_a_reason }
 import ../rules/fixtures {
   ash, elm, north, oak, offer, random_award, random_tender, small_tender, south,
 }

@@ -7,7 +7,8 @@ import ../rules/ledger { Ledger }
 import ../rules/tender { Award, Bundle, BundleId, FirmId, LotId, Tender }
 import ./cost_table { cost_rows }
 import ./note { draft }
-import ./report { contracts, entries, summary }
+import ./status { entries }
+import ./summary { contracts, summary }
 
 test "every sentence of a report is the one that the model writes" (seed: u32) {
   _ = checked_sentences(seed)

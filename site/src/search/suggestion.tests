@@ -1,5 +1,5 @@
 import random
-import ../notes/report { plain_text }
+import ../notes/plain_text { plain_text }
 import ../rules/dossier { Dossier }
 import ../rules/fixtures {
   ash, award_to, east, elm, north, oak, offer, random_award, random_locks, random_tender,

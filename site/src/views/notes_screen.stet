@@ -5,15 +5,17 @@ import widgets/toasts
 import ../advice
 import ../desk
 import ../notes/figures { figure_words }
-import ../notes/report { Entry, Status }
+import ../notes/plain_text { plain_text }
+import ../notes/status { Entry, Status, entries, is_a_reason, whole }
+import ../notes/summary { contracts, summary }
 import ../rules/tender { FirmId, LotId }
 import ../search/verdict { known_saving }
 import ./lot_costs { LotCosts }
 
-live entries = report.entries(desk.dossier)
+live notes = entries(desk.dossier)
 
 fn report_text() -> Text {
-  report.plain_text(desk.dossier, advice.for_summary, advice.progress.figures)
+  plain_text(desk.dossier, advice.for_summary, advice.progress.figures)
 }
 
 action copy_report() {
@@ -30,7 +32,7 @@ pub view NotesScreen() {
   <div class="notes-screen">
     <div class="row no-print">
       <p class="progress">
-        "Lots explained: {@entries.count(it => it.status == :explained)} of {@entries.size}"
+        "Lots explained: {@notes.count(it => it.status == :explained)} of {@notes.size}"
       </p>
       <button on.click={copy_report()}><Icon name={icons.clipboard}/>"Copy"</button>
       <button on.click={Files.download(File([report_text()], "award-notes.txt"))}>
@@ -41,7 +43,7 @@ pub view NotesScreen() {
     <article class="panel report">
       <Summary/>
       <LotCosts/>
-      for entry in @entries { <LotNote entry={entry}/> }
+      for entry in @notes { <LotNote entry={entry}/> }
     </article>
   </div>
 }
@@ -54,45 +56,43 @@ table tone(status: Status) -> Literal {
 
 view Summary() {
   var is_writing = false
-  live whole = report.whole(desk.dossier, advice.for_summary)
+  live overall = whole(desk.dossier, advice.for_summary)
   live saving = known_saving(desk.tender, desk.award, advice.for_summary)
   live remark = desk.dossier.award_remark
 
   <section class="whole">
     <header>
       <h2>"Draft award notes"</h2>
-      if @whole.status != :explained {
-        <span class="badge {tone(@whole.status)}">{@whole.status.label}</span>
+      if @overall.status != :explained {
+        <span class="badge {tone(@overall.status)}">{@overall.status.label}</span>
       }
     </header>
-    <p class="summary">
-      {report.summary(desk.tender, desk.award, advice.for_summary, desk.kept_open)}
-    </p>
+    <p class="summary">{summary(desk.tender, desk.award, advice.for_summary, desk.kept_open)}</p>
     <ul>
-      for i, line in report.contracts(desk.tender, desk.award) key i { <li>{line}</li> }
+      for i, line in contracts(desk.tender, desk.award) key i { <li>{line}</li> }
     </ul>
-    if @is_writing or @whole.needs_reason or not @remark.is_empty() {
+    if @is_writing or @overall.needs_reason or not @remark.is_empty() {
       <ReasonField
         id="reason-whole"
         subject="the award as a whole"
         remark={@remark}
-        status={@whole.status}
+        status={@overall.status}
         on.write={
           @is_writing = true
           desk.set_award_remark(value, @saving)
         }
         on.confirm={desk.confirm_award_remark(@saving)}
       >
-        if @whole.needs_reason {
+        if @overall.needs_reason {
           <small>
             "Another award costs less. Say why you chose this award as a whole, or change it."
           </small>
-        } else if @whole.is_for_another {
+        } else if @overall.is_for_another {
           <small>"You wrote this for another award, so the report leaves it out."</small>
         }
       </ReasonField>
     }
-    if report.is_a_reason(@remark) and not @whole.is_for_another {
+    if is_a_reason(@remark) and not @overall.is_for_another {
       <p class="printed-reason">"Buyer's reason: {@remark}"</p>
     }
   </section>
@@ -147,7 +147,7 @@ view LotNote(entry: Entry) {
         "Add your own reason"
       </button>
     }
-    if report.is_a_reason(entry.remark) {
+    if is_a_reason(entry.remark) {
       <p class="printed-reason">"Buyer's reason: {entry.remark}"</p>
     }
   </section>

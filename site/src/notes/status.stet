@@ -1,0 +1,107 @@
+// How each lot's note stands, and the award as a whole: explained, or waiting on the buyer.
+import ../rules/cover { answers_for, covers, covers_just_those }
+import ../rules/dossier { Dossier }
+import ../rules/ledger { Ledger }
+import ../rules/limits { keeps_limits }
+import ../rules/pricing { contract }
+import ../rules/reasons { has_unexplained, passed_over }
+import ../rules/tender { LotId }
+import ../rules/writing { is_visible }
+import ../search/suggestion { Outcome }
+import ../search/verdict { known_saving }
+import ./note { Note, draft }
+
+pub table Status | label: Str {
+  explained      | "Explained"
+  needs_reason   | "Needs a reason"
+  unconfirmed    | "Confirm your reason"
+  over_limit     | "Breaks a limit"
+  open           | "Open"
+}
+
+pub data Entry { key lot: LotId, heading: Text, note: Note, remark: Text, status: Status }
+
+// `is_for_another` says that the buyer's reason isn't needed, and wasn't given for this award.
+pub data Whole { status: Status, needs_reason: Bool, is_for_another: Bool }
+
+pub fn is_a_reason(remark: Str) -> Bool { is_visible(remark) }
+
+pub fn entries(dossier: Dossier) -> List<Entry> {
+  claim result.size == dossier.tender.lots.size
+  claim every at, entry in result { entry.lot == dossier.tender.lots.keys()[at] }
+  claim every entry in result { is_status(dossier, entry.lot, entry.status) }
+
+  ledger = Ledger(dossier.tender, dossier.award)
+  var found = List<Entry>()
+  for lot in dossier.tender.lots.keys() { found.push(entry_for(dossier, ledger, lot)) }
+  found
+}
+
+fn entry_for(dossier: Dossier, ledger: Ledger, id: LotId) -> Entry {
+  proved require Ledger(dossier.tender, dossier.award) returns _
+    and identical(ledger, Ledger(dossier.tender, dossier.award))
+  claim result.lot == id and is_status(dossier, id, result.status)
+
+  lot = dossier.tender.lots[id]
+  note = draft(ledger, id, is_kept_open: dossier.kept_open().has(id))
+  remark = dossier.remark(id)
+  status: Status = if not dossier.award.has(id) {
+    :open
+  } else if note.is_over_limit {
+    :over_limit
+  } else {
+    proof covers_just_those(dossier.cover(id), passed_over(ledger, id))
+    reason_status(
+      note.needs_reason(),
+      is_a_reason(remark),
+      covers(dossier.cover(id), note.unanswered),
+    )
+  }
+
+  heading = "{lot.name}, {lot.units.with_noun("unit", "units")}"
+  Entry { lot: id, heading, note, remark, status }
+}
+
+pub spec fn is_status(dossier: Dossier, lot: LotId, status: Status) -> Bool {
+  (tender, award) = (dossier.tender, dossier.award)
+  holder = award.get(lot) else return status is :open
+  is_lawful = keeps_limits(tender, holder, contract(tender, award, holder))
+  (rivals, is_given) = (passed_over(Ledger(tender, award), lot), is_a_reason(dossier.remark(lot)))
+  is_covered = answers_for(dossier.cover(lot), rivals)
+  match status {
+    :explained => is_lawful and (not has_unexplained(rivals) or (is_given and is_covered))
+    :needs_reason => is_lawful and has_unexplained(rivals) and not is_given
+    :unconfirmed => is_lawful and is_given and not is_covered
+    :over_limit => not is_lawful
+    :open => false
+  }
+}
+
+// How the buyer's reason for the award as a whole stands.
+pub fn whole(dossier: Dossier, suggestion: Outcome?) -> Whole {
+  spec at_stake = known_saving(dossier.tender, dossier.award, suggestion)
+  spec has_words = is_a_reason(dossier.award_remark)
+  spec was_weighed = dossier.award_cover is some(cover)
+    and at_stake <= cover.saving
+    and every lot: LotId { cover.award.get(lot) == dossier.award.get(lot) }
+  claim result.needs_reason == (at_stake > 0)
+  claim (result.status is :explained) == (at_stake == 0 or (has_words and was_weighed))
+  claim (result.status is :needs_reason) == (at_stake > 0 and not has_words)
+  claim (result.status is :unconfirmed) == (at_stake > 0 and has_words and not was_weighed)
+
+  saving = known_saving(dossier.tender, dossier.award, suggestion)
+  (needs_reason, is_given) = (saving > 0, is_a_reason(dossier.award_remark))
+  is_for_this = dossier.award_cover?.award == dossier.award
+  is_covered = is_for_this and dossier.award_cover is some(cover) and saving <= cover.saving
+  Whole {
+    status: reason_status(needs_reason, is_given, is_covered),
+    needs_reason,
+    is_for_another: is_given and not needs_reason and not is_for_this,
+  }
+}
+
+table reason_status(is_needed: Bool, is_given: Bool, is_covered: Bool) -> Status {
+  true | false | _     => :needs_reason
+  true | true  | false => :unconfirmed
+  _    | _     | _     => :explained
+}
