@@ -1,4 +1,4 @@
-import ../notes/plain_text { plain_text }
+import ../notes/plain_text { early_text }
 import ../notes/status { is_a_reason }
 import ../rules/fixtures {
   ash, elm, north, oak, offer, random_award, random_tender, small_tender, south,
@@ -104,7 +104,7 @@ test "with any one number changed, a file is either refused or sound" (seed: u32
 
 fn expect_sound(dossier: Dossier) {
   var tender = copy dossier.tender
-  expect plain_text(dossier, none).starts_with("Draft award notes")
+  expect early_text(dossier, none).starts_with("Draft award notes")
   for lot, firm in dossier.award {
     expect tender.firms[firm].disqualified is none
       and tender.firms[firm].bids[lot].disqualified is none

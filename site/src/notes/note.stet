@@ -65,6 +65,9 @@ pub fn draft(ledger: Ledger, lot: LotId, is_kept_open: Bool = false) -> Note {
   }
 }
 
+// How the report gives the buyer's own words, for a lot or for the award as a whole.
+pub fn remark_line(remark: Str) -> Text { "Buyer's reason: {remark}" }
+
 fn open_note(ledger: Ledger, lot: LotId, is_kept_open: Bool) -> Note {
   tender = ledger.tender()
   var points = open_bids(ledger, lot).map(bid => Point {

@@ -19,10 +19,21 @@ pub table Status | label: Str {
   open           | "Open"
 }
 
-pub data Entry { key lot: LotId, heading: Text, note: Note, remark: Text, status: Status }
+// `remark` is what's in the buyer's field, and `printed_remark` is what the report gives, if any.
+pub data Entry {
+  key lot: LotId,
+  heading: Text,
+  note: Note,
+  remark: Text,
+  printed_remark: Text?,
+  status: Status,
+}
 
-// `is_for_another` says that the buyer's reason isn't needed, and wasn't given for this award.
-pub data Whole { status: Status, needs_reason: Bool, is_for_another: Bool }
+// `saving` is how much less another award is known to cost. `is_for_another` says that the buyer's
+// reason isn't needed, and wasn't given for this award.
+pub data Whole { status: Status, saving: Int, printed_remark: Text?, is_for_another: Bool }
+
+pub fn Whole.needs_reason(self) -> Bool { @saving > 0 }
 
 pub fn is_a_reason(remark: Str) -> Bool { is_visible(remark) }
 
@@ -45,21 +56,19 @@ fn entry_for(dossier: Dossier, ledger: Ledger, id: LotId) -> Entry {
   lot = dossier.tender.lots[id]
   note = draft(ledger, id, is_kept_open: dossier.kept_open().has(id))
   remark = dossier.remark(id)
+  is_given = is_a_reason(remark)
   status: Status = if not dossier.award.has(id) {
     :open
   } else if note.is_over_limit {
     :over_limit
   } else {
     proof covers_just_those(dossier.cover(id), passed_over(ledger, id))
-    reason_status(
-      note.needs_reason(),
-      is_a_reason(remark),
-      covers(dossier.cover(id), note.unanswered),
-    )
+    reason_status(note.needs_reason(), is_given, covers(dossier.cover(id), note.unanswered))
   }
 
   heading = "{lot.name}, {lot.units.with_noun("unit", "units")}"
-  Entry { lot: id, heading, note, remark, status }
+  printed_remark = if is_given { some(remark) } else { none }
+  Entry { lot: id, heading, note, remark, printed_remark, status }
 }
 
 pub spec fn is_status(dossier: Dossier, lot: LotId, status: Status) -> Bool {
@@ -84,7 +93,7 @@ pub fn whole(dossier: Dossier, suggestion: Outcome?) -> Whole {
   spec was_weighed = dossier.award_cover is some(cover)
     and at_stake <= cover.saving
     and every lot: LotId { cover.award.get(lot) == dossier.award.get(lot) }
-  claim result.needs_reason == (at_stake > 0)
+  claim result.saving == at_stake and result.needs_reason() == (at_stake > 0)
   claim (result.status is :explained) == (at_stake == 0 or (has_words and was_weighed))
   claim (result.status is :needs_reason) == (at_stake > 0 and not has_words)
   claim (result.status is :unconfirmed) == (at_stake > 0 and has_words and not was_weighed)
@@ -93,10 +102,12 @@ pub fn whole(dossier: Dossier, suggestion: Outcome?) -> Whole {
   (needs_reason, is_given) = (saving > 0, is_a_reason(dossier.award_remark))
   is_for_this = dossier.award_cover?.award == dossier.award
   is_covered = is_for_this and dossier.award_cover is some(cover) and saving <= cover.saving
+  is_for_another = is_given and not needs_reason and not is_for_this
   Whole {
     status: reason_status(needs_reason, is_given, is_covered),
-    needs_reason,
-    is_for_another: is_given and not needs_reason and not is_for_this,
+    saving,
+    printed_remark: if is_given and not is_for_another { dossier.award_remark } else { none },
+    is_for_another,
   }
 }
 

@@ -1,5 +1,5 @@
 import random
-import ../notes/plain_text { plain_text }
+import ../notes/plain_text { early_text }
 import ../rules/dossier { Dossier }
 import ../rules/fixtures {
   ash, award_to, east, elm, north, oak, offer, random_award, random_locks, random_tender,
@@ -127,7 +127,7 @@ test "however far the search has got, no report is silent about an award that co
     is_dear = alike.any(it => total(tender, it) < total(tender, dossier.award))
     dear_awards += Int(is_dear)
     for found in [some(best), some(suggest(tender, max_steps: 3)), none] {
-      summary = copy plain_text(dossier, found).lines()[2]
+      summary = copy early_text(dossier, found).lines()[2]
       (is_flagged, is_finished) =
         (summary.ends_with("[Needs a reason]"), found?.is_finished else false)
       expect is_flagged == summary.contains("Another award would")

@@ -5,17 +5,17 @@ import widgets/toasts
 import ../advice
 import ../desk
 import ../notes/figures { figure_words }
+import ../notes/note { remark_line }
 import ../notes/plain_text { plain_text }
-import ../notes/status { Entry, Status, entries, is_a_reason, whole }
+import ../notes/status { Entry, Status, entries, whole }
 import ../notes/summary { contracts, summary }
 import ../rules/tender { FirmId, LotId }
-import ../search/verdict { known_saving }
 import ./lot_costs { LotCosts }
 
 live notes = entries(desk.dossier)
 
 fn report_text() -> Text {
-  plain_text(desk.dossier, advice.for_summary, advice.progress.figures)
+  plain_text(desk.dossier, advice.for_summary, advice.progress)
 }
 
 action copy_report() {
@@ -57,7 +57,6 @@ table tone(status: Status) -> Literal {
 view Summary() {
   var is_writing = false
   live overall = whole(desk.dossier, advice.for_summary)
-  live saving = known_saving(desk.tender, desk.award, advice.for_summary)
   live remark = desk.dossier.award_remark
 
   <section class="whole">
@@ -71,7 +70,7 @@ view Summary() {
     <ul>
       for i, line in contracts(desk.tender, desk.award) key i { <li>{line}</li> }
     </ul>
-    if @is_writing or @overall.needs_reason or not @remark.is_empty() {
+    if @is_writing or @overall.needs_reason() or not @remark.is_empty() {
       <ReasonField
         id="reason-whole"
         subject="the award as a whole"
@@ -79,11 +78,11 @@ view Summary() {
         status={@overall.status}
         on.write={
           @is_writing = true
-          desk.set_award_remark(value, @saving)
+          desk.set_award_remark(value, @overall.saving)
         }
-        on.confirm={desk.confirm_award_remark(@saving)}
+        on.confirm={desk.confirm_award_remark(@overall.saving)}
       >
-        if @overall.needs_reason {
+        if @overall.needs_reason() {
           <small>
             "Another award costs less. Say why you chose this award as a whole, or change it."
           </small>
@@ -92,9 +91,7 @@ view Summary() {
         }
       </ReasonField>
     }
-    if is_a_reason(@remark) and not @overall.is_for_another {
-      <p class="printed-reason">"Buyer's reason: {@remark}"</p>
-    }
+    <PrintedReason remark={@overall.printed_remark}/>
   </section>
 }
 
@@ -147,9 +144,7 @@ view LotNote(entry: Entry) {
         "Add your own reason"
       </button>
     }
-    if is_a_reason(entry.remark) {
-      <p class="printed-reason">"Buyer's reason: {entry.remark}"</p>
-    }
+    <PrintedReason remark={entry.printed_remark}/>
   </section>
 }
 
@@ -158,6 +153,11 @@ view BidFigure(lot: LotId, firm: FirmId) {
   live found = advice.progress.figures.get((lot, firm))
 
   <span class="figure" class.muted={@found is none}>{figure_words(advice.basis, @found)}</span>
+}
+
+// On paper, this takes the place of the field.
+view PrintedReason(remark: Text?) {
+  if remark is some(words) { <p class="printed-reason">{remark_line(words)}</p> }
 }
 
 // Its children are the field's hint.
