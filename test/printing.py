@@ -136,7 +136,7 @@ def read_pdf(pdf):
     return lines, rules
 
 
-def dossier_of(prices, holders, reasons=()):
+def dossier_of(prices, holders, remarks=()):
     """`prices` has a row for each lot, with each firm's bid in dollars. Firms count from 1."""
     lots = range(1, len(prices) + 1)
     firms = [
@@ -146,11 +146,11 @@ def dossier_of(prices, holders, reasons=()):
     return {
         "tender": {"lots": [[lot, {"name": f"L{lot}", "units": 1}] for lot in lots], "firms": firms},
         "award": list(zip(lots, holders)),
-        "remarks": [[[lot, holder], reason] for lot, holder, reason in zip(lots, holders, reasons)],
+        "remarks": [[[lot, holder], remark] for lot, holder, remark in zip(lots, holders, remarks)],
     }
 
 
-def reason_of(count):
+def remark_of(count):
     return "\n".join(f"Point {number}." for number in range(1, count + 1))
 
 
@@ -178,8 +178,8 @@ def twelve_bids(browser, url):
                 yield f"{paper}: F{firm}'s bid or its figure is missing"
 
 
-def long_reason(browser, url):
-    browser.open_notes(url, dossier_of([[100, 90], [100, 120]], [1, 1], [reason_of(90)]))
+def long_remark(browser, url):
+    browser.open_notes(url, dossier_of([[100, 90], [100, 120]], [1, 1], [remark_of(90)]))
     for paper, inches in PAPER_INCHES.items():
         lines, rules = read_pdf(browser.print(inches))
         yield from (f"{paper}: {problem}" for problem in overprints(lines, rules))
@@ -193,8 +193,8 @@ def any_page_end(browser, url):
     prices = [range(1000, 1400, 10)] * 2
     prices += [[1000 if firm == lot else 2000 for firm in range(40)] for lot in range(2, 30)]
     wordy = "The firm has a depot nearby. " * 150
-    dossier = dossier_of(prices, [40, 14, *range(3, 31)], [reason_of(60), wordy, wordy])
-    dossier["award_remark"] = reason_of(50)
+    dossier = dossier_of(prices, [40, 14, *range(3, 31)], [remark_of(60), wordy, wordy])
+    dossier["award_remark"] = remark_of(50)
     browser.open_notes(url, dossier)
 
     # One sheet holds it all, so this has every word.
@@ -221,7 +221,7 @@ def main():
     with tempfile.TemporaryDirectory(ignore_cleanup_errors=True) as profile:
         browser = Browser(profile)
         try:
-            checks = [twelve_bids, long_reason, any_page_end]
+            checks = [twelve_bids, long_remark, any_page_end]
             problems = [f"{check.__name__}, {it}" for check in checks for it in check(browser, url)]
         finally:
             browser.close()

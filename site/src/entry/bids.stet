@@ -58,15 +58,15 @@ pub spec fn keeps_disqualifications(before: Tender, after: Tender) -> Bool {
     after.firms.get(id) is some(now)
       and now.disqualified == firm.disqualified
       and every lot, bid in firm.bids {
-        if bid.disqualified is some(why) { now.bids.get(lot)?.disqualified == why }
+        if bid.disqualified is some(grounds) { now.bids.get(lot)?.disqualified == grounds }
       }
   }
 }
 
-// With no reason, the bid is reinstated.
-pub fn disqualify(edit tender: Tender, lot: LotId, firm: FirmId, reason: Text?) {
+// With no grounds, the bid is reinstated.
+pub fn disqualify(edit tender: Tender, lot: LotId, firm: FirmId, grounds: Text?) {
   if tender.bid(lot, firm) is none { fail refusal("That bid has been removed.") }
-  tender.firms[firm].bids[lot].disqualified = reason
+  tender.firms[firm].bids[lot].disqualified = grounds
 }
 
 pub fn lot_named(tender: Tender, name: Str) -> LotId? {

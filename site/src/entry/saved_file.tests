@@ -1,5 +1,5 @@
 import ../notes/plain_text { early_text }
-import ../notes/status { is_a_reason }
+import ../rules/dossier { is_a_remark }
 import ../rules/fixtures {
   ash, elm, north, oak, offer, random_award, random_tender, small_tender, south,
 }
@@ -210,7 +210,7 @@ test "any one character is a name or a reason just if it shows, and its file ope
       tender.firms[firm].disqualified is not none,
       tender.firms.size == 2,
       tender.lots.size == 1,
-      is_a_reason(text),
+      is_a_remark(text),
     ]
     expect (code, taken) == (code, [shows; 4])
     expect read_dossier(json.encode(Dossier(tender))) is not none

@@ -48,7 +48,7 @@ fn checked_sentences(seed: u32) -> List<Text> {
     lines = [drafted.decision] + drafted.points.map(point => point.words)
     expect lines == clerk.note(lot)
     expect drafted.points.filter_map(point => point.priced) == clerk.priced(lot)
-    expect drafted.needs_reason() == lines.any(line => line.contains("No limit stands"))
+    expect drafted.needs_remark() == lines.any(line => line.contains("No limit stands"))
     sentences.append(lines)
   }
 
@@ -319,7 +319,7 @@ fn Clerk.unanswered(self, lot: LotId) -> Map<FirmId, Int> {
   savings
 }
 
-// `weighed` is what was unanswered when the buyer wrote her reason, if she has.
+// `weighed` is what was unanswered when the buyer wrote her remark, if she has.
 fn Clerk.status(self, lot: LotId, weighed: Map<FirmId, Int>?) -> Str {
   if not @excesses(@award[lot]).is_empty() { return "Breaks a limit" }
   for firm, saving in @unanswered(lot) {

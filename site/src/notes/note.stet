@@ -22,7 +22,7 @@ pub data Note {
 }
 
 // Some bid was passed over with no rule or price against it.
-pub fn Note.needs_reason(self) -> Bool { not @unanswered.is_empty() }
+pub fn Note.needs_remark(self) -> Bool { not @unanswered.is_empty() }
 
 pub fn draft(ledger: Ledger, lot: LotId, is_kept_open: Bool = false) -> Note {
   claim result.is_over_limit
@@ -34,7 +34,7 @@ pub fn draft(ledger: Ledger, lot: LotId, is_kept_open: Bool = false) -> Note {
       ))
   claim if ledger.award.has(lot) { result.unanswered == unanswered(passed_over(ledger, lot)) }
 
-  claim result.needs_reason()
+  claim result.needs_remark()
     == (ledger.award.has(lot) and has_unexplained(passed_over(ledger, lot)))
 
   tender = ledger.tender()
@@ -81,7 +81,7 @@ fn open_note(ledger: Ledger, lot: LotId, is_kept_open: Bool) -> Note {
 
 fn availability(ledger: Ledger, bid: OpenBid) -> Text {
   match bid.prospect {
-    :disqualified(why) => disqualified(why)
+    :disqualified(grounds) => disqualified(grounds)
     :over_limit(loads) => over_limit(ledger, bid.firm, loads)
     :could_take => "It could take this lot."
   }
@@ -110,15 +110,15 @@ fn comparison(tender: Tender, rival: PassedOver) -> Text {
 fn why_not(ledger: Ledger, rival: PassedOver) -> Text {
   tender = ledger.tender()
   match rival.reason {
-    :disqualified(why) => disqualified(why)
+    :disqualified(grounds) => disqualified(grounds)
     :over_limit(loads) => over_limit(ledger, rival.firm, loads)
     :raises_total(effect) => switching(tender, effect)
     :unexplained(effect) => "{switching(tender, effect)} No limit stands in its way."
   }
 }
 
-fn disqualified(why: Str) -> Text {
-  "That bid was disqualified: {why.strip_suffix(".") else why}."
+fn disqualified(grounds: Str) -> Text {
+  "That bid was disqualified: {grounds.strip_suffix(".") else grounds}."
 }
 
 fn over_limit(ledger: Ledger, firm: FirmId, loads: [Load]) -> Text {

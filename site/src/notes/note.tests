@@ -55,7 +55,7 @@ test "a note admits it when a tie or a better deal was passed over" {
   tender.firms[oak].bids[north].price = 95_00
   offer(edit tender, elm, [north, east], :amount(20_00))
   note = draft(Ledger(tender, award_to([ash, none, elm])), north)
-  expect note.needs_reason()
+  expect note.needs_remark()
   expect words(note) == [
     "Oak bid the same. Giving it this lot would leave the total unchanged. No limit stands in its way.",
     "Elm bid $110.00, which is $15.00 more, but would earn a discount. Giving it this lot would gain a discount of $20.00 from Elm (on North and East), and so lower the total by $5.00. No limit stands in its way.",

@@ -1,19 +1,18 @@
 // How each lot's note stands, and the award as a whole: explained, or waiting on the buyer.
 import ../rules/cover { answers_for, covers, covers_just_those }
-import ../rules/dossier { Dossier }
+import ../rules/dossier { Dossier, is_a_remark }
 import ../rules/ledger { Ledger }
 import ../rules/limits { keeps_limits }
 import ../rules/pricing { contract }
 import ../rules/reasons { has_unexplained, passed_over }
 import ../rules/tender { LotId }
-import ../rules/writing { is_visible }
 import ../search/suggestion { Outcome }
 import ../search/verdict { known_saving }
 import ./note { Note, draft }
 
 pub table Status | label: Str {
   explained      | "Explained"
-  needs_reason   | "Needs a reason"
+  needs_remark   | "Needs a reason"
   unconfirmed    | "Confirm your reason"
   over_limit     | "Breaks a limit"
   open           | "Open"
@@ -30,12 +29,10 @@ pub data Entry {
 }
 
 // `saving` is how much less another award is known to cost. `is_for_another` says that the buyer's
-// reason isn't needed, and wasn't given for this award.
+// remark isn't needed, and wasn't given for this award.
 pub data Whole { status: Status, saving: Int, printed_remark: Text?, is_for_another: Bool }
 
-pub fn Whole.needs_reason(self) -> Bool { @saving > 0 }
-
-pub fn is_a_reason(remark: Str) -> Bool { is_visible(remark) }
+pub fn Whole.needs_remark(self) -> Bool { @saving > 0 }
 
 pub fn entries(dossier: Dossier) -> List<Entry> {
   claim result.size == dossier.tender.lots.size
@@ -56,14 +53,14 @@ fn entry_for(dossier: Dossier, ledger: Ledger, id: LotId) -> Entry {
   lot = dossier.tender.lots[id]
   note = draft(ledger, id, is_kept_open: dossier.kept_open().has(id))
   remark = dossier.remark(id)
-  is_given = is_a_reason(remark)
+  is_given = is_a_remark(remark)
   status: Status = if not dossier.award.has(id) {
     :open
   } else if note.is_over_limit {
     :over_limit
   } else {
     proof covers_just_those(dossier.cover(id), passed_over(ledger, id))
-    reason_status(note.needs_reason(), is_given, covers(dossier.cover(id), note.unanswered))
+    remark_status(note.needs_remark(), is_given, covers(dossier.cover(id), note.unanswered))
   }
 
   heading = "{lot.name}, {lot.units.with_noun("unit", "units")}"
@@ -75,44 +72,44 @@ pub spec fn is_status(dossier: Dossier, lot: LotId, status: Status) -> Bool {
   (tender, award) = (dossier.tender, dossier.award)
   holder = award.get(lot) else return status is :open
   is_lawful = keeps_limits(tender, holder, contract(tender, award, holder))
-  (rivals, is_given) = (passed_over(Ledger(tender, award), lot), is_a_reason(dossier.remark(lot)))
+  (rivals, is_given) = (passed_over(Ledger(tender, award), lot), is_a_remark(dossier.remark(lot)))
   is_covered = answers_for(dossier.cover(lot), rivals)
   match status {
     :explained => is_lawful and (not has_unexplained(rivals) or (is_given and is_covered))
-    :needs_reason => is_lawful and has_unexplained(rivals) and not is_given
+    :needs_remark => is_lawful and has_unexplained(rivals) and not is_given
     :unconfirmed => is_lawful and is_given and not is_covered
     :over_limit => not is_lawful
     :open => false
   }
 }
 
-// How the buyer's reason for the award as a whole stands.
+// How the buyer's remark on the award as a whole stands.
 pub fn whole(dossier: Dossier, suggestion: Outcome?) -> Whole {
   spec at_stake = known_saving(dossier.tender, dossier.award, suggestion)
-  spec has_words = is_a_reason(dossier.award_remark)
+  spec has_words = is_a_remark(dossier.award_remark)
   spec was_weighed = dossier.award_cover is some(cover)
     and at_stake <= cover.saving
     and every lot: LotId { cover.award.get(lot) == dossier.award.get(lot) }
-  claim result.saving == at_stake and result.needs_reason() == (at_stake > 0)
+  claim result.saving == at_stake and result.needs_remark() == (at_stake > 0)
   claim (result.status is :explained) == (at_stake == 0 or (has_words and was_weighed))
-  claim (result.status is :needs_reason) == (at_stake > 0 and not has_words)
+  claim (result.status is :needs_remark) == (at_stake > 0 and not has_words)
   claim (result.status is :unconfirmed) == (at_stake > 0 and has_words and not was_weighed)
 
   saving = known_saving(dossier.tender, dossier.award, suggestion)
-  (needs_reason, is_given) = (saving > 0, is_a_reason(dossier.award_remark))
+  (needs_remark, is_given) = (saving > 0, is_a_remark(dossier.award_remark))
   is_for_this = dossier.award_cover?.award == dossier.award
   is_covered = is_for_this and dossier.award_cover is some(cover) and saving <= cover.saving
-  is_for_another = is_given and not needs_reason and not is_for_this
+  is_for_another = is_given and not needs_remark and not is_for_this
   Whole {
-    status: reason_status(needs_reason, is_given, is_covered),
+    status: remark_status(needs_remark, is_given, is_covered),
     saving,
     printed_remark: if is_given and not is_for_another { dossier.award_remark } else { none },
     is_for_another,
   }
 }
 
-table reason_status(is_needed: Bool, is_given: Bool, is_covered: Bool) -> Status {
-  true | false | _     => :needs_reason
+table remark_status(is_needed: Bool, is_given: Bool, is_covered: Bool) -> Status {
+  true | false | _     => :needs_remark
   true | true  | false => :unconfirmed
   _    | _     | _     => :explained
 }

@@ -5,7 +5,7 @@ test "a remark that's only spaces doesn't explain a lot" {
   var dossier = Dossier(small_tender())
   dossier.give(north, elm)
   dossier.set_remark(north, each(" \n", "\u{A0}", "\u{3000}", "\u{200B}", "\u{200E}"))
-  expect entries(dossier).map(entry => entry.status) == [:needs_reason, :open, :open]
+  expect entries(dossier).map(entry => entry.status) == [:needs_remark, :open, :open]
   dossier.set_remark(north, "Quicker")
   expect entries(dossier)[0].status == :explained
 }
@@ -43,12 +43,12 @@ test "the reason for the whole award covers its saving, and not a cent more" {
   }
 
   dossier.set_award_remark(" \u{200B}", 5_00)
-  expect whole_status(dossier) == :needs_reason
+  expect whole_status(dossier) == :needs_remark
 }
 
 test "it covers no other holder, even at the same total, and explains no lot" {
   var dossier = defended()
-  expect entries(dossier)[0].status == :needs_reason
+  expect entries(dossier)[0].status == :needs_remark
   dossier.give(north, elm)
   expect whole_status(dossier) == :unconfirmed
   dossier.reopen(north)

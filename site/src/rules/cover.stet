@@ -1,4 +1,4 @@
-// What one of the buyer's reasons answers for, which is just what she faced when she gave it.
+// What one of the buyer's remarks answers for, which is just what she faced when she gave it.
 import json { Json }
 import ./reasons { PassedOver }
 import ./tender { Award, FirmId, Tender }

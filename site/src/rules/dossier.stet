@@ -37,6 +37,9 @@ pub type Dossier {
 
 pub Dossier is Json
 
+// A remark is the buyer's own words, which the page calls "your reason". A blank isn't one.
+pub fn is_a_remark(text: Str) -> Bool { is_visible(text) }
+
 pub fn Dossier.new(take tender: Tender) -> Dossier {
   tender.drop_orphans()
   Dossier { tender, award: Award() }
@@ -103,7 +106,7 @@ pub fn Dossier.revise(edit self, take tender: Tender) {
     if @tender.bid(bid.0, bid.1) is not none { @remarks.get(bid) == text }
   }
 
-  // No edit makes a reason cover more, and it only stops covering a bid that has gone.
+  // No edit makes a remark cover more, and it only stops covering a bid that has gone.
   claim every bid, _ in @covers { (old @covers).has(bid) }
   claim every bid, cover in old @covers {
     if @remarks.has(bid) {
@@ -173,7 +176,7 @@ pub fn Dossier.cover(self, lot: LotId) -> List<Unanswered> {
 }
 
 // This counts those for bids that don't hold their lots just now.
-pub fn Dossier.remark_count(self) -> Int { @remarks.count((_, text) => is_visible(text)) }
+pub fn Dossier.remark_count(self) -> Int { @remarks.count((_, text) => is_a_remark(text)) }
 
 // Giving the same words again confirms them.
 pub fn Dossier.set_remark(edit self, lot: LotId, text: Str) {

@@ -69,7 +69,7 @@ fn prospect(ledger: Ledger, lot: LotId, firm: FirmId, move: Move) -> Prospect {
     is_prospect(ledger.tender(), ledger.award, lot, firm, result)
   }
 
-  if ledger.tender().disqualification(lot, firm) is some(why) { return :disqualified(why) }
+  if ledger.tender().disqualification(lot, firm) is some(grounds) { return :disqualified(grounds) }
   if move.in_the_way.is_empty() { :could_take } else { :over_limit(move.in_the_way) }
 }
 
@@ -81,7 +81,7 @@ pub spec fn is_prospect(
   found: Prospect,
 ) -> Bool {
   match found {
-    :disqualified(why) => tender.disqualification(lot, firm) == why
+    :disqualified(grounds) => tender.disqualification(lot, firm) == grounds
     :over_limit(loads) => loads.size > 0
       and every load in loads { is_in_the_way(tender, award, lot, firm, load) }
     :could_take =>

@@ -12,7 +12,7 @@ pub type Reason =
   | disqualified(Text)
   | over_limit(List<Load>)
   | raises_total(Effect)
-  // No rule or price favors the winner, so the buyer has to give a reason of her own.
+  // No rule or price favors the winner, so the buyer has to write a remark.
   | unexplained(Effect)
 
 // How a rival's price compares with the winner's.
@@ -100,7 +100,7 @@ fn reason_against(ledger: Ledger, lot: LotId, firm: FirmId, move: Move) -> Reaso
     really_applies(ledger.tender(), ledger.award, lot, firm, result)
   }
 
-  if ledger.tender().disqualification(lot, firm) is some(why) { return :disqualified(why) }
+  if ledger.tender().disqualification(lot, firm) is some(grounds) { return :disqualified(grounds) }
   if not move.in_the_way.is_empty() { return :over_limit(move.in_the_way) }
   if move.effect.change > 0 { :raises_total(move.effect) } else { :unexplained(move.effect) }
 }
@@ -127,7 +127,7 @@ pub spec fn really_applies(
   reason: Reason,
 ) -> Bool {
   match reason {
-    :disqualified(why) => tender.disqualification(lot, firm) == why
+    :disqualified(grounds) => tender.disqualification(lot, firm) == grounds
     :over_limit(loads) => loads.size > 0
       and every load in loads { is_in_the_way(tender, award, lot, firm, load) }
     :raises_total(switching) =>
@@ -169,7 +169,7 @@ pub spec fn has_unexplained(rivals: [PassedOver]) -> Bool {
   any one in rivals { one.reason is :unexplained(_) }
 }
 
-// No saving is hidden: if some lawful move of this lot would lower the total, a reason is asked
+// No saving is hidden: if some lawful move of this lot would lower the total, a remark is asked
 // for.
 pub proof fn a_saving_is_unexplained(ledger: Ledger, lot: LotId, firm: FirmId) {
   spec tender = ledger.tender()

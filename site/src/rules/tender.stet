@@ -11,7 +11,7 @@ pub type Count = Int where 1 <= it <= 1_000_000_000
 // `units` is the lot's size, such as a number of desks. Capacity and shares are counted in it.
 pub data Lot is Json { name: Text, units: Count }
 
-// A bid that has been disqualified holds the reason.
+// A bid that has been disqualified holds the grounds.
 pub data Bid is Json { price: Price, disqualified: Text? = none }
 
 // `capacity` is the most units that the firm can supply. Disqualifying a firm covers all its bids.
@@ -57,7 +57,7 @@ pub fn Tender.disqualification(self, lot: LotId, firm: FirmId) -> Text? {
 
   bidder = try @firms.get(firm)
   bid = try bidder.bids.get(lot)
-  if bidder.disqualified is some(reason) { reason } else { bid.disqualified }
+  if bidder.disqualified is some(grounds) { grounds } else { bid.disqualified }
 }
 
 pub fn Tender.is_eligible(self, lot: LotId, firm: FirmId) -> Bool {

@@ -88,12 +88,12 @@ pub view FirmDialog(id: FirmId?, on.close) {
 pub view DisqualifyDialog(lot: LotId, firm: FirmId, on.close) {
   live saved = desk.tender.bid(lot, firm)?.disqualified
   live editing = editor(on.done: on.close())
-  var reason: Text = @saved else ""
+  var grounds: Text = @saved else ""
 
   fn save() {
     @editing.apply(it => {
-      grounds = typed.words(@reason, "Give a reason, for the lot's note to cite.")
-      bids.disqualify(edit it, lot, firm, grounds)
+      words = typed.words(@grounds, "Give a reason, for the lot's note to cite.")
+      bids.disqualify(edit it, lot, firm, words)
     })
   }
 
@@ -103,12 +103,12 @@ pub view DisqualifyDialog(lot: LotId, firm: FirmId, on.close) {
         "{desk.tender.firms[firm].name} bid {desk.currency.show(bid.price)} for {desk.tender.lots[lot].name}."
       </p>
     }
-    if desk.tender.firms.get(firm)?.disqualified is some(why) {
+    if desk.tender.firms.get(firm)?.disqualified is some(grounds) {
       <p class="alert warning">
-        "The whole firm is disqualified ({why}). Edit the bidder to lift that."
+        "The whole firm is disqualified ({grounds}). Edit the bidder to lift that."
       </p>
     }
-    <label>"Reason" <input value={edit @reason} autofocus/></label>
+    <label>"Reason" <input value={edit @grounds} autofocus/></label>
     view other_button() {
       if @saved is none { return }
       <button

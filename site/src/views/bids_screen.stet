@@ -115,7 +115,7 @@ view PriceField(lot: LotId, firm: FirmId, on.disqualify) {
     <button
       class="ghost icon small"
       aria-label="Disqualify {bidder.name}'s bid for {region.name}"
-      data-tip={@disqualification.map(why => "Disqualified: {why}") else "Disqualify this bid"}
+      data-tip={@disqualification.map(it => "Disqualified: {it}") else "Disqualify this bid"}
       disabled={@bid is none}
       on.click={on.disqualify()}
     >

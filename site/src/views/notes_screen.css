@@ -14,7 +14,7 @@ header { display: flex; align-items: center; justify-content: space-between; gap
 .link { justify-self: start; font-size: 0.8rem }
 textarea { width: 100%; max-width: none }
 .confirm small { flex: 1 1 12rem; color: var(--caution) }
-.printed-reason { display: none; white-space: pre-wrap }
+.printed-remark { display: none; white-space: pre-wrap }
 
 @media (width < 36rem) {
   .figure { min-height: 4lh }
@@ -24,7 +24,7 @@ textarea { width: 100%; max-width: none }
   .figure { min-height: 0 }
   .notes-screen { max-width: none }
   .report { padding: 0; border: 0 }
-  .printed-reason { display: block }
+  .printed-remark { display: block }
 
   /* Chromium can print a grid's rows over each other where a sheet ends, so paper has no grids. */
   .notes-screen, .report, .whole, .note, ul { display: block }

@@ -50,7 +50,7 @@ pub view NotesScreen() {
 
 table tone(status: Status) -> Literal {
   :explained                             => "success no-print"
-  :needs_reason or :unconfirmed or :open => "warning"
+  :needs_remark or :unconfirmed or :open => "warning"
   :over_limit                            => "danger"
 }
 
@@ -70,9 +70,9 @@ view Summary() {
     <ul>
       for i, line in contracts(desk.tender, desk.award) key i { <li>{line}</li> }
     </ul>
-    if @is_writing or @overall.needs_reason() or not @remark.is_empty() {
-      <ReasonField
-        id="reason-whole"
+    if @is_writing or @overall.needs_remark() or not @remark.is_empty() {
+      <RemarkField
+        id="remark-whole"
         subject="the award as a whole"
         remark={@remark}
         status={@overall.status}
@@ -82,16 +82,16 @@ view Summary() {
         }
         on.confirm={desk.confirm_award_remark(@overall.saving)}
       >
-        if @overall.needs_reason() {
+        if @overall.needs_remark() {
           <small>
             "Another award costs less. Say why you chose this award as a whole, or change it."
           </small>
         } else if @overall.is_for_another {
           <small>"You wrote this for another award, so the report leaves it out."</small>
         }
-      </ReasonField>
+      </RemarkField>
     }
-    <PrintedReason remark={@overall.printed_remark}/>
+    <PrintedRemark remark={@overall.printed_remark}/>
   </section>
 }
 
@@ -114,9 +114,9 @@ view LotNote(entry: Entry) {
       }
     </ul>
     if entry.status == :open { return }
-    if @is_writing or entry.note.needs_reason() or not entry.remark.is_empty() {
-      <ReasonField
-        id="reason-{Int(entry.lot)}"
+    if @is_writing or entry.note.needs_remark() or not entry.remark.is_empty() {
+      <RemarkField
+        id="remark-{Int(entry.lot)}"
         subject={entry.heading}
         remark={entry.remark}
         status={entry.status}
@@ -126,25 +126,25 @@ view LotNote(entry: Entry) {
         }
         on.confirm={desk.confirm_remark(entry.lot)}
       >
-        if entry.note.needs_reason() {
+        if entry.note.needs_remark() {
           <small>
             "No rule or price settles this lot. Say why you chose this bid, or change the award."
           </small>
         }
-      </ReasonField>
+      </RemarkField>
     } else {
       <button
         class="link no-print"
         aria-label="Add your own reason for {entry.heading}"
         on.click={
           @is_writing = true
-          Window.focus("reason-{Int(entry.lot)}")
+          Window.focus("remark-{Int(entry.lot)}")
         }
       >
         "Add your own reason"
       </button>
     }
-    <PrintedReason remark={entry.printed_remark}/>
+    <PrintedRemark remark={entry.printed_remark}/>
   </section>
 }
 
@@ -156,12 +156,12 @@ view BidFigure(lot: LotId, firm: FirmId) {
 }
 
 // On paper, this takes the place of the field.
-view PrintedReason(remark: Text?) {
-  if remark is some(words) { <p class="printed-reason">{remark_line(words)}</p> }
+view PrintedRemark(remark: Text?) {
+  if remark is some(words) { <p class="printed-remark">{remark_line(words)}</p> }
 }
 
 // Its children are the field's hint.
-view ReasonField(
+view RemarkField(
   id: HtmlName,
   subject: Str,
   remark: Str,

@@ -4,7 +4,7 @@ import ./helpers { correct, download, open, open_elsewhere, open_with }
 
 with test_tabs
 
-const north_reason = "Your reason for North, 10 units"
+const north_remark = "Your reason for North, 10 units"
 
 test "what's shown, copied and downloaded is the same report" {
   var tender = small_tender()
@@ -51,13 +51,13 @@ test "the buyer's reason stays with the winner that it was written for" {
   tab = open_with(small_tender(), [oak, elm])
   tab.click("Notes")
   expect tab.texts(css(".badge")) == ["Needs a reason", "Explained", "Open"]
-  tab.type(north_reason, "Quicker delivery.")
+  tab.type(north_remark, "Quicker delivery.")
   expect tab.is_visible("Lots explained: 2 of 3")
 
   tab.reload()
   tab.click("Award North to Elm")
   tab.click("Notes")
-  expect tab.value(north_reason) == ""
+  expect tab.value(north_remark) == ""
   tab.click("Undo")
   tab.click("Copy")
   expect (tab.copied() else "").contains("\nBuyer's reason: Quicker delivery.\n")
@@ -67,11 +67,11 @@ test "a burst of typing is undone as one step" {
   tab = open_with(small_tender(), [ash])
   tab.click("Notes")
   tab.click("Add your own reason for North, 10 units")
-  expect tab.is_focused(north_reason)
-  tab.type(north_reason, "Good")
-  tab.type(north_reason, "Good desks")
+  expect tab.is_focused(north_remark)
+  tab.type(north_remark, "Good")
+  tab.type(north_remark, "Good desks")
   tab.click("Undo")
-  expect tab.value(north_reason) == "" and tab.is_disabled("Undo")
+  expect tab.value(north_remark) == "" and tab.is_disabled("Undo")
 }
 
 test "no reason excuses a broken limit" {
@@ -79,7 +79,7 @@ test "no reason excuses a broken limit" {
   tender.caps.lots = 1
   tab = open_with(tender, [oak, oak, elm])
   tab.click("Notes")
-  tab.type(north_reason, "We like them.")
+  tab.type(north_remark, "We like them.")
   expect tab.texts(css(".badge")) == ["Breaks a limit", "Breaks a limit", "Explained"]
   expect tab.has_text(css(".summary"), "Oak holds 2 lots, above the cap of 1 for one firm.")
 }
@@ -87,32 +87,32 @@ test "no reason excuses a broken limit" {
 test "Undo brings back a reason that was later typed over" {
   tab = open_with(small_tender(), [oak])
   tab.click("Notes")
-  tab.type(north_reason, "Quicker delivery.")
+  tab.type(north_remark, "Quicker delivery.")
   tab.click("Award")
   tab.click("Notes")
-  tab.type(north_reason, "x")
+  tab.type(north_remark, "x")
   tab.click("Undo")
-  expect tab.value(north_reason) == "Quicker delivery."
+  expect tab.value(north_remark) == "Quicker delivery."
 }
 
 test "Undo and Redo reach each reason that the buyer left in the field" {
   set_time_limit(120s)
   (way_out, first_key_changes_nothing) = (each("Copy", "Award"), each(false, true))
-  reasons: List<Text> = ["", "Quicker.", "Quicker. Nearer.", "", "Sturdier."]
+  remarks: List<Text> = ["", "Quicker.", "Quicker. Nearer.", "", "Sturdier."]
   tab = open_with(small_tender(), [oak])
   tab.click("Notes")
-  for at in 1..reasons.size {
-    if first_key_changes_nothing and at > 1 { tab.type(north_reason, reasons[at - 1]) }
-    tab.type(north_reason, "Half wri")
-    tab.type(north_reason, reasons[at])
+  for at in 1..remarks.size {
+    if first_key_changes_nothing and at > 1 { tab.type(north_remark, remarks[at - 1]) }
+    tab.type(north_remark, "Half wri")
+    tab.type(north_remark, remarks[at])
     tab.click(way_out)
     tab.click("Notes")
   }
 
-  for (button, expected) in [("Undo", reasons.reversed()), ("Redo", reasons)] {
-    for reason in expected[1..] {
+  for (button, expected) in [("Undo", remarks.reversed()), ("Redo", remarks)] {
+    for remark in expected[1..] {
       tab.click(button)
-      expect tab.value(north_reason) == reason
+      expect tab.value(north_remark) == remark
     }
   }
 }
@@ -125,7 +125,7 @@ fn statuses(tab: BrowserTab) -> List<Text> { tab.texts(css(".note .badge")) }
 fn tie_then_cheaper_bid() -> BrowserTab {
   tab = open_with(tender_of([(north, ash, 100), (north, elm, 100), (north, oak, 120)]), [ash])
   tab.click("Notes")
-  tab.type(north_reason, draw)
+  tab.type(north_remark, draw)
   expect statuses(tab) == ["Explained"]
   correct(tab, "Oak's bid for North", "50")
   tab
@@ -134,7 +134,7 @@ fn tie_then_cheaper_bid() -> BrowserTab {
 test "a reason written for a tie doesn't explain a bid that has since become cheaper" {
   tab = tie_then_cheaper_bid()
   expect statuses(tab) == ["Confirm your reason"]
-  expect tab.value(north_reason) == draw and tab.is_visible("Lots explained: 0 of 1")
+  expect tab.value(north_remark) == draw and tab.is_visible("Lots explained: 0 of 1")
   tab.click("Copy")
   text = download(tab)
   expect text.contains("\nNorth, 10 units [Confirm your reason]\n") and tab.copied() == text
@@ -146,7 +146,7 @@ test "a confirmation can be undone, and outlasts a reload and a saved file" {
   set_time_limit(120s)
   tab = tie_then_cheaper_bid()
   tab.click(confirm_north)
-  expect statuses(tab) == ["Explained"] and tab.is_focused(north_reason)
+  expect statuses(tab) == ["Explained"] and tab.is_focused(north_remark)
   tab.click("Undo")
   expect statuses(tab) == ["Confirm your reason"]
   tab.click(confirm_north)
@@ -154,7 +154,7 @@ test "a confirmation can be undone, and outlasts a reload and a saved file" {
   other = open_elsewhere(tab)
   for page in [tab, other] {
     page.click("Notes")
-    expect statuses(page) == ["Explained"] and page.value(north_reason) == draw
+    expect statuses(page) == ["Explained"] and page.value(north_remark) == draw
   }
 }
 
@@ -173,7 +173,7 @@ test "a reason covers each bid up to what it would have saved, as of its last ed
     expect statuses(tab) == [status]
   }
 
-  tab.type(north_reason, "Sturdier desks")
+  tab.type(north_remark, "Sturdier desks")
   expect statuses(tab) == ["Explained"]
   correct(tab, "Oak's bid for North", "50")
   expect statuses(tab) == ["Confirm your reason"]
@@ -185,13 +185,13 @@ test "a reason doesn't cover a bid that a cap answered when it was written" {
   tab = open_with(tender, [ash, elm])
   tab.click("Notes")
   tab.click("Add your own reason for North, 10 units")
-  tab.type(north_reason, "Elm is at its cap")
+  tab.type(north_remark, "Elm is at its cap")
   expect statuses(tab)[0] == "Explained"
   for label in ["Award", "Award South to Oak", "Notes"] { tab.click(label) }
   expect statuses(tab)[0] == "Confirm your reason"
 }
 
-// As the page wrote it before a reason had a cover.
+// As the page wrote it before a remark had a cover.
 const older_tender = `{"tender":{"title":"Desks","currency":"dollar",`
   + `"lots":[[1,{"name":"North","units":10}]],"firms":[[1,{"name":"Ash","bids":[[1,{"price":10000}]]}],`
   + `[2,{"name":"Elm","bids":[[1,{"price":ELM}]]}]],"bundles":[],"caps":{}},`
@@ -210,5 +210,5 @@ test "an older tender opens with its reasons, which cover nothing" {
 
   expect tab.attribute("Lock North", "aria-pressed") == "false"
   tab.click("Notes")
-  expect statuses(tab) == [status] and tab.value(north_reason) == "A draw"
+  expect statuses(tab) == [status] and tab.value(north_remark) == "A draw"
 }
