@@ -1,6 +1,6 @@
 // Entering lots, bidders and bids. An id that's none adds a new one.
 import ../rules/tender { Bid, Firm, FirmId, Lot, LotId, Tender }
-import ../rules/writing { find_name }
+import ./names { firm_named, lot_named }
 import ./typed { refusal }
 
 pub fn save_lot(edit tender: Tender, id: LotId?, name: Str, units: Str) -> ignorable LotId {
@@ -67,14 +67,6 @@ pub spec fn keeps_disqualifications(before: Tender, after: Tender) -> Bool {
 pub fn disqualify(edit tender: Tender, lot: LotId, firm: FirmId, grounds: Text?) {
   if tender.bid(lot, firm) is none { fail refusal("That bid has been removed.") }
   tender.firms[firm].bids[lot].disqualified = grounds
-}
-
-pub fn lot_named(tender: Tender, name: Str) -> LotId? {
-  tender.lots.keys()[try find_name(tender.lots.map((_, lot) => lot.name), name)]
-}
-
-pub fn firm_named(tender: Tender, name: Str) -> FirmId? {
-  tender.firms.keys()[try find_name(tender.firms.map((_, firm) => firm.name), name)]
 }
 
 // A file may already use the highest number that there is.

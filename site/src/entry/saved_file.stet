@@ -1,8 +1,8 @@
 // Reads a tender that was saved to a file, which may since have been damaged or edited by hand.
 import json
-import unicode
 import ../rules/dossier { Dossier }
 import ../rules/tender { Firm }
+import ./names { tell_apart }
 import ./overlap { first_excess }
 import ./typed { refusal }
 
@@ -16,8 +16,7 @@ pub fn open_dossier(text: Str) -> Dossier {
   dossier
 }
 
-// A Dossier's own claims are tested as it's read. The tests of names here are looser than the
-// dialogs', since tightening one would lock the buyer out of a file that she has already saved.
+// A Dossier's own claims are tested as it's read.
 fn read_dossier(text: Str) -> Dossier? {
   // If an unknown name were skipped, a misspelling could lift a cap or a disqualification.
   dossier = json.decode_strict<Dossier>(text) catch _ { return none }
@@ -27,11 +26,6 @@ fn read_dossier(text: Str) -> Dossier? {
   }
 
   if firms.any(has_blank_grounds) { none } else { dossier }
-}
-
-fn tell_apart(names: [Text]) -> Bool {
-  not names.any(name => name.is_blank())
-    and Set.of(names.map(name => unicode.name_key(name))).size == names.size
 }
 
 fn has_blank_grounds(firm: Firm) -> Bool {

@@ -1,3 +1,4 @@
+import unicode
 import ../notes/plain_text { early_text }
 import ../rules/dossier { is_a_remark }
 import ../rules/fixtures {

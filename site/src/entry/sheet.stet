@@ -1,7 +1,8 @@
 // Takes in a block of bids that's been copied from a spreadsheet.
 import extra/data_table/clipboard_text
 import ../rules/tender { FirmId, LotId, Tender }
-import ./bids { firm_named, keeps_disqualifications, lot_named, save_firm, save_lot, set_price }
+import ./bids { keeps_disqualifications, save_firm, save_lot, set_price }
+import ./names { firm_named, lot_named }
 import ./typed { refusal }
 
 // Lots and bidders are matched by name, and added if they're new. A blank cell changes nothing.

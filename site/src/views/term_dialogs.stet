@@ -1,11 +1,9 @@
 // The dialogs for a discount, and for the tender's caps.
-import text_search
 import widgets/combobox { MultiSelect, Option }
 import ../desk
-import ../entry/bids { lot_named }
+import ../entry/names { has_part, lot_named }
 import ../entry/terms { BundleForm, CapsForm, save_bundle, save_caps }
 import ../rules/tender { BundleId, LotId }
-import ../rules/writing { straight_quotes }
 import ./form_dialog { FormDialog, editor }
 
 pub view BundleDialog(id: BundleId?, on.close) {
@@ -58,9 +56,7 @@ view LotPicker(edit lots: List<LotId>, edit search: Text) {
   // Enter takes the first option, so a lot whose whole name is typed goes first. The list would
   // leave out one that's already picked, so an option that adds nothing takes its place.
   live first: List<Option> = match @named {
-    some(lot) if @lots.has(lot) => [
-      Option { value: "", label: "{desk.tender.lots[lot].name} (already picked)" },
-    ]
+    some(lot) if @lots.has(lot) => [already_picked(lot)]
     some(lot) => [lot].filter_map(it => option_for(it))
     none => []
   }
@@ -72,17 +68,25 @@ view LotPicker(edit lots: List<LotId>, edit search: Text) {
       chosen={@lots.filter_map(lot => option_for(lot))}
       options={@first + @others.filter_map(lot => option_for(lot))}
       on.search={@search = value}
-      on.change={@lots = value.filter_map(option => LotId(try option.value.to_int()))}
+      on.change={@lots = value.filter_map(option => lot_of(option))}
     />
   </div>
 }
 
-fn has_part(name: Str, part: Str) -> Bool {
-  text_search.contains(straight_quotes(name), straight_quotes(part))
-}
-
 fn option_for(lot: LotId) -> Option? {
   Option { value: "{Int(lot)}", label: try desk.tender.lots.get(lot)?.name }
+}
+
+// The value of the option that adds nothing.
+const no_lot = "none"
+
+fn already_picked(lot: LotId) -> Option {
+  Option { value: no_lot, label: "{desk.tender.lots[lot].name} (already picked)" }
+}
+
+fn lot_of(option: Option) -> LotId? {
+  if option.value == no_lot { return none }
+  LotId(option.value.to_int() else panic("every other option's value is a lot's id"))
 }
 
 pub view CapsDialog(on.close) {
