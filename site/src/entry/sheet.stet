@@ -1,7 +1,7 @@
 // Takes in a block of bids that's been copied from a spreadsheet.
-import extra/data_table/clipboard_text
 import ../rules/tender { FirmId, LotId, Tender }
 import ./bids { keeps_disqualifications, save_firm, save_lot, set_price }
+import ./cells { read_cells }
 import ./names { firm_named, lot_named }
 import ./typed { refusal }
 
@@ -9,8 +9,7 @@ import ./typed { refusal }
 pub fn add_sheet(edit tender: Tender, pasted: Str) {
   claim keeps_disqualifications(old tender, tender)
 
-  lines = pasted.split('\n').list().map(line => shield_names(tender, line))
-  rows = clipboard_text.read(lines.join("\n"))
+  rows = read_cells(tender, pasted)
   firms = add_bidders(edit tender, rows.first() else [])
   var lots = List<LotId>()
   for index, row in rows {
@@ -24,20 +23,6 @@ pub fn add_sheet(edit tender: Tender, pasted: Str) {
     if lots.has(lot) { fail refusal("{tender.lots[lot].name} has two rows.") }
     lots.push(lot)
   }
-}
-
-// The reader takes the marks in a cell such as "Acme" or '@Home' for a spreadsheet's own, and drops
-// them. Where they're part of a name that the tender has, a space before them stops that.
-fn shield_names(tender: Tender, line: Str) -> Text {
-  var cells = List<Text>()
-  for at, cell in line.split('\t').list() {
-    is_name = (cell.starts_with(`"`) or cell.starts_with("'"))
-      and ((at == 0 and lot_named(tender, cell) is not none)
-        or (at > 0 and firm_named(tender, cell) is not none))
-    cells.push(if is_name { " {cell}" } else { cell })
-  }
-
-  cells.join("\t")
 }
 
 // Returns the bidder for each column of prices.
