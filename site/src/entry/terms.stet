@@ -1,7 +1,7 @@
 // Entering discounts and caps. Each form holds what's been typed, until it's saved.
 import ../rules/money { Percent, digits, percent_digits, read_percent }
 import ../rules/phrases { lot_names }
-import ../rules/pricing { list_price }
+import ../rules/pricing { list_price, worth }
 import ../rules/tender { Bundle, BundleId, Caps, FirmId, LotId, Offer, Tender, has_repeats }
 import ./bids { next_number }
 import ./overlap { excess_of, overlap }
@@ -44,8 +44,8 @@ pub fn save_bundle(edit tender: Tender, id: BundleId?, entered: BundleForm) {
     fail refusal("{tender.firms[firm].name} has no bid for {lot_names(tender, unbid)}.")
   }
 
-  price = list_price(tender, bundle)
-  if bundle.offer is :amount(cents) and cents > price {
+  if worth(tender, bundle) is none {
+    price = list_price(tender, bundle)
     fail refusal("That's more than the {tender.currency.show(price)} that these lots cost.")
   }
 

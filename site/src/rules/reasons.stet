@@ -62,15 +62,8 @@ pub fn passed_over(ledger: Ledger, lot: LotId) -> List<PassedOver> {
 
 // A higher bid is a rival too, if a discount means that it would lower the total.
 pub spec fn is_rival(tender: Tender, award: Award, lot: LotId, firm: FirmId) -> Bool {
-  // No cheaper bid goes unmentioned, even one that's disqualified.
-  claim if award.get(lot) is some(holder)
-      and tender.bid(lot, holder) is some(won)
-      and tender.bid(lot, firm) is some(lost)
-      and lost.price < won.price {
-    result
-  }
-
-  // Nor does a tie, or any valid bid that would lower the total. Nothing else is a rival.
+  // No cheaper or tied bid goes unmentioned, even one that's disqualified. Nor does any valid bid
+  // that would lower the total. Nothing else is a rival.
   claim result
     == (award.get(lot) is some(holder)
       and holder != firm

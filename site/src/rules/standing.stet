@@ -44,8 +44,8 @@ pub fn obstacle(tender: Tender, bundle: Bundle) -> Standing? {
 
   barred = bundle.lots.filter(lot => not tender.is_eligible(lot, bundle.firm))
   if not barred.is_empty() { return :no_valid_bid(barred) }
-  bids = list_price(tender, bundle)
-  if bundle.offer is :amount(cents) and cents > bids { :set_aside(cents, bids) } else { none }
+  :amount(cents) = bundle.offer else return none
+  if worth(tender, bundle) is none { :set_aside(cents, list_price(tender, bundle)) } else { none }
 }
 
 pub spec fn stands(tender: Tender, award: Award, id: BundleId, found: Standing) -> Bool {
