@@ -23,6 +23,12 @@ test "a sheet updates what it names, adds what's new and leaves the rest" {
   expect tender.bid(north, oak) == Bid { price: 100_00 }
 }
 
+test "a row of totals is taken for a lot" {
+  var tender = Tender {}
+  add_sheet(edit tender, "Lot\tUnits\tOak\nNorth\t1\t100\nSouth\t1\t200\nTotal\t2\t300")
+  expect tender.lots.values().map(lot => lot.name) == ["North", "South", "Total"]
+}
+
 test "a sheet that could be misread is refused" {
   expect (problem_with(each("", "Lot\tOak\tElm\nNorth\t100\t110")) else "").starts_with(
     "The first row must"
